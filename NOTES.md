@@ -1,0 +1,24 @@
+# Notes
+
+## Open questions
+SPEC.md leaves these open. Each says what the program does for now.
+- **How long is a stretch?** It's measured from its first reading above the height to its last, so
+  four readings ten minutes apart last 30 minutes. Nothing is assumed about the water between a low
+  reading and a high one, so the real stretch can be up to two steps longer.
+- **Is a level that equals the height above it?** No.
+- **Is exactly the fraction enough?** Yes. Half of 50 runs is 25, and half of 51 is 26.
+- **What if a forecast is shorter than the duration?** No run can meet it, so the verdict is NO, and
+  is sent before any run arrives.
+- **What if a run never finishes?** It stays pending, and is never counted for either side. A verdict
+  that depends on it is never sent.
+- **Can a run be corrected?** No, since a verdict may rest on it. Publish a new forecast.
+
+## Rules that must always hold
+1. An early verdict is the one that the complete forecast would give me.
+2. I hear a verdict as soon as the unfinished runs can't change it, and only once.
+3. Each run counts once, however often it's sent.
+4. Runs from different forecasts, or for another station, are never mixed into my counts.
+5. My duration is met only by an unbroken stretch above my height.
+6. A run that the broker has confirmed, or has counted in a verdict, is never lost or changed by a
+   crash.
+7. Only the forecasting unit can publish.
