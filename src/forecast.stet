@@ -1,0 +1,42 @@
+// What a forecast is. Each range is part of a type, so it's checked once, where the value is read
+// from a client or from the disk. The ranges are well beyond any real forecast.
+
+pub const max_runs = 500
+pub const max_points = 5_000
+const max_stations = 1_000
+const max_series = 20_000                                 // runs × stations
+const max_readings = 20_000_000                           // runs × stations × points
+const latest_start = Moment.from_seconds(32_503_680_000)  // the year 3000
+
+pub type Name = Text where is_name(it)
+pub type Station = Text where is_name(it)
+pub type RunCount = Int where 1 <= it <= max_runs
+pub type PointCount = Int where 1 <= it <= max_points
+pub type StepMinutes = Int where 1 <= it <= 24 * 60
+
+pub type StartTime = Moment
+  where Moment.epoch() <= it < latest_start and it.micros() % 1_000_000 == 0
+
+// The broker numbers forecasts from 0, in the order in which they're announced.
+pub type ForecastId = distinct Int
+
+// Every run has `points` readings at each station. The first is at `start`.
+pub data Forecast {
+  name: Name,
+  runs: RunCount,
+  start: StartTime,
+  step: StepMinutes,
+  points: PointCount,
+  stations: List<Station>,
+} where 1 <= stations.size <= max_stations
+
+fn is_name(text: Str) -> Bool {
+  1 <= text.size <= 48
+    and text.bytes.all(c => c is 'a'..='z' | 'A'..='Z' | '0'..='9' | '-' | '_' | '.' | ':')
+}
+
+pub fn fits_in_broker(runs: RunCount, points: PointCount, stations: Size) -> Bool {
+  stations <= max_stations
+    and runs * stations <= max_series
+    and runs * stations * points <= max_readings
+}

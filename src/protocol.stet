@@ -1,0 +1,49 @@
+// Parses the lines that clients send. README.md describes them.
+import time
+import ./forecast { Forecast, Name, PointCount, RunCount, StartTime, Station, StepMinutes }
+import ./refusal { Refusal }
+
+pub type Publication = forecast(Forecast)
+
+pub fn parse_publication(line: [u8]) -> Publication {
+  words = words_of(line)
+  match words {
+    ["FORECAST", name, runs, start, step, points, _, ..] =>
+      :forecast(parse_forecast(name, runs, start, step, points, words[6..]))
+    ["FORECAST", ..] => fail Refusal.bad_arguments
+    else => fail Refusal.unknown_command
+  }
+}
+
+fn words_of(line: [u8]) -> List<Str> {
+  (line.utf8() else fail Refusal.unknown_command).words().list()
+}
+
+fn parse_forecast(
+  name_word: Str,
+  runs_word: Str,
+  start_word: Str,
+  step_word: Str,
+  points_word: Str,
+  station_words: [Str],
+) -> Forecast {
+  name = parse_name(name_word)
+  runs = parse_runs(runs_word) else fail Refusal.bad_runs
+  start = parse_start(start_word) else fail Refusal.bad_start
+  step = parse_step(step_word) else fail Refusal.bad_step
+  points = parse_points(points_word) else fail Refusal.bad_points
+  if not forecast.fits_in_broker(runs, points, station_words.size) { fail Refusal.too_large }
+
+  // They're sorted so that a forecast is the same in whatever order it lists them.
+  stations = station_words.map(word => parse_station(word)).sorted()
+  if Set.of(stations).size < stations.size { fail Refusal.bad_station }
+  Forecast { name, runs, start, step, points, stations }
+}
+
+fn parse_name(word: Str) -> Name { Name.of(word) else fail Refusal.bad_name }
+fn parse_station(word: Str) -> Station { Station.of(word) else fail Refusal.bad_station }
+
+fn parse_runs(word: Str) -> RunCount? { RunCount.of(try word.parse_digits(10)) }
+fn parse_start(word: Str) -> StartTime? { StartTime.of(try time.parse(word)) }
+fn parse_step(word: Str) -> StepMinutes? { StepMinutes.of(try word.parse_digits(10)) }
+fn parse_points(word: Str) -> PointCount? { PointCount.of(try word.parse_digits(10)) }

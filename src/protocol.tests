@@ -1,0 +1,33 @@
+test "a forecast's start may have any offset, and its stations any order" {
+  expect parse_publication("FORECAST f 3 2027-01-08T07:00:00+01:00 10 6 hoek delfzijl")
+    == parse_publication("FORECAST  f 3 2027-01-08T06:00:00Z 10 6 delfzijl hoek ")
+}
+
+test "a bad forecast is told what's wrong with it" {
+  stations = List.filled_by(41, i => "s{i}").join(" ")
+  for (line, refusal) in [
+    ("", Refusal.unknown_command),
+    ("forecast f 3 2027-01-08T06:00:00Z 10 6 hoek", :unknown_command),
+    ("FORECAST f 3 2027-01-08T06:00:00Z 10 6", :bad_arguments),
+    ("FORECAST f=1 3 2027-01-08T06:00:00Z 10 6 hoek", :bad_name),
+    ("FORECAST f 0 2027-01-08T06:00:00Z 10 6 hoek", :bad_runs),
+    ("FORECAST f 501 2027-01-08T06:00:00Z 10 6 hoek", :bad_runs),
+    ("FORECAST f 3 2027-01-08T06:00:00 10 6 hoek", :bad_start),
+    ("FORECAST f 3 2027-01-08T06:00:00.5Z 10 6 hoek", :bad_start),
+    ("FORECAST f 3 9999-01-08T06:00:00Z 10 6 hoek", :bad_start),
+    ("FORECAST f 3 2027-01-08T06:00:00Z 0 6 hoek", :bad_step),
+    ("FORECAST f 3 2027-01-08T06:00:00Z 10 0 hoek", :bad_points),
+    ("FORECAST f 3 2027-01-08T06:00:00Z 10 5001 hoek", :bad_points),
+    ("FORECAST f 3 2027-01-08T06:00:00Z 10 6 hoek é", :bad_station),
+    ("FORECAST f 3 2027-01-08T06:00:00Z 10 6 hoek hoek", :bad_station),
+    ("FORECAST f 500 2027-01-08T06:00:00Z 10 6 {stations}", :too_large),
+    ("FORECAST f 100 2027-01-08T06:00:00Z 10 5000 {stations}", :too_large),
+  ] {
+    expect refusal_of(() => { _ = parse_publication(line) }) == refusal
+  }
+}
+
+fn refusal_of(parse: fn() fails Refusal) -> Refusal? {
+  parse() catch refusal { return refusal }
+  none
+}

@@ -1,0 +1,49 @@
+// Handles a publisher's connection. A line gets its OK only once it's safely on disk.
+import error
+import net
+import server/listener
+import server/rules
+import ./protocol
+import ./refusal { Refusal }
+import ./state { database, Receipt }
+
+const max_line_size = 64 << 10
+
+pub const options: listener.Options = listener.Options {
+  files_per_connection: 0,
+  memory_per_connection: 1 << 20,
+  shutdown_timeout: 4s,
+}
+
+pub fn handle_connection(edit connection: listener.Connection) {
+  loop {
+    connection.mark_idle()
+    line = connection.read_line(max_line_size)
+    reply: Text = "OK {publish(line).name}" catch refusal {
+      if refusal is :unknown_command { return connection.send("ERR {refusal.name}\n") }
+      "ERR {refusal.name}"
+    }
+
+    connection.send("{reply}\n")
+  }
+}
+
+fn publish(line: [u8]) -> Receipt {
+  publication = protocol.parse_publication(line)
+  database.change(rules.no_caller(), (state, _) => match publication {
+    :forecast(forecast) => state.announce(forecast)
+  }) catch error.Error(failure) {
+    Log.line("can't save what was published: {failure}")
+    fail Refusal.try_again
+  }
+}
+
+pub fn send_goodbye(socket: net.Conn, reason: listener.EndReason) {
+  match reason {
+    :full => _ = Net.write(socket, "BYE full\n")
+    :idle => _ = Net.write(socket, "BYE idle\n")
+    :draining => _ = Net.write(socket, "BYE shutdown\n")
+    :too_long => _ = Net.write(socket, "BYE line_too_long\n")
+    :stopped(_) | :closed | :aborted => {}
+  }
+}

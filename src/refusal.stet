@@ -1,0 +1,13 @@
+// Why a command was refused. The client gets "ERR" and the case's name.
+pub type Refusal =
+  | unknown_command  // The connection is then closed, since it may be speaking another protocol.
+  | bad_arguments    // There are too many or too few.
+  | bad_name
+  | bad_station  // It's malformed, or is listed twice.
+  | bad_runs
+  | bad_start
+  | bad_step
+  | bad_points
+  | too_large  // The forecast has too many stations, series or readings.
+  | conflict   // Something else has already been published under that name.
+  | try_again  // It couldn't be saved, or may not have been.
