@@ -5,6 +5,12 @@ import ./refusal { Refusal }
 
 pub type Publication = forecast(Forecast)
 
+// Returns the token from a publisher's first line, or none if that isn't an AUTH.
+pub fn parse_token(line: [u8]) -> Str? {
+  ["AUTH", token] = (try line.utf8()).words().list() else return none
+  token
+}
+
 pub fn parse_publication(line: [u8]) -> Publication {
   words = words_of(line)
   match words {

@@ -1,21 +1,31 @@
 // Handles a publisher's connection. A line gets its OK only once it's safely on disk.
 import error
 import net
+import server/auth_throttle
+import server/config
 import server/listener
 import server/rules
 import ./protocol
 import ./refusal { Refusal }
 import ./state { database, Receipt }
 
+const max_auth_size = 1 << 10
 const max_line_size = 64 << 10
 
 pub const options: listener.Options = listener.Options {
   files_per_connection: 0,
   memory_per_connection: 1 << 20,
+  read_timeout: 30s,
   shutdown_timeout: 4s,
 }
 
-pub fn handle_connection(edit connection: listener.Connection) {
+pub fn handle_connection(edit connection: listener.Connection, tokens: config.Tokens) {
+  // Nothing is saved on a connection that hasn't signed in.
+  claim before publish(_) { sign_in returned true }
+
+  if not sign_in(edit connection, tokens) { return connection.send("ERR unauthorized\n") }
+  connection.send("OK\n")
+  connection.idle_timeout = forever  // The next run may be hours away.
   loop {
     connection.mark_idle()
     line = connection.read_line(max_line_size)
@@ -26,6 +36,13 @@ pub fn handle_connection(edit connection: listener.Connection) {
 
     connection.send("{reply}\n")
   }
+}
+
+fn sign_in(edit connection: listener.Connection, tokens: config.Tokens) -> Bool {
+  connection.mark_idle()
+  line = connection.read_line(max_auth_size)
+  token = protocol.parse_token(line) else return false
+  auth_throttle.verify_token_text(connection.socket, token, tokens) is :valid(_)
 }
 
 fn publish(line: [u8]) -> Receipt {
