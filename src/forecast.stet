@@ -1,6 +1,7 @@
 // What a forecast is. Each range is part of a type, so it's checked once, where the value is read
 // from a client or from the disk. The ranges are well beyond any real forecast.
 
+pub const max_level = 2_000
 pub const max_runs = 500
 pub const max_points = 5_000
 const max_stations = 1_000
@@ -10,6 +11,8 @@ const latest_start = Moment.from_seconds(32_503_680_000)  // the year 3000
 
 pub type Name = Text where is_name(it)
 pub type Station = Text where is_name(it)
+pub type Level = i16 where -max_level <= it <= max_level  // in centimeters above the datum
+pub type RunNumber = Int where 1 <= it <= max_runs
 pub type RunCount = Int where 1 <= it <= max_runs
 pub type PointCount = Int where 1 <= it <= max_points
 pub type StepMinutes = Int where 1 <= it <= 24 * 60
@@ -29,6 +32,10 @@ pub data Forecast {
   points: PointCount,
   stations: List<Station>,
 } where 1 <= stations.size <= max_stations
+
+// A series is one run's levels at one station.
+pub data SeriesId { forecast: ForecastId, station: Station, run: RunNumber }
+pub SeriesId is Ordered
 
 fn is_name(text: Str) -> Bool {
   1 <= text.size <= 48

@@ -1,4 +1,5 @@
 // These tests run the real main on a simulated network, disk and clock.
+import tasks
 import server/scenarios { connect_to, power_loss, set_disk_fault, start, write_bytes }
 
 with scenarios
@@ -66,5 +67,45 @@ test "a line that isn't a command closes a publisher's connection" {
     reply = write_bytes("unit", "FORECAST\nHELLO\n{storm}\n", 1s)
     expect reply.bytes() == "ERR bad_arguments\nERR unknown_command\n"
     expect reply.is_closed()
+  })
+}
+
+test "a series has to fit its forecast, and can't be changed" {
+  with_server(() => {
+    expect send("unit", storm) == "OK saved"
+    for (line, reply) in [
+      ("LEVELS calm 1 hoek 1 2 3 4", "ERR unknown_forecast"),
+      ("LEVELS storm 5 hoek 1 2 3 4", "ERR bad_run"),
+      ("LEVELS storm 4 harlingen 1 2 3 4", "ERR unknown_station"),
+      ("LEVELS storm 4 hoek 1 2 3", "ERR wrong_count"),
+      ("LEVELS storm 4 hoek 1 2 3 4 5", "ERR wrong_count"),
+      ("LEVELS storm 4 hoek 1 2 3 4", "OK saved"),
+      ("LEVELS storm 4 hoek 1 2 3 4", "OK repeat"),
+      ("LEVELS storm 4 hoek 1 2 3 5", "ERR conflict"),
+      ("LEVELS storm 4 delfzijl 1 2 3 5", "OK saved"),
+    ] {
+      expect send("unit", line) == reply
+    }
+  })
+}
+
+test "a series that's cut off by a lost connection isn't saved" {
+  with_server(() => {
+    expect send("unit", storm) == "OK saved"
+    _ = write_bytes("unit", "LEVELS storm 1 hoek 300 300 300 30", 1s)
+    sign_in("unit")
+    expect send("unit", "LEVELS storm 1 hoek 300 300 300 300") == "OK saved"
+  })
+}
+
+test "when publishers send different levels for a run at once, only one is saved" {
+  with_server(() => {
+    expect send("unit", storm) == "OK saved"
+    for i in 0..3 { sign_in("unit-{i}") }
+    replies = simulate(only: [], () => {
+      tasks.map_index(3, i => send("unit-{i}", "LEVELS storm 1 hoek 1 2 3 {i}"))
+    })
+
+    expect replies.sorted() == ["ERR conflict", "ERR conflict", "OK saved"]
   })
 }

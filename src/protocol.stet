@@ -1,9 +1,13 @@
 // Parses the lines that clients send. README.md describes them.
 import time
-import ./forecast { Forecast, Name, PointCount, RunCount, StartTime, Station, StepMinutes }
+import ./forecast {
+  Forecast, Level, Name, PointCount, RunCount, RunNumber, StartTime, Station, StepMinutes,
+}
 import ./refusal { Refusal }
 
-pub type Publication = forecast(Forecast)
+pub type Publication =
+  | forecast(Forecast)
+  | levels(forecast: Name, run: RunNumber, station: Station, levels: List<Level>)
 
 // Returns the token from a publisher's first line, or none if that isn't an AUTH.
 pub fn parse_token(line: [u8]) -> Str? {
@@ -16,7 +20,13 @@ pub fn parse_publication(line: [u8]) -> Publication {
   match words {
     ["FORECAST", name, runs, start, step, points, _, ..] =>
       :forecast(parse_forecast(name, runs, start, step, points, words[6..]))
-    ["FORECAST", ..] => fail Refusal.bad_arguments
+    ["LEVELS", name, run, station, _, ..] => :levels(
+      parse_name(name),
+      parse_run(run) else fail Refusal.bad_run,
+      parse_station(station),
+      words[4..].map(word => parse_level(word) else fail Refusal.bad_level),
+    )
+    ["FORECAST" | "LEVELS", ..] => fail Refusal.bad_arguments
     else => fail Refusal.unknown_command
   }
 }
@@ -49,6 +59,8 @@ fn parse_forecast(
 fn parse_name(word: Str) -> Name { Name.of(word) else fail Refusal.bad_name }
 fn parse_station(word: Str) -> Station { Station.of(word) else fail Refusal.bad_station }
 
+fn parse_level(word: Str) -> Level? { Level.of(try i16.of(try word.to_int())) }
+fn parse_run(word: Str) -> RunNumber? { RunNumber.of(try word.parse_digits(10)) }
 fn parse_runs(word: Str) -> RunCount? { RunCount.of(try word.parse_digits(10)) }
 fn parse_start(word: Str) -> StartTime? { StartTime.of(try time.parse(word)) }
 fn parse_step(word: Str) -> StepMinutes? { StepMinutes.of(try word.parse_digits(10)) }

@@ -27,6 +27,19 @@ test "a bad forecast is told what's wrong with it" {
   }
 }
 
+test "levels are whole centimeters, within 20 meters of the datum" {
+  expect parse_publication("LEVELS f 2 hoek -2000 0 +2000")
+    == :levels("f", 2, "hoek", [-2000, 0, 2000])
+
+  level = each("2001", "-2001", "-9999", "65536", "99999999999999999999", "1.5", "NaN", "-")
+  expect parse_publication("LEVELS f 2 hoek 1 {level} 1") fails :bad_level
+}
+
+test "levels need a run and at least one reading" {
+  expect parse_publication("LEVELS f 0 hoek 1") fails :bad_run
+  expect parse_publication("LEVELS f 1 hoek") fails :bad_arguments
+}
+
 fn refusal_of(parse: fn() fails Refusal) -> Refusal? {
   parse() catch refusal { return refusal }
   none

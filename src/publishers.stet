@@ -49,6 +49,7 @@ fn publish(line: [u8]) -> Receipt {
   publication = protocol.parse_publication(line)
   database.change(rules.no_caller(), (state, _) => match publication {
     :forecast(forecast) => state.announce(forecast)
+    :levels(name, run, station, levels) => state.add_series(name, run, station, levels)
   }) catch error.Error(failure) {
     Log.line("can't save what was published: {failure}")
     fail Refusal.try_again

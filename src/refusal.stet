@@ -8,6 +8,11 @@ pub type Refusal =
   | bad_start
   | bad_step
   | bad_points
-  | too_large  // The forecast has too many stations, series or readings.
-  | conflict   // Something else has already been published under that name.
-  | try_again  // It couldn't be saved, or may not have been.
+  | bad_run  // The forecast has no run with that number.
+  | bad_level
+  | wrong_count  // There isn't exactly one level for each of the forecast's points.
+  | unknown_forecast
+  | unknown_station  // The forecast doesn't list it.
+  | too_large        // The forecast has too many stations, series or readings.
+  | conflict         // Something else has already been published as that forecast or series.
+  | try_again        // It couldn't be saved, or may not have been.

@@ -1,7 +1,7 @@
 // What has been published, and the rules that every change to it has to follow.
 import server/saved_state
 import server/store
-import ./forecast { Forecast, ForecastId, Name }
+import ./forecast { Forecast, ForecastId, Level, Name, RunNumber, SeriesId, Station }
 import ./refusal { Refusal }
 
 data ForecastIndexes { name: store.Index<Name> }
@@ -10,8 +10,20 @@ ForecastIndexes is store.Indexes<ForecastId, Forecast> {
   fn add_keys(edit self, _id: ForecastId, forecast: Forecast) { @name.add_unique(forecast.name) }
 }
 
+// `arrival` counts the series that came before this one, in its forecast and at its station.
+pub data Series { arrival: Size, levels: List<Level> }
+
+data SeriesIndexes { arrival: store.Index<(ForecastId, Station, Size)> }
+
+SeriesIndexes is store.Indexes<SeriesId, Series> {
+  fn add_keys(edit self, id: SeriesId, series: Series) {
+    @arrival.add_unique((id.forecast, id.station, series.arrival))
+  }
+}
+
 pub type State {
   forecasts: store.Table<ForecastId, Forecast, store.InMemory, ForecastIndexes> = store.Table(),
+  series: store.Table<SeriesId, Series, store.InMemory, SeriesIndexes> = store.Table(),
 }
 
 pub State is store.Tables
@@ -23,6 +35,9 @@ pub State is saved_state.Stored {
   fn rules(before: State, after: State, edit tx: saved_state.Tx) {
     forecasts_are_fixed = after.forecasts.all_old_rows(before.forecasts, _ => false)
     tx.guard_rule("a forecast is never changed or removed", forecasts_are_fixed)
+
+    series_are_fixed = after.series.all_old_rows(before.series, _ => false)
+    tx.guard_rule("a series is never changed or removed", series_are_fixed)
   }
 }
 
@@ -38,5 +53,28 @@ pub fn State.announce(edit self, forecast: Forecast) -> Receipt {
   }
 
   @forecasts.insert(ForecastId(@forecasts.size()), forecast)
+  :saved
+}
+
+pub fn State.add_series(
+  edit self,
+  name: Name,
+  run: RunNumber,
+  station: Station,
+  levels: List<Level>,
+) -> Receipt {
+  (forecast_id, forecast) = @forecasts.find(it => it.name, name) else fail Refusal.unknown_forecast
+  if run > forecast.runs { fail Refusal.bad_run }
+  if not forecast.stations.has(station) { fail Refusal.unknown_station }
+  if levels.size != forecast.points { fail Refusal.wrong_count }
+
+  id = SeriesId { forecast: forecast_id, station, run }
+  if @series.get(id) is some(earlier) {
+    if earlier.levels != levels { fail Refusal.conflict }
+    return :repeat
+  }
+
+  arrival = @series.all_by(it => it.arrival).under((forecast_id, station)).count()
+  @series.insert(id, Series { arrival, levels })
   :saved
 }
