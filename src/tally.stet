@@ -1,0 +1,172 @@
+// Counts one forecast's runs for one subscriber's question, and decides it as early as it can.
+//
+// In the claims, `complete` is the complete forecast: each run's levels at the question's station.
+// They're proved for every one, so they hold whatever the unfinished runs turn out to be.
+import ./forecast {
+  Forecast, ForecastId, Level, PointCount, SeriesId, Station, StepMinutes, max_level, max_runs,
+}
+import ./threshold { Threshold }
+
+// The fraction of a forecast's runs that have to exceed the threshold.
+pub data Odds { numerator: Int, denominator: Int } where 1 <= numerator <= denominator <= 1_000_000
+
+pub data Question { station: Station, threshold: Threshold, odds: Odds }
+
+pub type Verdict = yes | no
+pub type Outcome = pending | exceeding | not_exceeding
+
+pub type Tally {
+  pub readonly question: Question,
+  pub readonly forecast: ForecastId,
+  step: StepMinutes,
+  points: PointCount,
+  outcomes: List<Outcome>,  // one for each run
+} where 1 <= outcomes.size <= max_runs
+
+// The verdict of a complete forecast.
+spec fn Tally.final_verdict(self, complete: [List<Level>]) -> Verdict {
+  exceeding = complete.count(levels => @question.threshold.has_stretch(levels, @step))
+  odds = @question.odds
+  if exceeding * odds.denominator >= odds.numerator * complete.size { :yes } else { :no }
+}
+
+// Whether the runs that have been counted so far could be part of this complete forecast.
+spec fn Tally.fits(self, complete: [List<Level>]) -> Bool {
+  complete.size == @outcomes.size and every at, levels in complete {
+    levels.size == @points
+      and (@outcomes[at] is :pending
+        or (@outcomes[at] is :exceeding) == @question.threshold.has_stretch(levels, @step))
+  }
+}
+
+spec fn Tally.unfinished_stay_at(self, level: Int, complete: [List<Level>]) -> Bool {
+  every at, outcome in @outcomes {
+    if outcome is :pending and at < complete.size {
+      every it in complete[at] { it == level }
+    }
+  }
+}
+
+pub fn Tally.new(question: Question, id: ForecastId, of: Forecast) -> Tally {
+  claim result.question == question and result.forecast == id
+  claim result.step == of.step and result.points == of.points
+  claim result.outcomes.size == of.runs and result.runs_that_are(:pending) == of.runs
+
+  outcomes = List.filled(of.runs, Outcome.pending)
+  Tally { question, forecast: id, step: of.step, points: of.points, outcomes }
+}
+
+pub fn Tally.count(edit self, id: SeriesId, levels: [Level]) {
+  // **Never mixed.** Only this forecast's runs, at this station, can be counted.
+  require id.forecast == @forecast and id.station == @question.station
+  require id.run <= @outcomes.size and levels.size == @points
+
+  // **Counted once.** A run's first series settles its outcome, and nothing else changes.
+  spec at = id.run - 1
+  claim identical(self, Tally { ..old self, outcomes: @outcomes })
+  claim @outcomes == (old @outcomes).with_item_at(at, @outcomes[at])
+  claim if (old @outcomes)[at] is :pending {
+    @outcomes[at]
+      == if @question.threshold.has_stretch(levels, @step) { :exceeding } else { :not_exceeding }
+  } else {
+    @outcomes[at] == (old @outcomes)[at]
+  }
+
+  // So a tally that's given a forecast's own runs, in any order, goes on fitting that forecast.
+  claim every complete: [List<Level>] {
+    if (old self).fits(complete) and complete[at] == levels { @fits(complete) }
+  }
+
+  if @outcomes[id.run - 1] is not :pending { return }
+  is_exceeding = @question.threshold.is_exceeded_by(levels, @step)
+  @outcomes[id.run - 1] = if is_exceeding { :exceeding } else { :not_exceeding }
+}
+
+pub fn Tally.runs_that_are(self, outcome: Outcome) -> Size { @outcomes.count(it => it == outcome) }
+
+// The fewest exceeding runs that make the verdict a yes.
+pub fn Tally.needed(self) -> Int {
+  claim every runs: Int {
+    (runs >= result)
+      == (runs * @question.odds.denominator >= @question.odds.numerator * @outcomes.size)
+  }
+
+  (@question.odds.numerator * @outcomes.size).ceil_div(@question.odds.denominator)
+}
+
+// Returns none while the unfinished runs could still decide it either way.
+pub fn Tally.verdict(self) -> Verdict? {
+  // **Never wrong.** A verdict is the one that the complete forecast gives.
+  claim every complete: [List<Level>] {
+    if @fits(complete) and result is some(verdict) { verdict == @final_verdict(complete) }
+  } by {
+    if @fits(complete) { counts_bound_the_total(self, complete, complete.size) }
+  }
+
+  // **Never late.** With no verdict, the unfinished runs could still give a yes by all being as
+  // high as can be, and a no by all being as low.
+  claim every complete: [List<Level>] {
+    if result is none and @fits(complete) and @unfinished_stay_at(max_level, complete) {
+      @final_verdict(complete) is :yes
+    }
+  } by {
+    if @fits(complete) { counts_bound_the_total(self, complete, complete.size) }
+  }
+
+  claim every complete: [List<Level>] {
+    if result is none and @fits(complete) and @unfinished_stay_at(-max_level, complete) {
+      @final_verdict(complete) is :no
+    }
+  } by {
+    if @fits(complete) { counts_bound_the_total(self, complete, complete.size) }
+  }
+
+  claim if @runs_that_are(:pending) == 0 { result is not none }
+
+  exceeding = @runs_that_are(:exceeding)
+  if exceeding >= @needed() { return :yes }
+
+  is_long_enough = (@points - 1) * @step >= @question.threshold.minutes
+  may_yet_exceed = if is_long_enough { @runs_that_are(:pending) } else { 0 }
+  if exceeding + may_yet_exceed < @needed() { :no } else { none }
+}
+
+// Relates the counts to the runs that exceed in the end, among the first `size` runs.
+proof fn counts_bound_the_total(tally: Tally, complete: [List<Level>], size: Int) {
+  require tally.fits(complete), 0 <= size <= complete.size
+
+  spec threshold = tally.question.threshold
+  spec total = complete[..size].count(levels => threshold.has_stretch(levels, tally.step))
+  spec exceeding = tally.outcomes[..size].count(it => it == :exceeding)
+  spec pending = tally.outcomes[..size].count(it => it == :pending)
+  spec is_long_enough = (tally.points - 1) * tally.step >= threshold.minutes
+  claim exceeding <= total <= exceeding + pending
+  claim if not is_long_enough { total == 0 }
+  claim if is_long_enough and tally.unfinished_stay_at(max_level, complete) {
+    total == exceeding + pending
+  }
+
+  claim if tally.unfinished_stay_at(-max_level, complete) { total == exceeding }
+
+  if size > 0 {
+    counts_bound_the_total(tally, complete, size - 1)
+    extremes(threshold, complete[size - 1], tally.step)
+  }
+}
+
+// What can be told about a run from its length alone, or from its staying at the highest or lowest
+// level.
+proof fn extremes(threshold: Threshold, levels: [Level], step: StepMinutes) {
+  require levels.size > 0
+
+  spec is_long_enough = (levels.size - 1) * step >= threshold.minutes
+  claim if threshold.has_stretch(levels, step) { is_long_enough }
+  claim if every it in levels { it == -max_level } { not threshold.has_stretch(levels, step) }
+  claim if is_long_enough and every it in levels { it == max_level } {
+    threshold.has_stretch(levels, step)
+  }
+
+  prove if is_long_enough and every it in levels { it == max_level } {
+    threshold.is_stretch(levels, step, 0, levels.size - 1)
+  }
+}

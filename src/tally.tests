@@ -1,0 +1,49 @@
+const high: [Level] = [400, 400]
+const low: [Level] = [400, 0]
+
+// The question is about 300 cm, in a forecast that has two readings, ten minutes apart.
+fn tally_of(runs: forecast.RunCount, odds: Odds, minutes: threshold.Minutes = 10) -> Tally {
+  Tally(
+    Question { station: "hoek", threshold: Threshold { height: 300, minutes }, odds },
+    ForecastId(0),
+    Forecast { name: "f", runs, start: Moment.epoch(), step: 10, points: 2, stations: ["hoek"] },
+  )
+}
+
+fn Tally.verdict_after(edit self, run: forecast.RunNumber, levels: [Level]) -> Verdict? {
+  @count(SeriesId { forecast: ForecastId(0), station: "hoek", run }, levels)
+  @verdict()
+}
+
+const half = Odds { numerator: 1, denominator: 2 }
+
+test "exactly the fraction is enough, and part of a run is rounded up" {
+  expect tally_of(50, half).needed() == 25
+  expect tally_of(51, half).needed() == 26
+  expect tally_of(50, Odds { numerator: 1, denominator: 1_000_000 }).needed() == 1
+  expect tally_of(50, Odds { numerator: 1, denominator: 1 }).needed() == 50
+}
+
+test "yes comes with the run that reaches the fraction" {
+  var tally = tally_of(4, half)
+  expect tally.verdict_after(4, high) is none
+  expect tally.verdict_after(1, high) == :yes
+}
+
+test "no comes with the run that puts the fraction out of reach" {
+  var tally = tally_of(4, half)
+  expect tally.verdict_after(1, low) is none
+  expect tally.verdict_after(2, low) is none
+  expect tally.verdict_after(3, low) == :no
+}
+
+test "a run that's given twice counts once" {
+  var tally = tally_of(4, half)
+  for levels in [high, high, low] { expect tally.verdict_after(1, levels) is none }
+  expect Outcome.all.map(outcome => tally.runs_that_are(outcome)) == [3, 1, 0]
+}
+
+test "a forecast that's shorter than the duration needs no runs" {
+  expect tally_of(4, half, minutes: 10).verdict() is none
+  expect tally_of(4, half, minutes: 11).verdict() == :no
+}
