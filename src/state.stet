@@ -43,6 +43,30 @@ pub State is saved_state.Stored {
 
 pub fn State.new() -> State { State {} }
 
+// ## Reading
+
+pub fn State.has_forecast(self, id: ForecastId) -> Bool { @forecasts.has(id) }
+
+pub fn State.forecast(self, id: ForecastId) -> Forecast {
+  @forecasts.get(id) else panic("a forecast is never removed")
+}
+
+pub fn State.has_arrived(self, forecast: ForecastId, station: Station, arrival: Size) -> Bool {
+  @series.count_by(it => it.arrival, (forecast, station, arrival)) > 0
+}
+
+// Returns the series that came after `arrival` others, if there's one yet.
+pub fn State.arrival(
+  self,
+  forecast: ForecastId,
+  station: Station,
+  arrival: Size,
+) -> (SeriesId, Series)? {
+  @series.find(it => it.arrival, (forecast, station, arrival))
+}
+
+// ## Publishing
+
 // A publisher that missed a reply can send the same line again, which changes nothing.
 pub type Receipt = saved | repeat
 

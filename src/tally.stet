@@ -84,6 +84,8 @@ pub fn Tally.count(edit self, id: SeriesId, levels: [Level]) {
 
 pub fn Tally.runs_that_are(self, outcome: Outcome) -> Size { @outcomes.count(it => it == outcome) }
 
+pub fn Tally.counted(self) -> Size { @outcomes.count(it => it != :pending) }
+
 // The fewest exceeding runs that make the verdict a yes.
 pub fn Tally.needed(self) -> Int {
   claim every runs: Int {

@@ -1,0 +1,58 @@
+// Follows the published forecasts for one question.
+//
+// A subscription reads the runs from the saved State, in the order in which they arrived, and stops
+// at the one that decides. So its verdicts and counts don't depend on when it began or how often it
+// looks, and nothing has to be queued for a slow or absent subscriber.
+import ./forecast { ForecastId }
+import ./state { State }
+import ./tally { Question, Tally, Verdict }
+
+// A subscription gets exactly one of these for each forecast.
+pub type Answer =
+  | verdict(Verdict, Tally)
+  | uncovered(ForecastId)  // The forecast doesn't have the station.
+
+pub type Subscription {
+  pub readonly question: Question,
+  pub readonly undecided: List<Tally> = [],
+  next_forecast: Size = 0,  // the first that it hasn't seen
+}
+
+pub fn Subscription.new(question: Question) -> Subscription { Subscription { question } }
+
+// Whether `catch_up` has anything to do.
+pub fn Subscription.is_behind(self, state: State) -> Bool {
+  state.has_forecast(ForecastId(@next_forecast))
+    or @undecided.any(
+      tally => state.has_arrived(tally.forecast, @question.station, tally.counted())
+    )
+}
+
+// Takes in whatever has been published since the last call, and returns the new answers.
+pub fn Subscription.catch_up(edit self, state: State) -> List<Answer> {
+  var answers = List<Answer>()
+  for tally in replace(edit @undecided, []) { @follow(state, tally, edit answers) }
+
+  while state.has_forecast(ForecastId(@next_forecast)) {
+    id = ForecastId(@next_forecast)
+    @next_forecast += 1
+    announced = state.forecast(id)
+    if announced.stations.has(@question.station) {
+      @follow(state, Tally(@question, id, announced), edit answers)
+    } else {
+      answers.push(:uncovered(id))
+    }
+  }
+
+  answers
+}
+
+// Counts runs until they decide or run out. The tally then goes in `answers` or in `undecided`.
+fn Subscription.follow(edit self, state: State, take tally: Tally, edit answers: List<Answer>) {
+  loop {
+    if tally.verdict() is some(verdict) { return answers.push(:verdict(verdict, tally)) }
+    (id, series) = state.arrival(tally.forecast, @question.station, tally.counted())
+      else return @undecided.push(tally)
+    tally.count(id, series.levels)
+  }
+}
