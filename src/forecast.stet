@@ -33,6 +33,9 @@ pub data Forecast {
   stations: List<Station>,
 } where 1 <= stations.size <= max_stations
 
+// The time of the last reading.
+pub fn Forecast.end(self) -> Moment { @start + 1m * @step * (@points - 1) }
+
 // A series is one run's levels at one station.
 pub data SeriesId { forecast: ForecastId, station: Station, run: RunNumber }
 pub SeriesId is Ordered

@@ -1,4 +1,5 @@
-// PUBLISHER_TOKENS=NAME:TOKEN,… surge-odds --publishers HOST:PORT [--data DIR]
+// PUBLISHER_TOKENS=NAME:TOKEN,… surge-odds --publishers HOST:PORT --subscribers HOST:PORT [--data
+// DIR]
 //
 // A broker for storm surge forecasts. README.md describes its protocol.
 import cli
@@ -9,11 +10,14 @@ import server/config
 import server/listener
 import server/saved_state
 import ./publishers
+import ./replies
 import ./state { database }
+import ./subscribers
 
 data Options is cli.Cli {
-  publishers: net.Address,  // where the forecasting unit connects
-  data: cli.File?,          // the folder that holds the forecasts (data by default)
+  publishers: net.Address,   // where the forecasting unit connects
+  subscribers: net.Address,  // where harbor and dike managers connect
+  data: cli.File?,           // the folder that holds the forecasts (data by default)
 }
 
 fn serve_publishers(address: net.Address, tokens: config.Tokens) {
@@ -23,7 +27,19 @@ fn serve_publishers(address: net.Address, tokens: config.Tokens) {
     publishers.options,
     port => Console.line("publishers on {address.line_with_port(port)}"),
     connection => publishers.handle_connection(edit connection, tokens),
-    publishers.send_goodbye,
+    replies.send_goodbye,
+  )
+  if not has_listened { tasks.quit(1) }
+}
+
+fn serve_subscribers(address: net.Address) {
+  has_listened = listener.serve(
+    address.host,
+    address.port,
+    subscribers.options,
+    port => Console.line("subscribers on {address.line_with_port(port)}"),
+    connection => subscribers.handle_connection(edit connection),
+    replies.send_goodbye,
   )
   if not has_listened { tasks.quit(1) }
 }
@@ -34,6 +50,11 @@ fn main() {
   tokens = config.tokens_from_env("PUBLISHER_TOKENS")
   data: Path = options.data?.path() else "data"
   with saved_state.Store = database.open_in(data) {
-    database.upkeep().run(() => serve_publishers(options.publishers, tokens))
+    database.upkeep().run(() => {
+      _ = tasks.all(
+        () => serve_publishers(options.publishers, tokens),
+        () => serve_subscribers(options.subscribers),
+      )
+    })
   }
 }

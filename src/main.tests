@@ -1,6 +1,6 @@
 // These tests run the real main on a simulated network, disk and clock.
 import tasks
-import server/scenarios { connect_to, power_loss, set_disk_fault, start, write_bytes }
+import server/scenarios { connect_to, power_loss, set_disk_fault, start, wait, write_bytes }
 
 with scenarios
 
@@ -8,11 +8,20 @@ const token = "0123456789abcdef0123456789abcdef"
 
 // It has four runs of four readings each.
 const storm = "FORECAST storm 4 2027-01-08T06:00:00Z 10 4 hoek delfzijl"
+const high = "290 310 320 305"  // It's above 300 for 20 minutes.
+const low = "310 320 300 330"
+const dike = "SUBSCRIBE dike hoek 300 20 50%"
 
 fn with_server(scenario: fn()) {
   scenarios.run(
     main,
-    settings: ["--publishers", "127.0.0.1:8090", "PUBLISHER_TOKENS=unit:{token}"],
+    settings: [
+      "--publishers",
+      "127.0.0.1:9000",
+      "--subscribers",
+      "127.0.0.1:8090",
+      "PUBLISHER_TOKENS=unit:{token}",
+    ],
     () => {
       sign_in("unit")
       scenario()
@@ -25,16 +34,28 @@ fn send(connection: Str, line: Str) -> Text {
   write_bytes(connection, "{line}\n", 10s).bytes().utf8_lossy().trim_end()
 }
 
+fn receive(connection: Str) -> Text {
+  write_bytes(connection, "", 1s).bytes().utf8_lossy().trim_end()
+}
+
+fn publish(line: Str) { expect send("unit", line) == "OK saved" }
+
+// The end of a line about `dike`, in a forecast like `storm`.
+fn counts(exceeding: Int, not_exceeding: Int, pending: Int) -> Text {
+  "exceeding={exceeding} not_exceeding={not_exceeding} pending={pending} needed=2"
+    + " from=2027-01-08T06:00:00Z until=2027-01-08T06:30:00Z"
+}
+
 // Opens a publisher's connection, in place of any that has this name.
 fn sign_in(connection: Str) {
-  connect_to(connection, 8090)
+  connect_to(connection, 9000)
   expect send(connection, "AUTH {token}") == "OK"
 }
 
 test "nothing is published without a token" {
   with_server(() => {
     first_line = each(storm, "AUTH", "AUTH wrong", "AUTH {token}0", "AUTH unit")
-    connect_to("stranger", 8090)
+    connect_to("stranger", 9000)
     reply = write_bytes("stranger", "{first_line}\n{storm}\n", 1s)
     expect reply.bytes() == "ERR unauthorized\n"
     expect reply.is_closed()
@@ -107,5 +128,76 @@ test "when publishers send different levels for a run at once, only one is saved
     })
 
     expect replies.sorted() == ["ERR conflict", "ERR conflict", "OK saved"]
+  })
+}
+
+// ## Verdicts
+
+test "each subscriber hears with the run that decides their question, and only then" {
+  with_server(() => {
+    expect send("ann", dike) == "OK"
+    expect send("bo", "SUBSCRIBE quay hoek 325 20 2/4") == "OK"
+    wait(1h, jumps: 3)
+    publish(storm)
+    publish("LEVELS storm 3 hoek {high}")
+    publish("LEVELS storm 1 hoek {high}")
+    expect receive("ann") == "VERDICT dike storm YES {counts(2, 0, 2)}"
+    expect receive("bo") == ""
+
+    publish("LEVELS storm 2 hoek {low}")
+    expect receive("bo") == "VERDICT quay storm NO {counts(0, 3, 1)}"
+
+    publish("LEVELS storm 4 hoek {high}")
+    expect receive("ann") == "" and receive("bo") == ""
+  })
+}
+
+test "a repeat, another station and another forecast add nothing to a count" {
+  with_server(() => {
+    expect send("ann", dike) == "OK"
+    publish(storm)
+    publish(storm.replace("storm", "later"))
+    publish("LEVELS storm 1 hoek {high}")
+    expect send("unit", "LEVELS storm 1 hoek {high}") == "OK repeat"
+    publish("LEVELS storm 2 delfzijl {high}")
+    publish("LEVELS later 2 hoek {high}")
+    expect receive("ann") == ""
+
+    publish("LEVELS storm 2 hoek {low}")
+    publish("LEVELS storm 3 hoek {high}")
+    expect receive("ann") == "VERDICT dike storm YES {counts(2, 1, 1)}"
+  })
+}
+
+test "a latecomer gets the same verdict, with the same counts" {
+  with_server(() => {
+    publish(storm)
+    for run in 1..=4 { publish("LEVELS storm {run} hoek {high}") }
+    expect send("ann", dike) == "OK\nVERDICT dike storm YES {counts(2, 0, 2)}"
+  })
+}
+
+test "a misspelled station isn't mistaken for calm water" {
+  with_server(() => {
+    expect send("ann", dike.replace("hoek", "hoke")) == "OK"
+    publish(storm)
+    expect receive("ann") == "UNCOVERED dike storm"
+  })
+}
+
+test "nothing is published at the subscribers' port" {
+  with_server(() => {
+    reply = write_bytes("ann", "{each("AUTH {token}", storm)}\n{storm}\n", 1s)
+    expect reply.bytes() == "ERR unknown_command\n"
+    expect reply.is_closed()
+    publish(storm)
+  })
+}
+
+test "a connection has up to 100 subscriptions, each with its own name" {
+  with_server(() => {
+    for i in 0..100 { expect send("ann", dike.replace("dike", "d{i}")) == "OK" }
+    expect send("ann", dike.replace("dike", "d0")) == "ERR name_in_use"
+    expect send("ann", dike) == "ERR too_many_subscriptions"
   })
 }

@@ -4,6 +4,12 @@ import ./forecast {
   Forecast, Level, Name, PointCount, RunCount, RunNumber, StartTime, Station, StepMinutes,
 }
 import ./refusal { Refusal }
+import ./tally { Odds, Question }
+import ./threshold { Height, Minutes, Threshold }
+
+type Percent = Decimal(4)
+
+pub type Request = subscribe(name: Name, question: Question)
 
 pub type Publication =
   | forecast(Forecast)
@@ -27,6 +33,21 @@ pub fn parse_publication(line: [u8]) -> Publication {
       words[4..].map(word => parse_level(word) else fail Refusal.bad_level),
     )
     ["FORECAST" | "LEVELS", ..] => fail Refusal.bad_arguments
+    else => fail Refusal.unknown_command
+  }
+}
+
+pub fn parse_request(line: [u8]) -> Request {
+  match words_of(line) {
+    ["SUBSCRIBE", name, station, height, minutes, odds] => :subscribe(parse_name(name), Question {
+      station: parse_station(station),
+      threshold: Threshold {
+        height: parse_height(height) else fail Refusal.bad_height,
+        minutes: parse_minutes(minutes) else fail Refusal.bad_duration,
+      },
+      odds: parse_odds(odds) else fail Refusal.bad_odds,
+    })
+    ["SUBSCRIBE", ..] => fail Refusal.bad_arguments
     else => fail Refusal.unknown_command
   }
 }
@@ -65,3 +86,15 @@ fn parse_runs(word: Str) -> RunCount? { RunCount.of(try word.parse_digits(10)) }
 fn parse_start(word: Str) -> StartTime? { StartTime.of(try time.parse(word)) }
 fn parse_step(word: Str) -> StepMinutes? { StepMinutes.of(try word.parse_digits(10)) }
 fn parse_points(word: Str) -> PointCount? { PointCount.of(try word.parse_digits(10)) }
+fn parse_height(word: Str) -> Height? { Height.of(try word.to_int()) }
+fn parse_minutes(word: Str) -> Minutes? { Minutes.of(try word.parse_digits(10)) }
+
+// Reads "1/3" or "12.5%", exactly. A bare number is refused, since "1" could mean either.
+fn parse_odds(word: Str) -> Odds? {
+  if word.strip_suffix("%") is some(percent) {
+    return Odds.ratio((try Percent.read(percent)).units, 100 * 10_000)
+  }
+
+  (numerator, denominator) = word.cut('/')
+  Odds.ratio(try numerator.parse_digits(10), try (try denominator).parse_digits(10))
+}

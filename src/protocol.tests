@@ -40,6 +40,23 @@ test "levels need a run and at least one reading" {
   expect parse_publication("LEVELS f 1 hoek") fails :bad_arguments
 }
 
+test "odds are a ratio or a percentage, above none and up to all" {
+  expect parse_odds("1/3") == Odds { numerator: 1, denominator: 3 }
+  expect parse_odds("12.5%") == Odds { numerator: 125_000, denominator: 1_000_000 }
+  expect parse_odds("100%") == Odds { numerator: 1_000_000, denominator: 1_000_000 }
+
+  odds =
+    each("1", "0.5", "0/3", "4/3", "1/0", "-1/-2", "1/2/3", "0%", "-5%", "100.1%", "5.00001%", "%")
+  expect parse_request("SUBSCRIBE dike hoek 300 30 {odds}") fails :bad_odds
+}
+
+test "a bad subscription is told what's wrong with it" {
+  expect parse_request("SUBSCRIBE dike hoek 300 30") fails :bad_arguments
+  expect parse_request("SUBSCRIBE dike hoek 3.00 30 1/2") fails :bad_height
+  expect parse_request("SUBSCRIBE dike hoek 2000 30 1/2") fails :bad_height
+  expect parse_request("SUBSCRIBE dike hoek 300 -1 1/2") fails :bad_duration
+}
+
 fn refusal_of(parse: fn() fails Refusal) -> Refusal? {
   parse() catch refusal { return refusal }
   none

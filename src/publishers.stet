@@ -1,12 +1,12 @@
 // Handles a publisher's connection. A line gets its OK only once it's safely on disk.
 import error
-import net
 import server/auth_throttle
 import server/config
 import server/listener
 import server/rules
 import ./protocol
 import ./refusal { Refusal }
+import ./replies
 import ./state { database, Receipt }
 
 const max_auth_size = 1 << 10
@@ -23,18 +23,18 @@ pub fn handle_connection(edit connection: listener.Connection, tokens: config.To
   // Nothing is saved on a connection that hasn't signed in.
   claim before publish(_) { sign_in returned true }
 
-  if not sign_in(edit connection, tokens) { return connection.send("ERR unauthorized\n") }
+  if not sign_in(edit connection, tokens) { return connection.send(replies.refusal(:unauthorized)) }
   connection.send("OK\n")
   connection.idle_timeout = forever  // The next run may be hours away.
   loop {
     connection.mark_idle()
     line = connection.read_line(max_line_size)
-    reply: Text = "OK {publish(line).name}" catch refusal {
-      if refusal is :unknown_command { return connection.send("ERR {refusal.name}\n") }
-      "ERR {refusal.name}"
+    reply: Text = "OK {publish(line).name}\n" catch refusal {
+      if refusal is :unknown_command { return connection.send(replies.refusal(refusal)) }
+      replies.refusal(refusal)
     }
 
-    connection.send("{reply}\n")
+    connection.send(reply)
   }
 }
 
@@ -53,15 +53,5 @@ fn publish(line: [u8]) -> Receipt {
   }) catch error.Error(failure) {
     Log.line("can't save what was published: {failure}")
     fail Refusal.try_again
-  }
-}
-
-pub fn send_goodbye(socket: net.Conn, reason: listener.EndReason) {
-  match reason {
-    :full => _ = Net.write(socket, "BYE full\n")
-    :idle => _ = Net.write(socket, "BYE idle\n")
-    :draining => _ = Net.write(socket, "BYE shutdown\n")
-    :too_long => _ = Net.write(socket, "BYE line_too_long\n")
-    :stopped(_) | :closed | :aborted => {}
   }
 }

@@ -1,6 +1,7 @@
 // Why a command was refused. The client gets "ERR" and the case's name.
 pub type Refusal =
   | unknown_command  // The connection is then closed, since it may be speaking another protocol.
+  | unauthorized     // A publisher's first line wasn't AUTH with a valid token.
   | bad_arguments    // There are too many or too few.
   | bad_name
   | bad_station  // It's malformed, or is listed twice.
@@ -16,3 +17,8 @@ pub type Refusal =
   | too_large        // The forecast has too many stations, series or readings.
   | conflict         // Something else has already been published as that forecast or series.
   | try_again        // It couldn't be saved, or may not have been.
+  | bad_height
+  | bad_duration
+  | bad_odds
+  | name_in_use  // The connection already has a subscription with that name.
+  | too_many_subscriptions

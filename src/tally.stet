@@ -7,8 +7,19 @@ import ./forecast {
 }
 import ./threshold { Threshold }
 
+const max_denominator = 1_000_000
+
 // The fraction of a forecast's runs that have to exceed the threshold.
-pub data Odds { numerator: Int, denominator: Int } where 1 <= numerator <= denominator <= 1_000_000
+pub data Odds { numerator: Int, denominator: Int }
+  where 1 <= numerator <= denominator <= max_denominator
+
+pub fn Odds.ratio(numerator: Int, denominator: Int) -> Odds? {
+  if 1 <= numerator <= denominator <= max_denominator {
+    Odds { numerator, denominator }
+  } else {
+    none
+  }
+}
 
 pub data Question { station: Station, threshold: Threshold, odds: Odds }
 

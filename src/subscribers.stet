@@ -1,0 +1,73 @@
+// Handles a subscriber's connection, which owns its subscriptions. It reads only what's already on
+// disk, so no crash can take back a verdict.
+import server/listener
+import ./forecast { Name }
+import ./protocol
+import ./refusal { Refusal }
+import ./replies
+import ./state { database, State }
+import ./subscription { Subscription }
+
+const max_line_size = 256
+const max_subscriptions = 100  // on one connection
+
+pub const options: listener.Options = listener.Options {
+  files_per_connection: 0,
+  memory_per_connection: 1 << 20,
+  read_timeout: 30s,
+  shutdown_timeout: 4s,
+}
+
+type Subscriber { subscriptions: Map<Name, Subscription> = Map() }
+
+pub fn handle_connection(edit connection: listener.Connection) {
+  var subscriber = Subscriber {}
+  loop {
+    connection.send(subscriber.catch_up(database.state()))
+    news = database.watch(state => subscriber.is_behind(state)) catch failure {
+      Log.line("can't watch for new runs: {failure}")
+      fail listener.EndReason.aborted
+    }
+
+    // A subscriber may only listen. TCP keepalive drops a dead one.
+    connection.idle_timeout = if subscriber.subscriptions.is_empty() {
+      options.idle_timeout
+    } else {
+      forever
+    }
+
+    connection.mark_idle()
+    line = connection.read_line_or(max_line_size, news.key, () => news.is_due()) else continue
+    reply = subscriber.respond(line) catch refusal {
+      if refusal is :unknown_command { return connection.send(replies.refusal(refusal)) }
+      replies.refusal(refusal)
+    }
+
+    connection.send(reply)
+  }
+}
+
+fn Subscriber.is_behind(self, state: State) -> Bool {
+  @subscriptions.any((_, subscription) => subscription.is_behind(state))
+}
+
+// Returns a line for each new answer.
+fn Subscriber.catch_up(edit self, state: State) -> Text {
+  var lines = ""
+  for name, edit subscription in @subscriptions {
+    for answer in subscription.catch_up(state) { lines.add(replies.answer(state, name, answer)) }
+  }
+
+  lines
+}
+
+fn Subscriber.respond(edit self, line: [u8]) -> Text {
+  match protocol.parse_request(line) {
+    :subscribe(name, question) => {
+      if @subscriptions.has(name) { fail Refusal.name_in_use }
+      if @subscriptions.size >= max_subscriptions { fail Refusal.too_many_subscriptions }
+      @subscriptions[name] = Subscription(question)
+      "OK\n"
+    }
+  }
+}
