@@ -201,3 +201,27 @@ test "a connection has up to 100 subscriptions, each with its own name" {
     expect send("ann", dike) == "ERR too_many_subscriptions"
   })
 }
+
+test "STATUS shows the counts so far, until there's a verdict" {
+  with_server(() => {
+    expect send("ann", dike) == "OK"
+    expect send("ann", "STATUS") == "OK"
+    publish(storm)
+    publish("LEVELS storm 1 hoek {high}")
+    expect send("ann", "STATUS") == "PENDING dike storm {counts(1, 0, 3)}\nOK"
+
+    publish("LEVELS storm 2 hoek {high}")
+    expect send("ann", "STATUS") == "VERDICT dike storm YES {counts(2, 0, 2)}\nOK"
+  })
+}
+
+test "UNSUBSCRIBE ends just that subscription, on just that connection" {
+  with_server(() => {
+    expect send("ann", "{dike}\n{dike.replace("dike", "quay")}") == "OK\nOK"
+    expect send("bo", "UNSUBSCRIBE quay") == "ERR unknown_subscription"
+    publish(storm)
+    expect send("ann", "UNSUBSCRIBE dike") == "OK"
+    for run in 1..=2 { publish("LEVELS storm {run} hoek {high}") }
+    expect receive("ann") == "VERDICT quay storm YES {counts(2, 0, 2)}"
+  })
+}

@@ -9,7 +9,7 @@ import ./threshold { Height, Minutes, Threshold }
 
 type Percent = Decimal(4)
 
-pub type Request = subscribe(name: Name, question: Question)
+pub type Request = subscribe(name: Name, question: Question) | unsubscribe(name: Name) | status
 
 pub type Publication =
   | forecast(Forecast)
@@ -47,7 +47,9 @@ pub fn parse_request(line: [u8]) -> Request {
       },
       odds: parse_odds(odds) else fail Refusal.bad_odds,
     })
-    ["SUBSCRIBE", ..] => fail Refusal.bad_arguments
+    ["UNSUBSCRIBE", name] => :unsubscribe(parse_name(name))
+    ["STATUS"] => :status
+    ["SUBSCRIBE" | "UNSUBSCRIBE" | "STATUS", ..] => fail Refusal.bad_arguments
     else => fail Refusal.unknown_command
   }
 }

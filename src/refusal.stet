@@ -22,3 +22,4 @@ pub type Refusal =
   | bad_odds
   | name_in_use  // The connection already has a subscription with that name.
   | too_many_subscriptions
+  | unknown_subscription

@@ -20,6 +20,11 @@ pub fn answer(state: State, name: Name, given: Answer) -> Text {
   }
 }
 
+pub fn pending(state: State, name: Name, tally: Tally) -> Text {
+  about = state.forecast(tally.forecast)
+  "PENDING {name} {about.name} {details(tally, about)}\n"
+}
+
 fn details(tally: Tally, about: Forecast) -> Text {
   [
     "exceeding={tally.runs_that_are(:exceeding)}",

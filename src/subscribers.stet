@@ -61,6 +61,16 @@ fn Subscriber.catch_up(edit self, state: State) -> Text {
   lines
 }
 
+// Returns any new answers, and then a line for each verdict that's still to come.
+fn Subscriber.status(edit self, state: State) -> Text {
+  var lines = @catch_up(state)
+  for name, subscription in @subscriptions {
+    for tally in subscription.undecided { lines.add(replies.pending(state, name, tally)) }
+  }
+
+  lines
+}
+
 fn Subscriber.respond(edit self, line: [u8]) -> Text {
   match protocol.parse_request(line) {
     :subscribe(name, question) => {
@@ -69,5 +79,11 @@ fn Subscriber.respond(edit self, line: [u8]) -> Text {
       @subscriptions[name] = Subscription(question)
       "OK\n"
     }
+    :unsubscribe(name) => {
+      if not @subscriptions.has(name) { fail Refusal.unknown_subscription }
+      @subscriptions.retain((other, _) => other != name)
+      "OK\n"
+    }
+    :status => "{@status(database.state())}OK\n"
   }
 }
