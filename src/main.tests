@@ -177,6 +177,22 @@ test "a latecomer gets the same verdict, with the same counts" {
   })
 }
 
+test "an unfinished forecast expires when it's no longer among the latest 16" {
+  with_server(() => {
+    expect send("ann", dike) == "OK"
+    publish(storm)
+    publish("LEVELS storm 1 hoek {high}")
+    for number in 1..16 { publish(storm.replace("storm", "f{number}")) }
+    expect receive("ann") == ""
+
+    publish(storm.replace("storm", "f16"))
+    expect receive("ann") == "EXPIRED dike storm {counts(1, 0, 3)}"
+    expect send("unit", "LEVELS storm 2 hoek {high}") == "ERR expired"
+    expect send("unit", storm) == "ERR expired"
+    expect send("bo", dike) == "OK"
+  })
+}
+
 test "a misspelled station isn't mistaken for calm water" {
   with_server(() => {
     expect send("ann", dike.replace("hoek", "hoke")) == "OK"

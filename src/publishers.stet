@@ -47,8 +47,11 @@ fn sign_in(edit connection: listener.Connection, tokens: config.Tokens) -> Bool 
 
 fn publish(line: [u8]) -> Receipt {
   publication = protocol.parse_publication(line)
-  database.change(rules.no_caller(), (state, _) => match publication {
-    :forecast(forecast) => state.announce(forecast)
+  database.change(rules.no_caller(), (state, tx) => match publication {
+    :forecast(forecast) => {
+      tx.allow_when_full()  // Announcing a forecast is the only thing that frees an old one's room.
+      state.announce(forecast)
+    }
     :levels(name, run, station, levels) => state.add_series(name, run, station, levels)
   }) catch error.Error(failure) {
     Log.line("can't save what was published: {failure}")

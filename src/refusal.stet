@@ -13,6 +13,7 @@ pub type Refusal =
   | bad_level
   | wrong_count  // There isn't exactly one level for each of the forecast's points.
   | unknown_forecast
+  | expired          // The forecast is no longer one of the latest.
   | unknown_station  // The forecast doesn't list it.
   | too_large        // The forecast has too many stations, series or readings.
   | conflict         // Something else has already been published as that forecast or series.

@@ -16,6 +16,10 @@ pub fn answer(state: State, name: Name, given: Answer) -> Text {
       about = state.forecast(tally.forecast)
       "VERDICT {name} {about.name} {verdict.name.upper_ascii()} {details(tally, about)}\n"
     }
+    :expired(tally) => {
+      about = state.forecast(tally.forecast)
+      "EXPIRED {name} {about.name} {details(tally, about)}\n"
+    }
     :uncovered(id) => "UNCOVERED {name} {state.forecast(id).name}\n"
   }
 }

@@ -4,6 +4,10 @@ import server/store
 import ./forecast { Forecast, ForecastId, Level, Name, RunNumber, SeriesId, Station }
 import ./refusal { Refusal }
 
+// Only this many of the latest forecasts keep their runs. An older one has expired, and just its
+// announcement stays, so that its name can never come to mean another forecast.
+pub const live_forecasts = 16
+
 data ForecastIndexes { name: store.Index<Name> }
 
 ForecastIndexes is store.Indexes<ForecastId, Forecast> {
@@ -36,8 +40,15 @@ pub State is saved_state.Stored {
     forecasts_are_fixed = after.forecasts.all_old_rows(before.forecasts, _ => false)
     tx.guard_rule("a forecast is never changed or removed", forecasts_are_fixed)
 
-    series_are_fixed = after.series.all_old_rows(before.series, _ => false)
-    tx.guard_rule("a series is never changed or removed", series_are_fixed)
+    series_are_fixed = after.series.all_changes(
+      before.series,
+      (id, earlier, later) => if after.has_expired(id.forecast) {
+        later is none
+      } else {
+        earlier is none
+      },
+    )
+    tx.guard_rule("a series stays as it is until its forecast expires", series_are_fixed)
   }
 }
 
@@ -50,6 +61,11 @@ pub fn State.has_forecast(self, id: ForecastId) -> Bool { @forecasts.has(id) }
 pub fn State.forecast(self, id: ForecastId) -> Forecast {
   @forecasts.get(id) else panic("a forecast is never removed")
 }
+
+// Returns the number of the oldest forecast that hasn't expired.
+pub fn State.first_live(self) -> Size { max(@forecasts.size() - live_forecasts, 0) }
+
+pub fn State.has_expired(self, id: ForecastId) -> Bool { Int(id) < @first_live() }
 
 pub fn State.has_arrived(self, forecast: ForecastId, station: Station, arrival: Size) -> Bool {
   @series.count_by(it => it.arrival, (forecast, station, arrival)) > 0
@@ -71,12 +87,14 @@ pub fn State.arrival(
 pub type Receipt = saved | repeat
 
 pub fn State.announce(edit self, forecast: Forecast) -> Receipt {
-  if @forecasts.find(it => it.name, forecast.name) is some((_, earlier)) {
+  if @forecasts.find(it => it.name, forecast.name) is some((id, earlier)) {
     if earlier != forecast { fail Refusal.conflict }
+    if @has_expired(id) { fail Refusal.expired }
     return :repeat
   }
 
   @forecasts.insert(ForecastId(@forecasts.size()), forecast)
+  _ = @series.remove_range_by(it => it.arrival, :before(ForecastId(@first_live())))
   :saved
 }
 
@@ -88,6 +106,7 @@ pub fn State.add_series(
   levels: List<Level>,
 ) -> Receipt {
   (forecast_id, forecast) = @forecasts.find(it => it.name, name) else fail Refusal.unknown_forecast
+  if @has_expired(forecast_id) { fail Refusal.expired }
   if run > forecast.runs { fail Refusal.bad_run }
   if not forecast.stations.has(station) { fail Refusal.unknown_station }
   if levels.size != forecast.points { fail Refusal.wrong_count }

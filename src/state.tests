@@ -35,3 +35,13 @@ test "a series can be added, but not changed or removed" {
 
   expect not is_allowed(state => state.series.remove(first_series))
 }
+
+test "a forecast's series are removed when it expires, and no sooner" {
+  var state = State.new()
+  for number in 0..=live_forecasts {
+    _ = state.announce(forecast_named("f{number}"))
+    _ = state.add_series("f{number}", 1, "hoek", [300])
+    expect state.series.size() == min(number + 1, live_forecasts)
+    expect state.series.has(first_series) == (number < live_forecasts)
+  }
+}

@@ -76,7 +76,7 @@ fn Subscriber.respond(edit self, line: [u8]) -> Text {
     :subscribe(name, question) => {
       if @subscriptions.has(name) { fail Refusal.name_in_use }
       if @subscriptions.size >= max_subscriptions { fail Refusal.too_many_subscriptions }
-      @subscriptions[name] = Subscription(question)
+      @subscriptions[name] = Subscription(question, database.state())
       "OK\n"
     }
     :unsubscribe(name) => {

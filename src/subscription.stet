@@ -11,16 +11,19 @@ import ./tally { Question, Tally, Verdict }
 pub type Answer =
   | verdict(Verdict, Tally)
   | uncovered(ForecastId)  // The forecast doesn't have the station.
+  | expired(Tally)         // The forecast expired before the subscription had seen enough runs.
 
 pub type Subscription {
   pub readonly question: Question,
   pub readonly undecided: List<Tally> = [],
-  next_forecast: Size = 0,  // the first that it hasn't seen
+  next_forecast: Size,  // the first that it hasn't seen
 }
 
-pub fn Subscription.new(question: Question) -> Subscription { Subscription { question } }
+pub fn Subscription.new(question: Question, state: State) -> Subscription {
+  Subscription { question, next_forecast: state.first_live() }
+}
 
-// Whether `catch_up` has anything to do.
+// Whether `catch_up` has anything to do. A forecast only expires when another is announced.
 pub fn Subscription.is_behind(self, state: State) -> Bool {
   state.has_forecast(ForecastId(@next_forecast))
     or @undecided.any(
@@ -51,6 +54,7 @@ pub fn Subscription.catch_up(edit self, state: State) -> List<Answer> {
 fn Subscription.follow(edit self, state: State, take tally: Tally, edit answers: List<Answer>) {
   loop {
     if tally.verdict() is some(verdict) { return answers.push(:verdict(verdict, tally)) }
+    if state.has_expired(tally.forecast) { return answers.push(:expired(tally)) }
     (id, series) = state.arrival(tally.forecast, @question.station, tally.counted())
       else return @undecided.push(tally)
     tally.count(id, series.levels)

@@ -107,7 +107,7 @@ test "whenever it looks, a subscription has heard just what the model has decide
 ) {
   var state = State.new(), heard = List<Heard>()
   minutes = fives * 5
-  var subscription = Subscription(question_at("hoek", minutes, fifths))
+  var subscription = Subscription(question_at("hoek", minutes, fifths), state)
   for number in 0..2 { state.announce_number(number) }
   for at, it in deliveries {
     levels = it.levels.map(level => Level(level))
@@ -125,8 +125,20 @@ test "whenever it looks, a subscription has heard just what the model has decide
 }
 
 test "a forecast that doesn't have the station says so, once" {
-  var state = State.new(), subscription = Subscription(question_at("hoke", 0, 1))
+  var state = State.new()
+  var subscription = Subscription(question_at("hoke", 0, 1), state)
   state.announce_number(0)
   expect subscription.catch_up(state) == [:uncovered(ForecastId(0))]
   expect subscription.catch_up(state).is_empty()
+}
+
+test "a subscription that's too slow to see a forecast's runs is told that it expired" {
+  var saved = State.new()
+  var subscription = Subscription(question_at("hoek", 0, 1), saved)
+  saved.announce_number(0)
+  _ = saved.add_series("f0", 1, "hoek", [301, 301, 301, 301])
+  for number in 1..=16 { saved.announce_number(number) }
+
+  expect subscription.catch_up(saved) is [:expired(tally)] and tally.forecast == ForecastId(0)
+  expect subscription.undecided.size == 16
 }
