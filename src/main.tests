@@ -1,6 +1,8 @@
 // These tests run the real main on a simulated network, disk and clock.
 import tasks
-import server/scenarios { connect_to, power_loss, set_disk_fault, start, wait, write_bytes }
+import server/scenarios {
+  close, connect_to, power_loss, send_sigterm, set_disk_fault, start, wait, write_bytes,
+}
 
 with scenarios
 
@@ -239,5 +241,100 @@ test "UNSUBSCRIBE ends just that subscription, on just that connection" {
     expect send("ann", "UNSUBSCRIBE dike") == "OK"
     for run in 1..=2 { publish("LEVELS storm {run} hoek {high}") }
     expect receive("ann") == "VERDICT quay storm YES {counts(2, 0, 2)}"
+  })
+}
+
+// ## Races and failures
+
+test "while runs race with each other and with subscribers, everyone hears one and the same verdict" {
+  with_server(() => {
+    publish(storm)
+    for run in 1..=4 { sign_in("unit-{run}") }
+    (_, first_lines) = simulate(
+      only: [],
+      () => tasks.all(
+        () => tasks.map([1, 2, 3, 4], run => {
+          send("unit-{run}", "LEVELS storm {run} hoek {if run <= 2 { high } else { low }}")
+        }),
+        () => tasks.map(["ann", "bo"], name => send(name, dike)),
+      ),
+    )
+
+    heard = send("latecomer", dike)
+    expect [0, 1, 2].any(lows => heard == "OK\nVERDICT dike storm YES {counts(2, lows, 2 - lows)}")
+    for at, name in ["ann", "bo"] {
+      expect "{first_lines[at]}\n{receive(name)}".trim_end() == heard
+    }
+  })
+}
+
+// This runs many times, with a crash, a power loss or a bad disk at each step in turn.
+test "whatever fails, a run that was confirmed or counted is kept, and a retry counts once" {
+  with_server(() => {
+    publish(storm)
+    publish("LEVELS storm 1 hoek {high}")
+    expect send("ann", dike) == "OK"
+    deciding = "LEVELS storm 2 hoek {high}"
+    verdict = "VERDICT dike storm YES {counts(2, 0, 2)}"
+    (reply, heard) = simulate(() => (send("unit", deciding), receive("ann")))
+
+    power_loss()
+    start([])
+    sign_in("unit")
+    retry = send("unit", deciding)
+    was_relied_on = reply == "OK saved" or heard.contains("VERDICT")
+    expect retry == "OK repeat" or (retry == "OK saved" and not was_relied_on)
+
+    close("ann")
+    expect send("ann", dike) == "OK\n{verdict}"
+  })
+}
+
+test "no verdict rests on a run that couldn't be saved" {
+  with_server(() => {
+    publish(storm)
+    publish("LEVELS storm 1 hoek {high}")
+    expect send("ann", dike) == "OK"
+    set_disk_fault(:full)
+    expect send("unit", "LEVELS storm 2 hoek {high}") == "ERR try_again"
+    expect send("ann", "STATUS") == "PENDING dike storm {counts(1, 0, 3)}\nOK"
+  })
+}
+
+test "a subscriber who doesn't read holds up nobody, and misses nothing" {
+  with_server(() => {
+    subscriptions = List.filled_by(100, i => dike.replace("dike", "d{i}")).join("\n")
+    expect send("slow", subscriptions).count("OK") == 100
+    expect send("ann", dike) == "OK"
+
+    // The slow one's verdicts come to 150 KB, which is more than its connection can hold.
+    for number in 0..12 {
+      publish(storm.replace("storm", "f{number}"))
+      for run in 1..=2 { publish("LEVELS f{number} {run} hoek {high}") }
+      expect receive("ann") == "VERDICT dike f{number} YES {counts(2, 0, 2)}"
+    }
+
+    lines = receive("slow").lines().map(line => copy line)
+    expect lines.size == 1_200 and Set.of(lines).size == 1_200
+    expect lines.all(line => line.ends_with(" YES {counts(2, 0, 2)}"))
+  })
+}
+
+test "clients are told of a shutdown" {
+  with_server(() => {
+    expect send("ann", dike) == "OK"
+    send_sigterm()
+    expect receive("ann") == "BYE shutdown" and receive("unit") == "BYE shutdown"
+  })
+}
+
+test "a client that never subscribes, or stops partway through a line, loses its place" {
+  with_server(() => {
+    expect receive("silent") == ""
+    expect send("stalled", dike) == "OK"
+    _ = write_bytes("stalled", "STA", 1s)
+    wait(70s)
+    expect receive("silent") == "BYE idle" and receive("stalled") == "BYE idle"
+    expect send("wordy", "x".repeat(300)) == "BYE line_too_long"
   })
 }
