@@ -1,0 +1,168 @@
+#!/usr/bin/env python3
+"""Runs the built broker on real sockets, with a full-size surge and then the largest forecasts.
+
+The expected verdicts are worked out here, from the levels alone.
+"""
+import itertools
+import math
+import os
+import random
+import secrets
+import socket
+import subprocess
+import time
+from fractions import Fraction
+
+SUBSCRIBER_PORT = int(os.environ["PORT"])
+PUBLISHER_PORT = SUBSCRIBER_PORT + 1
+TOKEN = secrets.token_hex(16)
+START = "2027-01-08T06:00:00Z"
+STEP = 10
+
+
+class Client:
+    def __init__(self, port):
+        self.file = socket.create_connection(("127.0.0.1", port), timeout=60).makefile("rw")
+
+    def read(self):
+        return self.file.readline().rstrip("\n")
+
+    def ask(self, line):
+        print(line, file=self.file, flush=True)
+        return self.read()
+
+    def read_counts(self):
+        """Reads a verdict, and leaves off its times."""
+        return self.read().split(" from=")[0]
+
+
+def expect(actual, expected):
+    assert actual == expected, f"got {actual!r}, but expected {expected!r}"
+
+
+def start_broker():
+    broker = subprocess.Popen(
+        [os.environ["PROGRAM"], "--subscribers", f"127.0.0.1:{SUBSCRIBER_PORT}",
+         "--publishers", f"127.0.0.1:{PUBLISHER_PORT}"],
+        env={**os.environ, "PUBLISHER_TOKENS": f"unit:{TOKEN}"},
+        stdout=subprocess.PIPE,
+    )
+    for _ in range(2):
+        assert broker.stdout.readline(), "the broker didn't start"
+    return broker
+
+
+def sign_in():
+    unit = Client(PUBLISHER_PORT)
+    expect(unit.ask(f"AUTH {TOKEN}"), "OK")
+    return unit
+
+
+def announce(unit, name, runs, points, stations):
+    expect(unit.ask(f"FORECAST {name} {runs} {START} {STEP} {points} {' '.join(stations)}"), "OK saved")
+
+
+def surge(rng):
+    """Returns ten days of tide, with a storm on the third."""
+    peak, hour = rng.gauss(200, 50), rng.gauss(60, 4)
+    hours = [point * STEP / 60 for point in range(1441)]
+    return [round(90 * math.sin(t * math.tau / 12.42) + peak * math.exp(-((t - hour) / 9) ** 2))
+            for t in hours]
+
+
+def exceeds(levels, height, minutes):
+    stretches = itertools.groupby(levels, lambda level: level > height)
+    return any(is_above and (len(list(stretch)) - 1) * STEP >= minutes
+               for is_above, stretch in stretches)
+
+
+def expected_verdict(outcomes, odds):
+    """`outcomes` says whether each run exceeds, in the order of arrival."""
+    needed = math.ceil(odds * len(outcomes))
+    verdict = "YES" if Fraction(sum(outcomes), len(outcomes)) >= odds else "NO"
+    for arrived in range(len(outcomes) + 1):
+        exceeding, pending = sum(outcomes[:arrived]), len(outcomes) - arrived
+        if exceeding >= needed or exceeding + pending < needed:
+            return (f"{verdict} exceeding={exceeding} not_exceeding={arrived - exceeding} "
+                    f"pending={pending} needed={needed}")
+
+
+def full_size_surge():
+    """Returns a subscription and its verdict, to ask again after a crash."""
+    rng = random.Random(1953)
+    stations = [f"station-{number}" for number in range(20)]
+    runs = rng.sample(range(1, 53), 52)
+    levels = {(run, station): surge(rng) for run in runs for station in stations}
+
+    subscribers = []
+    for _ in range(200):
+        station, height = rng.choice(stations), rng.randrange(150, 350)
+        minutes, percent = rng.randrange(0, 300), rng.randrange(1, 101)
+        outcomes = [exceeds(levels[run, station], height, minutes) for run in runs]
+        request = f"SUBSCRIBE dike {station} {height} {minutes} {percent}%"
+        verdict = f"VERDICT dike storm {expected_verdict(outcomes, Fraction(percent, 100))}"
+        client = Client(SUBSCRIBER_PORT)
+        expect(client.ask(request), "OK")
+        subscribers.append((client, request, verdict))
+
+    unit = sign_in()
+    announce(unit, "storm", len(runs), 1441, stations)
+    for (run, station), series in levels.items():
+        expect(unit.ask(f"LEVELS storm {run} {station} {' '.join(map(str, series))}"), "OK saved")
+
+    for client, _, verdict in subscribers:
+        expect(client.read_counts(), verdict)
+        expect(client.ask("STATUS"), "OK")
+    expect({verdict.split()[3] for _, _, verdict in subscribers}, {"YES", "NO"})
+    return subscribers[0][1:]
+
+
+def large_forecast(name, runs, points, station_count):
+    """Only its last run decides, and the longest names and levels make the longest lines."""
+    stations = [f"{name}-{number}".ljust(48, "x") for number in range(station_count)]
+    unit = sign_in()
+    announce(unit, name, runs, points, stations)
+    series = " ".join(["-1999"] * points)
+    for run in range(1, runs + 1):
+        for station in stations:
+            expect(unit.ask(f"LEVELS {name} {run} {station} {series}"), "OK saved")
+
+    client = Client(SUBSCRIBER_PORT)
+    expect(client.ask(f"SUBSCRIBE all {stations[-1]} -2000 {(points - 1) * STEP} 100%"), "OK")
+    while (line := client.read_counts()).startswith("UNCOVERED"):
+        pass
+    expect(line, f"VERDICT all {name} YES exceeding={runs} not_exceeding=0 pending=0 needed={runs}")
+
+
+def timed(label, work):
+    began = time.monotonic()
+    result = work()
+    print(f"{label}: {time.monotonic() - began:.1f} s", flush=True)
+    return result
+
+
+def main():
+    broker = start_broker()
+    try:
+        request, verdict = timed("a full-size surge", full_size_surge)
+        timed("the most runs and points", lambda: large_forecast("long", 500, 5000, 8))
+        timed("the most stations and series", lambda: large_forecast("wide", 20, 1000, 1000))
+
+        broker.kill()
+        broker.wait()
+        broker = timed("a restart", start_broker)
+        client = Client(SUBSCRIBER_PORT)
+        expect(client.ask(request), "OK")
+        expect(client.read_counts(), verdict)
+
+        unit = sign_in()
+        timed("expiring them", lambda: [announce(unit, f"f{n}", 1, 1, ["hoek"]) for n in range(16)])
+        expect(unit.ask("LEVELS wide 1 hoek 0"), "ERR expired")
+
+        broker.terminate()
+        expect(broker.wait(20), 0)
+    finally:
+        broker.kill()
+
+
+main()
