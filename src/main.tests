@@ -320,6 +320,19 @@ test "a subscriber who doesn't read holds up nobody, and misses nothing" {
   })
 }
 
+test "an address that floods the broker is slowed down, but still gets its verdicts" {
+  with_server(() => {
+    expect send("ann", dike) == "OK"
+    flood = send("ann", "STATUS\n".repeat(5_200).trim_end())
+    expect flood.starts_with("OK\n".repeat(4_999)) and flood.ends_with("ERR slow_down")
+
+    publish(storm)
+    for run in 1..=2 { publish("LEVELS storm {run} hoek {high}") }
+    expect receive("ann") == "VERDICT dike storm YES {counts(2, 0, 2)}"
+    expect send("ann", "STATUS") == "OK"
+  })
+}
+
 test "clients are told of a shutdown" {
   with_server(() => {
     expect send("ann", dike) == "OK"

@@ -1,6 +1,7 @@
 // Handles a subscriber's connection, which owns its subscriptions. It reads only what's already on
 // disk, so no crash can take back a verdict.
 import server/listener
+import server/rate
 import ./forecast { Name }
 import ./protocol
 import ./refusal { Refusal }
@@ -10,6 +11,9 @@ import ./subscription { Subscription }
 
 const max_line_size = 256
 const max_subscriptions = 100  // on one connection
+
+// Anyone can connect, and a command may read every live run at a station.
+const commands_per_address = rate.Rate { name: "commands", n: 100, per: 1s, burst: 5_000 }
 
 pub const options: listener.Options = listener.Options {
   files_per_connection: 0,
@@ -38,7 +42,7 @@ pub fn handle_connection(edit connection: listener.Connection) {
 
     connection.mark_idle()
     line = connection.read_line_or(max_line_size, news.key, () => news.is_due()) else continue
-    reply = subscriber.respond(line) catch refusal {
+    reply = subscriber.respond(line, connection.source()) catch refusal {
       if refusal is :unknown_command { return connection.send(replies.refusal(refusal)) }
       replies.refusal(refusal)
     }
@@ -71,8 +75,10 @@ fn Subscriber.status(edit self, state: State) -> Text {
   lines
 }
 
-fn Subscriber.respond(edit self, line: [u8]) -> Text {
-  match protocol.parse_request(line) {
+fn Subscriber.respond(edit self, line: [u8], source: u64) -> Text {
+  request = protocol.parse_request(line)
+  if not rate.spend(commands_per_address, "{source}", 1) { fail Refusal.slow_down }
+  match request {
     :subscribe(name, question) => {
       if @subscriptions.has(name) { fail Refusal.name_in_use }
       if @subscriptions.size >= max_subscriptions { fail Refusal.too_many_subscriptions }
