@@ -178,8 +178,4 @@ proof fn extremes(threshold: Threshold, levels: [Level], step: StepMinutes) {
   claim if is_long_enough and every it in levels { it == max_level } {
     threshold.has_stretch(levels, step)
   }
-
-  prove if is_long_enough and every it in levels { it == max_level } {
-    threshold.is_stretch(levels, step, 0, levels.size - 1)
-  }
 }

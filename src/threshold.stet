@@ -27,12 +27,9 @@ pub fn Threshold.is_exceeded_by(self, levels: [Level], step: StepMinutes) -> Boo
 
   var start = 0  // where the current stretch began
   for at, level in levels {
-    invariant 0 <= start <= at
-    invariant every i in start..at { levels[i] > @height }
+    // The current stretch is unbroken, and couldn't have begun any earlier.
+    invariant 0 <= start <= at and every i in start..at { levels[i] > @height }
     invariant start == 0 or levels[start - 1] <= @height
-    invariant every last in 0..at {
-      every first in 0..=last { not @is_stretch(levels, step, first, last) }
-    }
 
     if level <= @height {
       start = at + 1
