@@ -10,8 +10,11 @@ SPEC.md leaves these open. Each says what the program does for now.
 - **What if a forecast is shorter than the duration?** No run can meet it, so the verdict is NO, and
   is sent before any run arrives.
 - **What if a run never finishes?** It stays pending, and is never counted for either side. A verdict
-  that depends on it is never sent.
+  that depends on it is never sent, and the subscriber gets EXPIRED when the forecast expires.
 - **Can a run be corrected?** No, since a verdict may rest on it. Publish a new forecast.
+- **Does a new forecast replace the last?** No. Each gets its own verdict, and stays live until there
+  are 16 newer ones. Its age doesn't matter, so a new subscriber may hear about a surge that's over.
+- **Who may subscribe?** Anyone who can reach the port.
 
 ## Rules that must always hold
 1. An early verdict is the one that the complete forecast would give me.
@@ -22,3 +25,13 @@ SPEC.md leaves these open. Each says what the program does for now.
 6. A run that the broker has confirmed, or has counted in a verdict, is never lost or changed by a
    crash.
 7. Only the forecasting unit can publish.
+
+## Other rules
+- Names are case-sensitive, and so are commands.
+- A forecast's stations may be listed in any order, and it's still the same forecast.
+- A name is never used for a second forecast, even after the first has expired. So announcements are
+  kept for good, though their runs aren't.
+- A subscriber who stops reading for a minute while lines are waiting is disconnected. One who's 16
+  forecasts behind gets EXPIRED, even if that forecast's runs did arrive.
+- When memory or the disk is short, LEVELS gets `ERR try_again`. FORECAST may still work, since it's
+  what frees an old forecast's room.
