@@ -1,143 +1,145 @@
-// Compares a subscription with a slow model, which tries every way that a forecast could finish.
-import ./forecast { Forecast, Level }
+// Compares subscriptions, and the State that they read, with the slow model.
+import ./forecast { Forecast, Level, Station }
+import ./model { Ask, Counts, Delivery, Kind, Model, Report, Shape, Step }
 import ./tally { Odds }
 import ./threshold { Threshold }
 
-const runs = 4
-const points = 4
-const step = 10
-const stations: List<Text> = ["delfzijl", "hoek"]
+type EventCount = Int where 0 <= it <= 200
 
-type Pick = Int where 0 <= it <= 1
-type Run = Int where 1 <= it <= runs
-type NearHeight = i16 where 299 <= it <= 302
-type Fives = Int where 0 <= it <= 8
-type Fifths = Int where 1 <= it <= 5
-
-// The subscriber looks after this series if `then_looks` is set.
-data Delivery {
-  forecast: Pick,
-  station: Pick,
-  run: Run,
-  levels: [NearHeight; points],
-  then_looks: Bool,
+fn question_of(ask: Ask) -> Question {
+  Question {
+    station: ask.station,
+    threshold: Threshold { height: ask.height, minutes: ask.minutes },
+    odds: Odds { numerator: ask.fifths, denominator: 5 },
+  }
 }
 
-data Heard { forecast: Int, is_yes: Bool, exceeding: Int, not_exceeding: Int }
+fn State.announce_shape(edit self, number: Int, shape: Shape) {
+  receipt = @announce(Forecast {
+    name: "f{number}",
+    runs: shape.runs,
+    start: Moment.epoch(),
+    step: shape.step,
+    points: shape.points,
+    stations: shape.stations.map(it => Station(it)),
+  })
 
-fn model_exceeds(levels: [NearHeight], minutes: Int) -> Bool {
-  for first in 0..levels.size {
-    for last in first..levels.size {
-      if (last - first) * step >= minutes and levels[first..last + 1].all(it => it > 300) {
-        return true
+  expect receipt is :saved
+}
+
+fn State.deliver(edit self, sent: Delivery) -> Text {
+  levels = sent.levels.map(level => Level(i16(level)))
+  receipt = @add_series("f{sent.forecast}", sent.run, sent.station, levels) catch refusal {
+    return "ERR {refusal.name}"
+  }
+
+  "OK {receipt.name}"
+}
+
+fn report_of(kind: Kind, tally: Tally) -> Report {
+  counts = Counts {
+    exceeding: tally.runs_that_are(:exceeding),
+    not_exceeding: tally.runs_that_are(:not_exceeding),
+    pending: tally.runs_that_are(:pending),
+    needed: tally.needed(),
+  }
+
+  Report { forecast: Int(tally.forecast), kind, counts }
+}
+
+fn Subscription.look(edit self, state: State) -> List<Report> {
+  was_behind = @is_behind(state)
+  earlier = copy self
+  answers = @catch_up(state)
+  expect was_behind == (self != earlier)
+  expect was_behind or answers.is_empty()
+  expect not @is_behind(state)
+
+  reports = answers.map(answer => match answer {
+    :verdict(:yes, tally) => report_of(:yes, tally)
+    :verdict(:no, tally) => report_of(:no, tally)
+    :expired(tally) => report_of(:expired, tally)
+    :uncovered(id) => Report { forecast: Int(id), kind: :uncovered, counts: none }
+  })
+
+  reports + @undecided.map(tally => report_of(:pending, tally))
+}
+
+// `is_late` says that the subscriber came after the forecast was announced.
+data Situation { kind: Kind, is_late: Bool, has_runs: Bool }
+
+// Takes each step in both, and returns the situations that came up.
+fn compare_with_model(steps: [Step]) -> Set<Situation> {
+  var state = State.new(), subscriptions = List<Subscription>(), slow = Model()
+  var forecasts_at_start = List<Int>(), situations = Set<Situation>()
+  for step in steps {
+    match step {
+      :announce(shape) => {
+        state.announce_shape(slow.forecasts.size, shape)
+        slow.announce(shape)
+      }
+      :deliver(sent) => expect state.deliver(sent) == slow.deliver(sent)
+      :subscribe(ask) => {
+        subscriptions.push(Subscription(question_of(ask), state))
+        forecasts_at_start.push(slow.forecasts.size)
+        slow.subscribe(ask)
+      }
+      :look(subscriber) => {
+        reports = subscriptions[subscriber].look(state)
+        expect reports == slow.look(subscriber)
+        situations.extend(reports.map(report => Situation {
+          kind: report.kind,
+          is_late: report.forecast < forecasts_at_start[subscriber],
+          has_runs: report.counts is some(counts) and counts.exceeding + counts.not_exceeding > 0,
+        }))
       }
     }
   }
 
-  false
-}
-
-// Returns the verdicts that the forecast could still end with.
-fn model_endings(known: Map<Int, Bool>, minutes: Int, fifths: Int) -> Set<Bool> {
-  var endings = Set<Bool>()
-  for flooding in 0..=runs - known.size {
-    added = if model_exceeds([302; points], minutes) { flooding } else { 0 }
-    endings.add((known.count((_, exceeds) => exceeds) + added) * 5 >= fifths * runs)
-  }
-
-  endings
-}
-
-fn model_verdict(deliveries: [Delivery], number: Int, minutes: Int, fifths: Int) -> Heard? {
-  var known = Map<Int, Bool>()
-  for it in deliveries {
-    if model_endings(known, minutes, fifths).size == 1 { break }
-    if it.forecast == number and stations[it.station] == "hoek" and not known.has(it.run) {
-      known[it.run] = model_exceeds(it.levels, minutes)
-    }
-  }
-
-  [is_yes] = model_endings(known, minutes, fifths).keys() else return none
-  exceeding = known.count((_, exceeds) => exceeds)
-  Heard { forecast: number, is_yes, exceeding, not_exceeding: known.size - exceeding }
-}
-
-fn question_at(station: forecast.Station, minutes: threshold.Minutes, fifths: Fifths) -> Question {
-  Question {
-    station,
-    threshold: Threshold { height: 300, minutes },
-    odds: Odds { numerator: fifths, denominator: 5 },
-  }
-}
-
-fn State.announce_number(edit self, number: Int) {
-  listed = stations.map(it => forecast.Station(it))
-  _ = @announce(Forecast {
-    name: "f{number}",
-    runs,
-    start: Moment.epoch(),
-    step,
-    points,
-    stations: listed,
-  })
-}
-
-fn Subscription.listen(edit self, state: State, edit heard: List<Heard>) {
-  was_behind = @is_behind(state)
-  answers = @catch_up(state)
-  expect was_behind or answers.is_empty()
-  expect not @is_behind(state)
-  for answer in answers {
-    :verdict(verdict, tally) = answer else panic("every forecast here has the station")
-    heard.push(Heard {
-      forecast: Int(tally.forecast),
-      is_yes: verdict is :yes,
-      exceeding: tally.runs_that_are(:exceeding),
-      not_exceeding: tally.runs_that_are(:not_exceeding),
-    })
-  }
-
-  heard.sort_by(it => it.forecast)
+  situations
 }
 
 test "whenever it looks, a subscription has heard just what the model has decided" (
-  deliveries: [Delivery; 24],
-  fives: Fives,
-  fifths: Fifths,
+  seed: u64,
+  events: EventCount,
 ) {
-  var state = State.new(), heard = List<Heard>()
-  minutes = fives * 5
-  var subscription = Subscription(question_at("hoek", minutes, fifths), state)
-  for number in 0..2 { state.announce_number(number) }
-  for at, it in deliveries {
-    levels = it.levels.map(level => Level(level))
-    _ = state.add_series("f{it.forecast}", it.run, stations[it.station], levels) catch refusal {
-      expect refusal is :conflict
-      :repeat
-    }
+  _ = compare_with_model(model.story(seed, events))
+}
 
-    if it.then_looks or at == deliveries.size - 1 {
-      subscription.listen(state, edit heard)
-      expect heard
-        == [0, 1].filter_map(number => model_verdict(deliveries[..at + 1], number, minutes, fifths))
+test "the stories reach every kind of answer, for early and late subscribers" {
+  var reached = Set<Situation>()
+  for seed in 0..20 {
+    reached.add_all(compare_with_model(model.story(u64(seed), 100)))
+  }
+
+  for kind in Kind.all {
+    for is_late in [false, true] {
+      expect reached.has(Situation { kind, is_late, has_runs: true }) == (kind is not :uncovered)
+      expect reached.has(Situation { kind, is_late, has_runs: false }) == (kind is not :yes)
     }
   }
+}
+
+const four_runs = Shape { runs: 4, step: 10, points: 4, stations: ["delfzijl", "hoek"] }
+
+fn any_flood_at(station: Str) -> Question {
+  question_of(Ask { station, height: 300, minutes: 0, fifths: 1 })
 }
 
 test "a forecast that doesn't have the station says so, once" {
   var state = State.new()
-  var subscription = Subscription(question_at("hoke", 0, 1), state)
-  state.announce_number(0)
+  var subscription = Subscription(any_flood_at("hoke"), state)
+  state.announce_shape(0, four_runs)
   expect subscription.catch_up(state) == [:uncovered(ForecastId(0))]
   expect subscription.catch_up(state).is_empty()
 }
 
 test "a subscription that's too slow to see a forecast's runs is told that it expired" {
   var saved = State.new()
-  var subscription = Subscription(question_at("hoek", 0, 1), saved)
-  saved.announce_number(0)
+  var subscription = Subscription(any_flood_at("hoek"), saved)
+  saved.announce_shape(0, four_runs)
   _ = saved.add_series("f0", 1, "hoek", [301, 301, 301, 301])
-  for number in 1..=16 { saved.announce_number(number) }
+  for number in 1..=16 { saved.announce_shape(number, four_runs) }
 
   expect subscription.catch_up(saved) is [:expired(tally)] and tally.forecast == ForecastId(0)
   expect subscription.undecided.size == 16

@@ -1,0 +1,210 @@
+// A slow model of the broker, and random stories to compare the real one with it. It's written from
+// README.md, and shares no code with the broker.
+import random
+
+const stations: List<Text> = ["delfzijl", "hoek", "hoek-2"]
+
+// Forecasts and subscribers are numbered from 0, in the order in which they appear.
+pub data Shape { runs: Int, step: Int, points: Int, stations: List<Text> }
+pub data Delivery { forecast: Int, station: Text, run: Int, levels: List<Int> }
+pub data Ask { station: Text, height: Int, minutes: Int, fifths: Int }
+
+pub type Step = announce(Shape) | deliver(Delivery) | subscribe(Ask) | look(subscriber: Int)
+
+// What a subscriber is told about one forecast.
+pub type Kind = yes | no | uncovered | expired | pending
+pub data Counts { exceeding: Int, not_exceeding: Int, pending: Int, needed: Int }
+pub data Report { forecast: Int, kind: Kind, counts: Counts? }
+
+// `unanswered` says how many runs of each such forecast there were at the subscriber's last look.
+data Listener { ask: Ask, unanswered: Map<Int, Int> }
+
+pub type Model {
+  pub readonly forecasts: List<Shape> = [],
+  saved: List<Delivery> = [],
+  pub readonly subscribers: List<Listener> = [],
+}
+
+pub fn Model.new() -> Model { Model {} }
+
+fn Model.is_live(self, forecast: Int) -> Bool { @forecasts.size - forecast <= 16 }
+
+pub fn Model.announce(edit self, shape: Shape) {
+  for edit subscriber in @subscribers { subscriber.unanswered[@forecasts.size] = 0 }
+  @forecasts.push(shape)
+}
+
+// Returns the publisher's reply.
+pub fn Model.deliver(edit self, sent: Delivery) -> Text {
+  shape = @forecasts.get(sent.forecast) else return "ERR unknown_forecast"
+  if not @is_live(sent.forecast) { return "ERR expired" }
+  if sent.run > shape.runs { return "ERR bad_run" }
+  if not shape.stations.has(sent.station) { return "ERR unknown_station" }
+  if sent.levels.size != shape.points { return "ERR wrong_count" }
+  for earlier in @runs_at(sent.forecast, sent.station) {
+    if earlier.run == sent.run {
+      return if earlier == sent { "OK repeat" } else { "ERR conflict" }
+    }
+  }
+
+  @saved.push(sent)
+  "OK saved"
+}
+
+fn Model.runs_at(self, forecast: Int, station: Str) -> List<Delivery> {
+  @saved.filter(it => it.forecast == forecast and it.station == station)
+}
+
+pub fn Model.subscribe(edit self, ask: Ask) {
+  var unanswered = Map<Int, Int>()
+  for forecast in 0..@forecasts.size {
+    if @is_live(forecast) { unanswered[forecast] = 0 }
+  }
+
+  @subscribers.push(Listener { ask, unanswered })
+}
+
+// Returns the subscriber's new answers, and then the verdicts that are still to come.
+pub fn Model.look(edit self, subscriber: Int) -> List<Report> {
+  ask = @subscribers[subscriber].ask
+  var answers = List<Report>(), pending = List<Report>(), unanswered = Map<Int, Int>()
+  for forecast, seen in @subscribers[subscriber].unanswered {
+    var runs = @runs_at(forecast, ask.station)
+    if not @is_live(forecast) { runs.truncate(seen) }
+    report = @report(ask, forecast, runs)
+    if report.kind is :pending {
+      unanswered[forecast] = runs.size
+      pending.push(report)
+    } else {
+      answers.push(report)
+    }
+  }
+
+  @subscribers[subscriber].unanswered = unanswered
+  answers + pending
+}
+
+fn Model.report(self, ask: Ask, forecast: Int, runs: [Delivery]) -> Report {
+  shape = @forecasts[forecast]
+  if not shape.stations.has(ask.station) {
+    return Report { forecast, kind: :uncovered, counts: none }
+  }
+
+  for size in 0..=runs.size {
+    if endings(ask, shape, runs[..size]).keys() is [kind] {
+      return Report { forecast, kind, counts: counts(ask, shape, runs[..size]) }
+    }
+  }
+
+  kind: Kind = if @is_live(forecast) { :pending } else { :expired }
+  Report { forecast, kind, counts: counts(ask, shape, runs) }
+}
+
+// Returns the verdicts that a forecast could still end with, by trying every way to finish it.
+fn endings(ask: Ask, shape: Shape, runs: [Delivery]) -> Set<Kind> {
+  so_far = counts(ask, shape, runs)
+  can_exceed = exceeds(ask, shape, List.filled(shape.points, ask.height + 1))
+  var verdicts = Set<Kind>()
+  for flooding in 0..=so_far.pending {
+    total = so_far.exceeding + if can_exceed { flooding } else { 0 }
+    verdicts.add(if total * 5 >= ask.fifths * shape.runs { :yes } else { :no })
+  }
+
+  verdicts
+}
+
+fn counts(ask: Ask, shape: Shape, runs: [Delivery]) -> Counts {
+  exceeding = runs.count(run => exceeds(ask, shape, run.levels))
+  var needed = 0
+  while needed * 5 < ask.fifths * shape.runs { needed += 1 }
+  Counts {
+    exceeding,
+    not_exceeding: runs.size - exceeding,
+    pending: shape.runs - runs.size,
+    needed,
+  }
+}
+
+fn exceeds(ask: Ask, shape: Shape, levels: [Int]) -> Bool {
+  for first in 0..levels.size {
+    for last in first..levels.size {
+      is_unbroken = levels[first..last + 1].all(level => level > ask.height)
+      if is_unbroken and (last - first) * shape.step >= ask.minutes { return true }
+    }
+  }
+
+  false
+}
+
+// ## Stories
+
+// Returns the steps for this many random events. Then each subscriber takes a last look.
+pub fn story(seed: u64, events: Int) -> List<Step> {
+  var rng = random.new(seed), steps = List<Step>(), shapes = List<Shape>(), subscribers = 0
+  for _ in 0..events {
+    match rng.below(20) {
+      0..=1 => {
+        // A burst expires the earlier forecasts, or leaves them about to expire.
+        for _ in 0..if rng.below(5) == 0 { 13 + rng.below(5) } else { 1 } {
+          shape = draw_shape(edit rng)
+          shapes.push(shape)
+          steps.push(:announce(shape))
+        }
+      }
+      2..=3 => {
+        subscribers += 1
+        steps.push(:subscribe(draw_ask(edit rng)))
+      }
+      4..=7 => if subscribers > 0 { steps.push(:look(rng.below(subscribers))) }
+      else => if shapes.size > 0 { steps.push(:deliver(draw_delivery(edit rng, shapes))) }
+    }
+  }
+
+  for subscriber in 0..subscribers { steps.push(:look(subscriber)) }
+  steps
+}
+
+fn draw_shape(edit rng: random.Rng) -> Shape {
+  var listed = copy stations
+  rng.shuffle(edit listed)
+  listed.truncate(1 + rng.below(3))
+  Shape {
+    runs: 1 + rng.below(5),
+    step: 5 * (1 + rng.below(3)),
+    points: 1 + rng.below(5),
+    stations: listed,
+  }
+}
+
+fn draw_ask(edit rng: random.Rng) -> Ask {
+  Ask {
+    station: stations[rng.below(3)],
+    height: 299 + rng.below(3),
+    minutes: 5 * min(rng.below(9), rng.below(9)),
+    fifths: 1 + rng.below(5),
+  }
+}
+
+// It's usually for one of the latest forecasts, and usually fits it.
+fn draw_delivery(edit rng: random.Rng, shapes: [Shape]) -> Delivery {
+  ages = [0, 0, 0, 0, 1, 1, 15, 16]
+  forecast = max(shapes.size - 1 - ages[rng.below(ages.size)], 0)
+  shape = shapes[forecast]
+  var sent = Delivery {
+    forecast,
+    station: shape.stations[rng.below(shape.stations.size)],
+    run: 1 + rng.below(shape.runs),
+    levels: List.filled_by(shape.points, _ => 299 + rng.below(4)),
+  }
+
+  match rng.below(30) {
+    0 => sent.forecast = shapes.size
+    1 => sent.station = stations[rng.below(3)]
+    2 => sent.run = shape.runs + 1
+    3 => sent.levels.push(300)
+    4 => sent.levels.truncate(1)
+    else => {}
+  }
+
+  sent
+}
