@@ -3,6 +3,7 @@ import tasks
 import server/scenarios {
   close, connect_to, power_loss, send_sigterm, set_disk_fault, start, wait, write_bytes,
 }
+import ./model { Model, Report, Step }
 
 with scenarios
 
@@ -241,6 +242,87 @@ test "UNSUBSCRIBE ends just that subscription, on just that connection" {
     expect send("ann", "UNSUBSCRIBE dike") == "OK"
     for run in 1..=2 { publish("LEVELS storm {run} hoek {high}") }
     expect receive("ann") == "VERDICT quay storm YES {counts(2, 0, 2)}"
+  })
+}
+
+// ## Against the model
+
+// The model's subscribers take turns between these connections.
+const shared_connections: List<Text> = ["ann", "bo"]
+
+type EventCount = Int where 0 <= it <= 60
+
+fn line_for(slow: Model, subscriber: Int, report: Report) -> Text {
+  about = "s{subscriber} f{report.forecast}"
+  head: Text = match report.kind {
+    :yes => "VERDICT {about} YES"
+    :no => "VERDICT {about} NO"
+    :uncovered => "UNCOVERED {about}"
+    :expired => "EXPIRED {about}"
+    :pending => "PENDING {about}"
+  }
+
+  runs = report.counts else return head
+  shape = slow.forecasts[report.forecast]
+  minutes = (shape.points - 1) * shape.step
+  "{head} exceeding={runs.exceeding} not_exceeding={runs.not_exceeding} pending={runs.pending}"
+    + " needed={runs.needed} from=2027-01-08T06:00:00Z"
+    + " until=2027-01-08T{(6 + minutes / 60).zero_pad(2)}:{(minutes % 60).zero_pad(2)}:00Z"
+}
+
+// Has each of a connection's subscribers look, and returns what the model tells them.
+fn model_lines(edit slow: Model, connection: Int) -> List<Text> {
+  var lines = List<Text>()
+  for subscriber in connection..slow.subscribers.size by 2 {
+    for report in slow.look(subscriber) { lines.push(line_for(slow, subscriber, report)) }
+  }
+
+  lines
+}
+
+// Takes a step in both. Every answer that it makes due has to arrive without being asked for.
+fn take_step(edit slow: Model, step: Step) {
+  var heard: List<Text> = ["", ""], replies: List<List<Text>> = [[], []]
+  match step {
+    :announce(shape) => {
+      publish(
+        "FORECAST f{slow.forecasts.size} {shape.runs} 2027-01-08T06:00:00Z"
+          + " {shape.step} {shape.points} {shape.stations.join(" ")}"
+      )
+      slow.announce(shape)
+    }
+    :deliver(sent) => {
+      levels = sent.levels.map(level => "{level}").join(" ")
+      expect send("unit", "LEVELS f{sent.forecast} {sent.run} {sent.station} {levels}")
+        == slow.deliver(sent)
+    }
+    :subscribe(ask) => {
+      number = slow.subscribers.size
+      line = "SUBSCRIBE s{number} {ask.station} {ask.height} {ask.minutes} {ask.fifths}/5"
+      heard[number % 2] = send(shared_connections[number % 2], line)
+      replies[number % 2] = ["OK"]
+      slow.subscribe(ask)
+    }
+    :look(number) => {
+      heard[number % 2] = send(shared_connections[number % 2], "STATUS")
+      replies[number % 2] = model_lines(edit slow, number % 2) + ["OK"]
+    }
+  }
+
+  for at, name in shared_connections.first_items(slow.subscribers.size) {
+    answers = model_lines(edit slow, at).filter(line => not line.starts_with("PENDING"))
+    expect "{heard[at]}\n{receive(name)}".trim() == (replies[at] + answers).join("\n")
+  }
+}
+
+test "after each step of a story, every client has heard just what the model says" (
+  seed: u64,
+  events: EventCount,
+) {
+  set_time_limit(120s)
+  with_server(() => {
+    var slow = Model()
+    for step in model.story(seed, events) { take_step(edit slow, step) }
   })
 }
 
