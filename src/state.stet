@@ -49,6 +49,30 @@ pub State is saved_state.Stored {
       },
     )
     tx.guard_rule("a series stays as it is until its forecast expires", series_are_fixed)
+
+    series_fit = after.series.all_changes(before.series, (id, _, later) => {
+      series = later else return true
+      after.forecasts.get(id.forecast) is some(forecast)
+        and id.run <= forecast.runs
+        and forecast.stations.has(id.station)
+        and series.levels.size == forecast.points
+    })
+
+    tx.guard_rule("a series fits its forecast", series_fit)
+
+    // A subscription would wait for good at a gap in either numbering.
+    forecasts_have_no_gap = after.forecasts.all_changes(
+      before.forecasts,
+      (id, _, _) => 0 <= Int(id) < after.forecasts.size(),
+    )
+    tx.guard_rule("forecasts are numbered without a gap", forecasts_have_no_gap)
+
+    arrivals_have_no_gap = after.series.all_changes(before.series, (id, _, later) => {
+      series = later else return true
+      series.arrival == 0 or after.has_arrived(id.forecast, id.station, series.arrival - 1)
+    })
+
+    tx.guard_rule("a station's arrivals are numbered without a gap", arrivals_have_no_gap)
   }
 }
 

@@ -3,11 +3,19 @@
 const first_series = SeriesId { forecast: ForecastId(0), station: "hoek", run: 1 }
 
 fn forecast_named(name: Name) -> Forecast {
-  Forecast { name, runs: 2, start: Moment.epoch(), step: 10, points: 1, stations: ["hoek"] }
+  Forecast {
+    name,
+    runs: 2,
+    start: Moment.epoch(),
+    step: 10,
+    points: 1,
+    stations: ["hoek", "hoek-2"],
+  }
 }
 
-// Returns whether the rules allow this edit to a State that has one forecast, with one series.
-fn is_allowed(make_edit: fn(edit State) fails Refusal) -> Bool {
+// Makes this edit to a State that has one forecast, with one series. Returns any rule that it
+// breaks.
+fn broken_by(make_edit: fn(edit State) fails Refusal) -> Text? {
   var before = State.new()
   _ = before.announce(forecast_named("storm"))
   _ = before.add_series("storm", 1, "hoek", [300])
@@ -15,8 +23,10 @@ fn is_allowed(make_edit: fn(edit State) fails Refusal) -> Bool {
   var after = copy before, tx = saved_state.fake_tx("", Moment.epoch())
   make_edit(edit after)
   saved_state.run_rules(before, after, edit tx)
-  tx.broken_rule is none
+  tx.broken_rule.map(rule => "{rule.text()}")
 }
+
+fn is_allowed(make_edit: fn(edit State) fails Refusal) -> Bool { broken_by(make_edit) is none }
 
 test "a forecast can be added, but not changed or removed" {
   expect is_allowed(state => { _ = state.announce(forecast_named("calm")) })
@@ -34,6 +44,45 @@ test "a series can be added, but not changed or removed" {
   })
 
   expect not is_allowed(state => state.series.remove(first_series))
+}
+
+// Saves a series without the checks in `add_series`, and returns any rule that it breaks.
+fn broken_by_series(
+  forecast: Int,
+  station: Station,
+  run: RunNumber,
+  arrival: Size,
+  levels: List<Level>,
+) -> Text? {
+  id = SeriesId { forecast: ForecastId(forecast), station, run }
+  broken_by(state => state.series.insert(id, Series { arrival, levels }))
+}
+
+test broken_by_series {
+  0, "hoek", 2, 1, [300]      => none
+  0, "hoek-2", 2, 0, [300]    => none
+  1, "hoek", 2, 0, [300]      => "a series fits its forecast"
+  0, "hoke", 2, 0, [300]      => "a series fits its forecast"
+  0, "hoek", 3, 1, [300]      => "a series fits its forecast"
+  0, "hoek", 2, 1, []         => "a series fits its forecast"
+  0, "hoek", 2, 1, [300, 300] => "a series fits its forecast"
+  0, "hoek", 2, 2, [300]      => "a station's arrivals are numbered without a gap"
+  0, "hoek-2", 2, 1, [300]    => "a station's arrivals are numbered without a gap"
+}
+
+test "two series at a station can't have the same arrival number" {
+  var state = State.new()
+  _ = state.announce(forecast_named("storm"))
+  _ = state.add_series("storm", 1, "hoek", [300])
+  second = SeriesId { ..first_series, run: 2 }
+  expect state.series.has_conflict(second, Series { arrival: 0, levels: [300] })
+  expect not state.series.has_conflict(second, Series { arrival: 1, levels: [300] })
+}
+
+test "a forecast can only have the next number" {
+  id = ForecastId(each(-1, 2))
+  expect broken_by(state => state.forecasts.insert(id, forecast_named("calm")))
+    == "forecasts are numbered without a gap"
 }
 
 test "a forecast's series are removed when it expires, and no sooner" {
