@@ -40,6 +40,10 @@ pub fn Forecast.end(self) -> Moment { @start + 1m * @step * (@points - 1) }
 pub data SeriesId { forecast: ForecastId, station: Station, run: RunNumber }
 pub SeriesId is Ordered
 
+pub spec fn Forecast.has_place_for(self, id: SeriesId, levels: [Level]) -> Bool {
+  id.run <= @runs and @stations.has(id.station) and levels.size == @points
+}
+
 fn is_name(text: Str) -> Bool {
   1 <= text.size <= 48
     and text.bytes.all(c => c is 'a'..='z' | 'A'..='Z' | '0'..='9' | '-' | '_' | '.' | ':')

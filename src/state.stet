@@ -1,7 +1,7 @@
 // What has been published, and the rules that every change to it has to follow.
 import server/saved_state
 import server/store
-import ./forecast { Forecast, ForecastId, Level, Name, RunNumber, SeriesId, Station }
+import ./forecast { Forecast, ForecastId, Level, Name, RunCount, RunNumber, SeriesId, Station }
 import ./refusal { Refusal }
 
 // Only this many of the latest forecasts keep their runs. An older one has expired, and just its
@@ -73,10 +73,94 @@ pub State is saved_state.Stored {
     })
 
     tx.guard_rule("a station's arrivals are numbered without a gap", arrivals_have_no_gap)
+
+    // Only the tests that break a rule on purpose skip these proofs.
+    if not tx.skips_proof {
+      proved require if before.is_valid() { after.is_valid() and after.continues(before) }
+      proved require if before.is_valid() { forecasts_are_fixed and forecasts_have_no_gap }
+      proved require if before.is_valid() {
+        series_are_fixed and series_fit and arrivals_have_no_gap
+      }
+    }
   }
 }
 
-pub fn State.new() -> State { State {} }
+pub fn State.new() -> State {
+  claim result.is_valid()
+
+  State {}
+}
+
+// ## What claims say about a State
+// These read the rows themselves, where the code goes by the indexes.
+
+pub spec fn State.saved_forecast(self, id: ForecastId) -> Forecast? { @forecasts.row(id) }
+pub spec fn State.saved_series(self, id: SeriesId) -> Series? { @series.row(id) }
+
+pub spec fn State.has_arrival(self, forecast: ForecastId, station: Station, arrival: Int) -> Bool {
+  any id: SeriesId {
+    id.forecast == forecast
+      and id.station == station
+      and @saved_series(id) is some(series)
+      and series.arrival == arrival
+  }
+}
+
+// What subscriptions rely on. A new State has it, and every change keeps it.
+pub spec fn State.is_valid(self) -> Bool {
+  @forecasts_have_no_gap() and @series_fit() and @arrivals_differ() and @arrivals_have_no_gap()
+}
+
+spec fn State.forecasts_have_no_gap(self) -> Bool {
+  every id: ForecastId {
+    (@saved_forecast(id) is not none) == (0 <= Int(id) < @forecasts.size())
+  }
+}
+
+spec fn State.series_fit(self) -> Bool {
+  every id: SeriesId {
+    if @saved_series(id) is some(series) {
+      @saved_forecast(id.forecast) is some(forecast)
+        and not @has_expired(id.forecast)
+        and forecast.has_place_for(id, series.levels)
+    }
+  }
+}
+
+spec fn State.arrivals_differ(self) -> Bool {
+  every a: SeriesId {
+    every b: SeriesId {
+      if a.forecast == b.forecast
+          and a.station == b.station
+          and @saved_series(a) is some(first)
+          and @saved_series(b) is some(second)
+          and first.arrival == second.arrival {
+        a.run == b.run
+      }
+    }
+  }
+}
+
+spec fn State.arrivals_have_no_gap(self) -> Bool {
+  every id: SeriesId {
+    if @saved_series(id) is some(series) {
+      series.arrival == 0 or @has_arrival(id.forecast, id.station, series.arrival - 1)
+    }
+  }
+}
+
+// Whether this still has all that `earlier` had, apart from the series of expired forecasts.
+pub spec fn State.continues(self, earlier: State) -> Bool {
+  @first_live() >= earlier.first_live()
+    and every id: ForecastId {
+      earlier.saved_forecast(id) is none or @saved_forecast(id) == earlier.saved_forecast(id)
+    }
+    and every id: SeriesId {
+      earlier.saved_series(id) is none
+        or @has_expired(id.forecast)
+        or @saved_series(id) == earlier.saved_series(id)
+    }
+}
 
 // ## Reading
 
@@ -92,6 +176,8 @@ pub fn State.first_live(self) -> Size { max(@forecasts.size() - live_forecasts, 
 pub fn State.has_expired(self, id: ForecastId) -> Bool { Int(id) < @first_live() }
 
 pub fn State.has_arrived(self, forecast: ForecastId, station: Station, arrival: Size) -> Bool {
+  claim result == @has_arrival(forecast, station, arrival)
+
   @series.count_by(it => it.arrival, (forecast, station, arrival)) > 0
 }
 
@@ -102,6 +188,14 @@ pub fn State.arrival(
   station: Station,
   arrival: Size,
 ) -> (SeriesId, Series)? {
+  claim (result is not none) == @has_arrival(forecast, station, arrival)
+  claim if result is some((id, series)) {
+    id.forecast == forecast
+      and id.station == station
+      and series.arrival == arrival
+      and @saved_series(id) == series
+  }
+
   @series.find(it => it.arrival, (forecast, station, arrival))
 }
 
@@ -111,6 +205,17 @@ pub fn State.arrival(
 pub type Receipt = saved | repeat
 
 pub fn State.announce(edit self, forecast: Forecast) -> Receipt {
+  claim if (old self).is_valid() { @is_valid() and @continues(old self) }
+
+  // A forecast with a new name is accepted, and one that's accepted is there as it was sent.
+  claim if every id: ForecastId { (old self).saved_forecast(id)?.name != forecast.name } {
+    succeeds
+  }
+
+  claim if succeeds {
+    any id: ForecastId { @saved_forecast(id) == forecast and not @has_expired(id) }
+  }
+
   if @forecasts.find(it => it.name, forecast.name) is some((id, earlier)) {
     if earlier != forecast { fail Refusal.conflict }
     if @has_expired(id) { fail Refusal.expired }
@@ -118,8 +223,30 @@ pub fn State.announce(edit self, forecast: Forecast) -> Receipt {
   }
 
   @forecasts.insert(ForecastId(@forecasts.size()), forecast)
-  _ = @series.remove_range_by(it => it.arrival, :before(ForecastId(@first_live())))
+  @remove_series_of(ForecastId(@first_live() - 1))  // That one has just expired, if any has.
   :saved
+}
+
+fn State.remove_series_of(edit self, forecast: ForecastId) {
+  claim identical(@forecasts, old @forecasts)
+  claim every id: SeriesId {
+    @saved_series(id) == if id.forecast == forecast { none } else { (old self).saved_series(id) }
+  }
+
+  ids = @series.all_by(it => it.arrival).under(forecast).keys()
+  prove every id in ids { id.forecast == forecast }
+  prove every id: SeriesId {
+    if @saved_series(id) is not none and id.forecast == forecast { ids.has(id) }
+  }
+
+  for done, id in ids {
+    invariant every other: SeriesId {
+      @saved_series(other)
+        == if ids[..done].has(other) { none } else { (old self).saved_series(other) }
+    }
+
+    @series.remove(id)
+  }
 }
 
 pub fn State.add_series(
@@ -129,6 +256,27 @@ pub fn State.add_series(
   station: Station,
   levels: List<Level>,
 ) -> Receipt {
+  claim if (old self).is_valid() { @is_valid() and @continues(old self) }
+
+  // A series is accepted just if it fits a live forecast and contradicts nothing. It's then there
+  // as it was sent, and no other series is touched.
+  claim every id: SeriesId {
+    if @saved_forecast(id.forecast) is some(named)
+        and named.name == name
+        and id.station == station
+        and id.run == run {
+      is_new_or_same =
+        (old self).saved_series(id) is none or (old self).saved_series(id)?.levels == levels
+      if named.has_place_for(id, levels) and not @has_expired(id.forecast) and is_new_or_same {
+        succeeds and @saved_series(id)?.levels == levels
+      } else {
+        fails and identical(self, old self)
+      }
+    } else {
+      @saved_series(id) == (old self).saved_series(id)
+    }
+  }
+
   (forecast_id, forecast) = @forecasts.find(it => it.name, name) else fail Refusal.unknown_forecast
   if @has_expired(forecast_id) { fail Refusal.expired }
   if run > forecast.runs { fail Refusal.bad_run }
@@ -141,7 +289,32 @@ pub fn State.add_series(
     return :repeat
   }
 
-  arrival = @series.all_by(it => it.arrival).under((forecast_id, station)).count()
+  arrival = @next_arrival(forecast_id, station, forecast.runs)
   @series.insert(id, Series { arrival, levels })
+  prove every other: SeriesId {
+    every number: Size {
+      if (old self).has_arrival(other.forecast, other.station, number) {
+        @has_arrival(other.forecast, other.station, number)
+      }
+    }
+  }
+
   :saved
+}
+
+// Returns the first unused arrival number. It's a binary search, since a proof can't follow a count
+// of an index's range.
+fn State.next_arrival(self, forecast: ForecastId, station: Station, runs: RunCount) -> Size {
+  claim not @has_arrival(forecast, station, result)
+  claim result == 0 or @has_arrival(forecast, station, result - 1)
+
+  var next: Size = 0, stride: Size = runs
+  while stride > 0 {
+    invariant next == 0 or @has_arrival(forecast, station, next - 1)
+    invariant stride > 0 or not @has_arrival(forecast, station, next)
+
+    if @has_arrived(forecast, station, next + stride - 1) { next += stride } else { stride /= 2 }
+  }
+
+  next
 }
