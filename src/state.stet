@@ -162,6 +162,12 @@ pub spec fn State.continues(self, earlier: State) -> Bool {
     }
 }
 
+pub proof fn continuing_is_transitive(first: State, second: State, third: State) {
+  require second.continues(first), third.continues(second)
+
+  claim third.continues(first)
+}
+
 // ## Reading
 
 pub fn State.has_forecast(self, id: ForecastId) -> Bool { @forecasts.has(id) }

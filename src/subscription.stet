@@ -3,7 +3,7 @@
 // A subscription reads the runs from the saved State, in the order in which they arrived, and stops
 // at the one that decides. So its verdicts and counts don't depend on when it began or how often it
 // looks, and nothing has to be queued for a slow or absent subscriber.
-import ./forecast { ForecastId }
+import ./forecast { ForecastId, Level, SeriesId, Station }
 import ./state { State }
 import ./tally { Question, Tally, Verdict }
 
@@ -24,10 +24,53 @@ spec fn answers_about(answers: [Answer], id: ForecastId) -> Int {
   answers.count(answer => answer.forecast() == id)
 }
 
+// The tally has counted the first runs to arrive in its own forecast and at its own station, each
+// by its saved levels, and has counted nothing else.
+spec fn has_first_runs(tally: Tally, state: State) -> Bool {
+  state.saved_forecast(tally.forecast) is some(announced)
+    and tally.has_shape_of(announced)
+    and announced.stations.has(tally.question.station)
+    and every arrival in 0..tally.counted() {
+      state.has_arrival(tally.forecast, tally.question.station, arrival)
+    }
+    and every id: SeriesId {
+      if tally.is_about(id) {
+        if state.saved_series(id) is some(series) and series.arrival < tally.counted() {
+          tally.outcome_of(id.run) == tally.outcome_for(series.levels)
+        } else {
+          tally.outcome_of(id.run) is :pending
+        }
+      }
+    }
+}
+
+// Whether counting can go on from this tally. An expired forecast has no runs to compare it with.
+spec fn can_resume(tally: Tally, question: Question, state: State) -> Bool {
+  tally.question == question
+    and (has_first_runs(tally, state)
+      or (state.has_expired(tally.forecast) and tally.verdict() is none))
+}
+
+pub spec fn Answer.is_right(self, question: Question, state: State) -> Bool {
+  match self {
+    :verdict(verdict, tally) =>
+      tally.question == question and has_first_runs(tally, state) and tally.verdict() == verdict
+    :uncovered(id) =>
+      state.saved_forecast(id) is some(announced) and not announced.stations.has(question.station)
+    :expired(tally) => state.has_expired(tally.forecast) and tally.verdict() is none
+  }
+}
+
 pub type Subscription {
   pub readonly question: Question,
   pub readonly undecided: List<Tally> = [],
   next_forecast: Size,  // the first that it hasn't seen
+}
+  claim every tally in @undecided { tally.verdict() is none }
+
+// What it has counted so far is part of this State.
+pub spec fn Subscription.follows(self, state: State) -> Bool {
+  state.is_valid() and every tally in @undecided { can_resume(tally, @question, state) }
 }
 
 // How many answers about this forecast are still to come.
@@ -36,6 +79,9 @@ pub spec fn Subscription.owes(self, id: ForecastId) -> Int {
 }
 
 pub fn Subscription.new(question: Question, state: State) -> Subscription {
+  claim result.question == question
+  claim if state.is_valid() { result.follows(state) }
+
   // It owes one answer for each live forecast, and one for each later one.
   claim every id: ForecastId {
     result.owes(id) == if state.has_expired(id) { 0 } else { 1 }
@@ -57,8 +103,20 @@ pub fn Subscription.catch_up(edit self, state: State) -> List<Answer> {
   // **Answered once.** An answer that's owed is given or is still owed, and no other is given.
   claim every id: ForecastId { answers_about(result, id) + @owes(id) == (old self).owes(id) }
 
+  // **Rightly counted.** Each answer is true of what's saved.
+  spec was_following = (old self).follows(state)
+  claim @question == old @question
+  claim if was_following {
+    @follows(state) and every answer in result { answer.is_right(@question, state) }
+  }
+
   var answers = List<Answer>()
   for done, tally in replace(edit @undecided, []) {
+    invariant @question == old @question
+    invariant if was_following {
+      @follows(state) and every answer in answers { answer.is_right(@question, state) }
+    }
+
     invariant @next_forecast == old @next_forecast
     invariant every id: ForecastId {
       answers_about(answers, id) + @undecided.count(it => it.forecast == id)
@@ -69,6 +127,11 @@ pub fn Subscription.catch_up(edit self, state: State) -> List<Answer> {
   }
 
   while state.has_forecast(ForecastId(@next_forecast)) {
+    invariant @question == old @question
+    invariant if was_following {
+      @follows(state) and every answer in answers { answer.is_right(@question, state) }
+    }
+
     invariant every id: ForecastId {
       answers_about(answers, id) + @owes(id) == (old self).owes(id)
     }
@@ -94,11 +157,84 @@ fn Subscription.follow(edit self, state: State, take tally: Tally, edit answers:
       == answers_about(old answers, id) + (old self).owes(id) + Int(id == old tally.forecast)
   }
 
+  spec can_follow = (old self).follows(state) and can_resume(old tally, old @question, state)
+  claim if can_follow { @follows(state) }
+  claim if can_follow and every answer in old answers { answer.is_right(@question, state) } {
+    every answer in answers { answer.is_right(@question, state) }
+  }
+
   loop {
+    invariant if can_follow { can_resume(tally, @question, state) }
+
     if tally.verdict() is some(verdict) { return answers.push(:verdict(verdict, tally)) }
     if state.has_expired(tally.forecast) { return answers.push(:expired(tally)) }
     (id, series) = state.arrival(tally.forecast, @question.station, tally.counted())
       else return @undecided.push(tally)
     tally.count(id, series.levels)
+  }
+}
+
+// Whether a forecast could end with these levels at a station, given the runs that are saved.
+pub spec fn could_end_as(
+  state: State,
+  forecast: ForecastId,
+  station: Station,
+  complete: [List<Level>],
+) -> Bool {
+  state.saved_forecast(forecast) is some(announced)
+    and complete.size == announced.runs
+    and every at, levels in complete {
+      levels.size == announced.points
+        and if state.saved_series(SeriesId { forecast, station, run: at + 1 }) is some(series) {
+          levels == series.levels
+        }
+    }
+}
+
+// **Never wrong.** However the forecast ends, it's a yes just if enough of its runs have a stretch.
+pub proof fn verdict_agrees_with_every_ending(
+  question: Question,
+  state: State,
+  verdict: Verdict,
+  tally: Tally,
+  complete: [List<Level>],
+) {
+  require Answer.verdict(verdict, tally).is_right(question, state)
+  require could_end_as(state, tally.forecast, question.station, complete)
+
+  spec step = state.saved_forecast(tally.forecast)?.step else 0
+  spec exceeding = complete.count(levels => question.threshold.has_stretch(levels, step))
+  claim (verdict is :yes)
+    == (exceeding * question.odds.denominator >= question.odds.numerator * complete.size)
+
+  prove tally.fits(complete)
+}
+
+// A subscription goes on following the State, however many changes it misses.
+pub proof fn follows_later_states(subscription: Subscription, earlier: State, later: State) {
+  require subscription.follows(earlier), later.is_valid(), later.continues(earlier)
+
+  claim subscription.follows(later)
+
+  prove every tally in subscription.undecided {
+    can_resume(tally, subscription.question, later)
+  } by {
+    if not later.has_expired(tally.forecast) { first_runs_stay_first(tally, earlier, later) }
+  }
+}
+
+proof fn first_runs_stay_first(tally: Tally, earlier: State, later: State) {
+  require has_first_runs(tally, earlier), later.is_valid(), later.continues(earlier)
+  require not later.has_expired(tally.forecast)
+
+  claim has_first_runs(tally, later)
+
+  prove every id: SeriesId {
+    if tally.is_about(id)
+        and later.saved_series(id) is some(series)
+        and series.arrival < tally.counted() {
+      earlier.has_arrival(id.forecast, id.station, series.arrival)
+        and earlier.saved_series(id) is not none
+    }
   }
 }

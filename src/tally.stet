@@ -34,15 +34,31 @@ pub type Tally {
   outcomes: List<Outcome>,  // one for each run
 } where 1 <= outcomes.size <= max_runs
 
+pub spec fn Tally.has_shape_of(self, announced: Forecast) -> Bool {
+  @step == announced.step and @points == announced.points and @outcomes.size == announced.runs
+}
+
+pub spec fn Tally.is_about(self, id: SeriesId) -> Bool {
+  id.forecast == @forecast and id.station == @question.station
+}
+
+// How a run has been counted.
+pub spec fn Tally.outcome_of(self, run: Int) -> Outcome { @outcomes.get(run - 1) else :pending }
+
+// How a run with these levels should be counted.
+pub spec fn Tally.outcome_for(self, levels: [Level]) -> Outcome {
+  if @question.threshold.has_stretch(levels, @step) { :exceeding } else { :not_exceeding }
+}
+
 // The verdict of a complete forecast.
-spec fn Tally.final_verdict(self, complete: [List<Level>]) -> Verdict {
+pub spec fn Tally.final_verdict(self, complete: [List<Level>]) -> Verdict {
   exceeding = complete.count(levels => @question.threshold.has_stretch(levels, @step))
   odds = @question.odds
   if exceeding * odds.denominator >= odds.numerator * complete.size { :yes } else { :no }
 }
 
 // Whether the runs that have been counted so far could be part of this complete forecast.
-spec fn Tally.fits(self, complete: [List<Level>]) -> Bool {
+pub spec fn Tally.fits(self, complete: [List<Level>]) -> Bool {
   complete.size == @outcomes.size and every at, levels in complete {
     levels.size == @points
       and (@outcomes[at] is :pending
@@ -50,7 +66,7 @@ spec fn Tally.fits(self, complete: [List<Level>]) -> Bool {
   }
 }
 
-spec fn Tally.unfinished_stay_at(self, level: Int, complete: [List<Level>]) -> Bool {
+pub spec fn Tally.unfinished_stay_at(self, level: Int, complete: [List<Level>]) -> Bool {
   every at, outcome in @outcomes {
     if outcome is :pending and at < complete.size {
       every it in complete[at] { it == level }
@@ -62,6 +78,7 @@ pub fn Tally.new(question: Question, id: ForecastId, of: Forecast) -> Tally {
   claim result.question == question and result.forecast == id
   claim result.step == of.step and result.points == of.points
   claim result.outcomes.size == of.runs and result.runs_that_are(:pending) == of.runs
+  claim result.counted() == 0 and every run: Int { result.outcome_of(run) is :pending }
 
   outcomes = List.filled(of.runs, Outcome.pending)
   Tally { question, forecast: id, step: of.step, points: of.points, outcomes }
@@ -82,6 +99,8 @@ pub fn Tally.count(edit self, id: SeriesId, levels: [Level]) {
   } else {
     @outcomes[at] == (old @outcomes)[at]
   }
+
+  claim @counted() == (old self).counted() + Int((old @outcomes)[at] is :pending)
 
   // So a tally that's given a forecast's own runs, in any order, goes on fitting that forecast.
   claim every complete: [List<Level>] {
