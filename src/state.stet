@@ -168,6 +168,22 @@ pub proof fn continuing_is_transitive(first: State, second: State, third: State)
   claim third.continues(first)
 }
 
+pub proof fn arrived_in_order(
+  state: State,
+  forecast: ForecastId,
+  station: Station,
+  earlier: Int,
+  later: Int,
+) {
+  require state.is_valid(), state.has_arrival(forecast, station, later), 0 <= earlier <= later
+
+  claim state.has_arrival(forecast, station, earlier)
+
+  if earlier < later {
+    arrived_in_order(state, forecast, station, earlier, later - 1)
+  }
+}
+
 // ## Reading
 
 pub fn State.has_forecast(self, id: ForecastId) -> Bool { @forecasts.has(id) }

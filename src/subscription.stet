@@ -3,8 +3,8 @@
 // A subscription reads the runs from the saved State, in the order in which they arrived, and stops
 // at the one that decides. So its verdicts and counts don't depend on when it began or how often it
 // looks, and nothing has to be queued for a slow or absent subscriber.
-import ./forecast { ForecastId, Level, SeriesId, Station }
-import ./state { State }
+import ./forecast { ForecastId, Level, RunNumber, SeriesId, Station, max_level }
+import ./state { State, arrived_in_order, live_forecasts }
 import ./tally { Question, Tally, Verdict }
 
 // A subscription gets exactly one of these for each forecast.
@@ -70,7 +70,28 @@ pub type Subscription {
 
 // What it has counted so far is part of this State.
 pub spec fn Subscription.follows(self, state: State) -> Bool {
-  state.is_valid() and every tally in @undecided { can_resume(tally, @question, state) }
+  state.is_valid()
+    and every tally in @undecided {
+      // It can't expire without an announcement that the subscription hasn't seen.
+      can_resume(tally, @question, state)
+        and Int(tally.forecast) >= max(@next_forecast - live_forecasts, 0)
+    }
+    and @next_forecast <= state.first_live() + live_forecasts
+}
+
+// The forecast is live, and the tally has counted every run that's saved.
+spec fn has_all_runs(tally: Tally, state: State) -> Bool {
+  not state.has_expired(tally.forecast) and every id: SeriesId {
+    if tally.is_about(id) and state.saved_series(id) is some(series) {
+      tally.outcome_of(id.run) == tally.outcome_for(series.levels)
+    }
+  }
+}
+
+// No answer is due: it has seen every forecast, and all the saved runs of the undecided ones.
+pub spec fn Subscription.is_up_to_date(self, state: State) -> Bool {
+  every id: ForecastId { state.saved_forecast(id) is none or Int(id) < @next_forecast }
+    and every tally in @undecided { has_all_runs(tally, state) }
 }
 
 // How many answers about this forecast are still to come.
@@ -92,6 +113,18 @@ pub fn Subscription.new(question: Question, state: State) -> Subscription {
 
 // Whether `catch_up` has anything to do. A forecast only expires when another is announced.
 pub fn Subscription.is_behind(self, state: State) -> Bool {
+  // **Woken when due,** and only when there's something new.
+  claim if @follows(state) { result == not @is_up_to_date(state) } by {
+    prove every tally in @undecided {
+      if not state.has_expired(tally.forecast) {
+        has_all_runs(tally, state)
+          == not state.has_arrival(tally.forecast, @question.station, tally.counted())
+      }
+    } by {
+      next_run_tells_all(tally, state)
+    }
+  }
+
   state.has_forecast(ForecastId(@next_forecast))
     or @undecided.any(
       tally => state.has_arrived(tally.forecast, @question.station, tally.counted())
@@ -110,9 +143,16 @@ pub fn Subscription.catch_up(edit self, state: State) -> List<Answer> {
     @follows(state) and every answer in result { answer.is_right(@question, state) }
   }
 
+  // **Never late.** Every answer that's due is given.
+  claim if was_following { @is_up_to_date(state) }
+
   var answers = List<Answer>()
   for done, tally in replace(edit @undecided, []) {
     invariant @question == old @question
+    invariant if was_following {
+      every it in @undecided { has_all_runs(it, state) }
+    }
+
     invariant if was_following {
       @follows(state) and every answer in answers { answer.is_right(@question, state) }
     }
@@ -128,6 +168,10 @@ pub fn Subscription.catch_up(edit self, state: State) -> List<Answer> {
 
   while state.has_forecast(ForecastId(@next_forecast)) {
     invariant @question == old @question
+    invariant if was_following {
+      every it in @undecided { has_all_runs(it, state) }
+    }
+
     invariant if was_following {
       @follows(state) and every answer in answers { answer.is_right(@question, state) }
     }
@@ -159,6 +203,10 @@ fn Subscription.follow(edit self, state: State, take tally: Tally, edit answers:
 
   spec can_follow = (old self).follows(state) and can_resume(old tally, old @question, state)
   claim if can_follow { @follows(state) }
+  claim if can_follow and every it in old @undecided { has_all_runs(it, state) } {
+    every it in @undecided { has_all_runs(it, state) }
+  }
+
   claim if can_follow and every answer in old answers { answer.is_right(@question, state) } {
     every answer in answers { answer.is_right(@question, state) }
   }
@@ -168,6 +216,10 @@ fn Subscription.follow(edit self, state: State, take tally: Tally, edit answers:
 
     if tally.verdict() is some(verdict) { return answers.push(:verdict(verdict, tally)) }
     if state.has_expired(tally.forecast) { return answers.push(:expired(tally)) }
+    proof {
+      if can_follow { next_run_tells_all(tally, state) }
+    }
+
     (id, series) = state.arrival(tally.forecast, @question.station, tally.counted())
       else return @undecided.push(tally)
     tally.count(id, series.levels)
@@ -191,6 +243,31 @@ pub spec fn could_end_as(
     }
 }
 
+spec fn unsaved_stay_at(
+  level: Int,
+  state: State,
+  forecast: ForecastId,
+  station: Station,
+  complete: [List<Level>],
+) -> Bool {
+  every run: RunNumber {
+    if run <= complete.size and state.saved_series(SeriesId { forecast, station, run }) is none {
+      every it in complete[run - 1] { it == level }
+    }
+  }
+}
+
+spec fn ends_in_yes(
+  question: Question,
+  state: State,
+  forecast: ForecastId,
+  complete: [List<Level>],
+) -> Bool {
+  announced = state.saved_forecast(forecast) else return false
+  exceeding = complete.count(levels => question.threshold.has_stretch(levels, announced.step))
+  exceeding * question.odds.denominator >= question.odds.numerator * complete.size
+}
+
 // **Never wrong.** However the forecast ends, it's a yes just if enough of its runs have a stretch.
 pub proof fn verdict_agrees_with_every_ending(
   question: Question,
@@ -202,12 +279,44 @@ pub proof fn verdict_agrees_with_every_ending(
   require Answer.verdict(verdict, tally).is_right(question, state)
   require could_end_as(state, tally.forecast, question.station, complete)
 
-  spec step = state.saved_forecast(tally.forecast)?.step else 0
-  spec exceeding = complete.count(levels => question.threshold.has_stretch(levels, step))
-  claim (verdict is :yes)
-    == (exceeding * question.odds.denominator >= question.odds.numerator * complete.size)
+  claim (verdict is :yes) == ends_in_yes(question, state, tally.forecast, complete)
 
   prove tally.fits(complete)
+}
+
+// **Never late.** If an up-to-date subscription still owes an answer about a forecast, then its
+// unfinished runs could give a yes by all being as high as can be, and a no by all being as low.
+pub proof fn silence_means_undecided(
+  subscription: Subscription,
+  state: State,
+  id: ForecastId,
+  complete: [List<Level>],
+) {
+  require subscription.follows(state), subscription.is_up_to_date(state), subscription.owes(id) > 0
+  require could_end_as(state, id, subscription.question.station, complete)
+
+  spec question = subscription.question
+  claim not state.has_expired(id)
+  claim state.saved_forecast(id)?.stations.has(question.station) == true
+  claim if unsaved_stay_at(max_level, state, id, question.station, complete) {
+    ends_in_yes(question, state, id, complete)
+  }
+
+  claim if unsaved_stay_at(-max_level, state, id, question.station, complete) {
+    not ends_in_yes(question, state, id, complete)
+  }
+
+  prove any tally in subscription.undecided { tally.forecast == id }
+  if subscription.undecided.first_where(it => it.forecast == id) is some(tally) {
+    prove has_first_runs(tally, state) and has_all_runs(tally, state)
+    prove tally.fits(complete) and tally.verdict() is none
+    prove (tally.final_verdict(complete) is :yes) == ends_in_yes(question, state, id, complete)
+    prove every level: Int {
+      if unsaved_stay_at(level, state, id, question.station, complete) {
+        tally.unfinished_stay_at(level, complete)
+      }
+    }
+  }
 }
 
 // A subscription goes on following the State, however many changes it misses.
@@ -236,5 +345,29 @@ proof fn first_runs_stay_first(tally: Tally, earlier: State, later: State) {
       earlier.has_arrival(id.forecast, id.station, series.arrival)
         and earlier.saved_series(id) is not none
     }
+  }
+}
+
+// With no gap in the arrival numbers, it's enough to look for the next one.
+proof fn next_run_tells_all(tally: Tally, state: State) {
+  require state.is_valid(), has_first_runs(tally, state), not state.has_expired(tally.forecast)
+
+  claim has_all_runs(tally, state)
+    == not state.has_arrival(tally.forecast, tally.question.station, tally.counted())
+
+  prove every id: SeriesId {
+    if tally.is_about(id)
+        and state.saved_series(id) is some(series)
+        and series.arrival >= tally.counted() {
+      state.has_arrival(id.forecast, id.station, tally.counted())
+    }
+  } by {
+    arrived_in_order(
+      state,
+      id.forecast,
+      id.station,
+      tally.counted(),
+      state.saved_series(id)?.arrival else 0,
+    )
   }
 }
