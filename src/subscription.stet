@@ -7,59 +7,13 @@ import ./forecast { ForecastId, Level, RunNumber, SeriesId, Station, max_level }
 import ./state { State, arrived_in_order, live_forecasts }
 import ./tally { Question, Tally, Verdict }
 
+part proofs/endings, proofs/following
+
 // A subscription gets exactly one of these for each forecast.
 pub type Answer =
   | verdict(Verdict, Tally)
   | uncovered(ForecastId)  // The forecast doesn't have the station.
   | expired(Tally)         // The forecast expired before the subscription had seen enough runs.
-
-spec fn Answer.forecast(self) -> ForecastId {
-  match self {
-    :verdict(_, tally) | :expired(tally) => tally.forecast
-    :uncovered(id) => id
-  }
-}
-
-spec fn answers_about(answers: [Answer], id: ForecastId) -> Int {
-  answers.count(answer => answer.forecast() == id)
-}
-
-// The tally has counted the first runs to arrive in its own forecast and at its own station, each
-// by its saved levels, and has counted nothing else.
-spec fn has_first_runs(tally: Tally, state: State) -> Bool {
-  state.saved_forecast(tally.forecast) is some(announced)
-    and tally.has_shape_of(announced)
-    and announced.stations.has(tally.question.station)
-    and every arrival in 0..tally.counted() {
-      state.has_arrival(tally.forecast, tally.question.station, arrival)
-    }
-    and every id: SeriesId {
-      if tally.is_about(id) {
-        if state.saved_series(id) is some(series) and series.arrival < tally.counted() {
-          tally.outcome_of(id.run) == tally.outcome_for(series.levels)
-        } else {
-          tally.outcome_of(id.run) is :pending
-        }
-      }
-    }
-}
-
-// Whether counting can go on from this tally. An expired forecast has no runs to compare it with.
-spec fn can_resume(tally: Tally, question: Question, state: State) -> Bool {
-  tally.question == question
-    and (has_first_runs(tally, state)
-      or (state.has_expired(tally.forecast) and tally.verdict() is none))
-}
-
-pub spec fn Answer.is_right(self, question: Question, state: State) -> Bool {
-  match self {
-    :verdict(verdict, tally) =>
-      tally.question == question and has_first_runs(tally, state) and tally.verdict() == verdict
-    :uncovered(id) =>
-      state.saved_forecast(id) is some(announced) and not announced.stations.has(question.station)
-    :expired(tally) => state.has_expired(tally.forecast) and tally.verdict() is none
-  }
-}
 
 pub type Subscription {
   pub readonly question: Question,
@@ -67,37 +21,6 @@ pub type Subscription {
   next_forecast: Size,  // the first that it hasn't seen
 }
   claim every tally in @undecided { tally.verdict() is none }
-
-// What it has counted so far is part of this State.
-pub spec fn Subscription.follows(self, state: State) -> Bool {
-  state.is_valid()
-    and every tally in @undecided {
-      // It can't expire without an announcement that the subscription hasn't seen.
-      can_resume(tally, @question, state)
-        and Int(tally.forecast) >= max(@next_forecast - live_forecasts, 0)
-    }
-    and @next_forecast <= state.first_live() + live_forecasts
-}
-
-// The forecast is live, and the tally has counted every run that's saved.
-spec fn has_all_runs(tally: Tally, state: State) -> Bool {
-  not state.has_expired(tally.forecast) and every id: SeriesId {
-    if tally.is_about(id) and state.saved_series(id) is some(series) {
-      tally.outcome_of(id.run) == tally.outcome_for(series.levels)
-    }
-  }
-}
-
-// No answer is due: it has seen every forecast, and all the saved runs of the undecided ones.
-pub spec fn Subscription.is_up_to_date(self, state: State) -> Bool {
-  every id: ForecastId { state.saved_forecast(id) is none or Int(id) < @next_forecast }
-    and every tally in @undecided { has_all_runs(tally, state) }
-}
-
-// How many answers about this forecast are still to come.
-pub spec fn Subscription.owes(self, id: ForecastId) -> Int {
-  @undecided.count(tally => tally.forecast == id) + Int(Int(id) >= @next_forecast)
-}
 
 pub fn Subscription.new(question: Question, state: State) -> Subscription {
   claim result.question == question
@@ -226,148 +149,83 @@ fn Subscription.follow(edit self, state: State, take tally: Tally, edit answers:
   }
 }
 
-// Whether a forecast could end with these levels at a station, given the runs that are saved.
-pub spec fn could_end_as(
-  state: State,
-  forecast: ForecastId,
-  station: Station,
-  complete: [List<Level>],
-) -> Bool {
-  state.saved_forecast(forecast) is some(announced)
-    and complete.size == announced.runs
-    and every at, levels in complete {
-      levels.size == announced.points
-        and if state.saved_series(SeriesId { forecast, station, run: at + 1 }) is some(series) {
-          levels == series.levels
+// ## The terms that the claims use
+
+spec fn Answer.forecast(self) -> ForecastId {
+  match self {
+    :verdict(_, tally) | :expired(tally) => tally.forecast
+    :uncovered(id) => id
+  }
+}
+
+spec fn answers_about(answers: [Answer], id: ForecastId) -> Int {
+  answers.count(answer => answer.forecast() == id)
+}
+
+// The tally has counted the first runs to arrive in its own forecast and at its own station, each
+// by its saved levels, and has counted nothing else.
+spec fn has_first_runs(tally: Tally, state: State) -> Bool {
+  state.saved_forecast(tally.forecast) is some(announced)
+    and tally.has_shape_of(announced)
+    and announced.stations.has(tally.question.station)
+    and every arrival in 0..tally.counted() {
+      state.has_arrival(tally.forecast, tally.question.station, arrival)
+    }
+    and every id: SeriesId {
+      if tally.is_about(id) {
+        if state.saved_series(id) is some(series) and series.arrival < tally.counted() {
+          tally.outcome_of(id.run) == tally.outcome_for(series.levels)
+        } else {
+          tally.outcome_of(id.run) is :pending
         }
-    }
-}
-
-spec fn unsaved_stay_at(
-  level: Int,
-  state: State,
-  forecast: ForecastId,
-  station: Station,
-  complete: [List<Level>],
-) -> Bool {
-  every run: RunNumber {
-    if run <= complete.size and state.saved_series(SeriesId { forecast, station, run }) is none {
-      every it in complete[run - 1] { it == level }
-    }
-  }
-}
-
-spec fn ends_in_yes(
-  question: Question,
-  state: State,
-  forecast: ForecastId,
-  complete: [List<Level>],
-) -> Bool {
-  announced = state.saved_forecast(forecast) else return false
-  exceeding = complete.count(levels => question.threshold.has_stretch(levels, announced.step))
-  exceeding * question.odds.denominator >= question.odds.numerator * complete.size
-}
-
-// **Never wrong.** However the forecast ends, it's a yes just if enough of its runs have a stretch.
-pub proof fn verdict_agrees_with_every_ending(
-  question: Question,
-  state: State,
-  verdict: Verdict,
-  tally: Tally,
-  complete: [List<Level>],
-) {
-  require Answer.verdict(verdict, tally).is_right(question, state)
-  require could_end_as(state, tally.forecast, question.station, complete)
-
-  claim (verdict is :yes) == ends_in_yes(question, state, tally.forecast, complete)
-
-  prove tally.fits(complete)
-}
-
-// **Never late.** If an up-to-date subscription still owes an answer about a forecast, then its
-// unfinished runs could give a yes by all being as high as can be, and a no by all being as low.
-pub proof fn silence_means_undecided(
-  subscription: Subscription,
-  state: State,
-  id: ForecastId,
-  complete: [List<Level>],
-) {
-  require subscription.follows(state), subscription.is_up_to_date(state), subscription.owes(id) > 0
-  require could_end_as(state, id, subscription.question.station, complete)
-
-  spec question = subscription.question
-  claim not state.has_expired(id)
-  claim state.saved_forecast(id)?.stations.has(question.station) == true
-  claim if unsaved_stay_at(max_level, state, id, question.station, complete) {
-    ends_in_yes(question, state, id, complete)
-  }
-
-  claim if unsaved_stay_at(-max_level, state, id, question.station, complete) {
-    not ends_in_yes(question, state, id, complete)
-  }
-
-  prove any tally in subscription.undecided { tally.forecast == id }
-  if subscription.undecided.first_where(it => it.forecast == id) is some(tally) {
-    prove has_first_runs(tally, state) and has_all_runs(tally, state)
-    prove tally.fits(complete) and tally.verdict() is none
-    prove (tally.final_verdict(complete) is :yes) == ends_in_yes(question, state, id, complete)
-    prove every level: Int {
-      if unsaved_stay_at(level, state, id, question.station, complete) {
-        tally.unfinished_stay_at(level, complete)
       }
     }
+}
+
+// Whether counting can go on from this tally. An expired forecast has no runs to compare it with.
+spec fn can_resume(tally: Tally, question: Question, state: State) -> Bool {
+  tally.question == question
+    and (has_first_runs(tally, state)
+      or (state.has_expired(tally.forecast) and tally.verdict() is none))
+}
+
+pub spec fn Answer.is_right(self, question: Question, state: State) -> Bool {
+  match self {
+    :verdict(verdict, tally) =>
+      tally.question == question and has_first_runs(tally, state) and tally.verdict() == verdict
+    :uncovered(id) =>
+      state.saved_forecast(id) is some(announced) and not announced.stations.has(question.station)
+    :expired(tally) => state.has_expired(tally.forecast) and tally.verdict() is none
   }
 }
 
-// A subscription goes on following the State, however many changes it misses.
-pub proof fn follows_later_states(subscription: Subscription, earlier: State, later: State) {
-  require subscription.follows(earlier), later.is_valid(), later.continues(earlier)
-
-  claim subscription.follows(later)
-
-  prove every tally in subscription.undecided {
-    can_resume(tally, subscription.question, later)
-  } by {
-    if not later.has_expired(tally.forecast) { first_runs_stay_first(tally, earlier, later) }
-  }
+// What it has counted so far is part of this State.
+pub spec fn Subscription.follows(self, state: State) -> Bool {
+  state.is_valid()
+    and every tally in @undecided {
+      // It can't expire without an announcement that the subscription hasn't seen.
+      can_resume(tally, @question, state)
+        and Int(tally.forecast) >= max(@next_forecast - live_forecasts, 0)
+    }
+    and @next_forecast <= state.first_live() + live_forecasts
 }
 
-proof fn first_runs_stay_first(tally: Tally, earlier: State, later: State) {
-  require has_first_runs(tally, earlier), later.is_valid(), later.continues(earlier)
-  require not later.has_expired(tally.forecast)
-
-  claim has_first_runs(tally, later)
-
-  prove every id: SeriesId {
-    if tally.is_about(id)
-        and later.saved_series(id) is some(series)
-        and series.arrival < tally.counted() {
-      earlier.has_arrival(id.forecast, id.station, series.arrival)
-        and earlier.saved_series(id) is not none
+// The forecast is live, and the tally has counted every run that's saved.
+spec fn has_all_runs(tally: Tally, state: State) -> Bool {
+  not state.has_expired(tally.forecast) and every id: SeriesId {
+    if tally.is_about(id) and state.saved_series(id) is some(series) {
+      tally.outcome_of(id.run) == tally.outcome_for(series.levels)
     }
   }
 }
 
-// With no gap in the arrival numbers, it's enough to look for the next one.
-proof fn next_run_tells_all(tally: Tally, state: State) {
-  require state.is_valid(), has_first_runs(tally, state), not state.has_expired(tally.forecast)
+// No answer is due: it has seen every forecast, and all the saved runs of the undecided ones.
+pub spec fn Subscription.is_up_to_date(self, state: State) -> Bool {
+  every id: ForecastId { state.saved_forecast(id) is none or Int(id) < @next_forecast }
+    and every tally in @undecided { has_all_runs(tally, state) }
+}
 
-  claim has_all_runs(tally, state)
-    == not state.has_arrival(tally.forecast, tally.question.station, tally.counted())
-
-  prove every id: SeriesId {
-    if tally.is_about(id)
-        and state.saved_series(id) is some(series)
-        and series.arrival >= tally.counted() {
-      state.has_arrival(id.forecast, id.station, tally.counted())
-    }
-  } by {
-    arrived_in_order(
-      state,
-      id.forecast,
-      id.station,
-      tally.counted(),
-      state.saved_series(id)?.arrival else 0,
-    )
-  }
+// How many answers about this forecast are still to come.
+pub spec fn Subscription.owes(self, id: ForecastId) -> Int {
+  @undecided.count(tally => tally.forecast == id) + Int(Int(id) >= @next_forecast)
 }

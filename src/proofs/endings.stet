@@ -1,0 +1,96 @@
+// What a subscription's claims mean for a subscriber, in terms of the saved runs and the complete
+// forecast alone. `complete` has each run's levels at the subscriber's station.
+part of subscription
+
+// Whether a forecast could end with these levels at a station, given the runs that are saved.
+pub spec fn could_end_as(
+  state: State,
+  forecast: ForecastId,
+  station: Station,
+  complete: [List<Level>],
+) -> Bool {
+  state.saved_forecast(forecast) is some(announced)
+    and complete.size == announced.runs
+    and every at, levels in complete {
+      levels.size == announced.points
+        and if state.saved_series(SeriesId { forecast, station, run: at + 1 }) is some(series) {
+          levels == series.levels
+        }
+    }
+}
+
+spec fn unsaved_stay_at(
+  level: Int,
+  state: State,
+  forecast: ForecastId,
+  station: Station,
+  complete: [List<Level>],
+) -> Bool {
+  every run: RunNumber {
+    if run <= complete.size and state.saved_series(SeriesId { forecast, station, run }) is none {
+      every it in complete[run - 1] { it == level }
+    }
+  }
+}
+
+spec fn ends_in_yes(
+  question: Question,
+  state: State,
+  forecast: ForecastId,
+  complete: [List<Level>],
+) -> Bool {
+  announced = state.saved_forecast(forecast) else return false
+  exceeding = complete.count(levels => question.threshold.has_stretch(levels, announced.step))
+  exceeding * question.odds.denominator >= question.odds.numerator * complete.size
+}
+
+// **Never wrong.** However the forecast ends, it's a yes just if enough of its runs have a stretch.
+pub proof fn verdict_agrees_with_every_ending(
+  question: Question,
+  state: State,
+  verdict: Verdict,
+  tally: Tally,
+  complete: [List<Level>],
+) {
+  require Answer.verdict(verdict, tally).is_right(question, state)
+  require could_end_as(state, tally.forecast, question.station, complete)
+
+  claim (verdict is :yes) == ends_in_yes(question, state, tally.forecast, complete)
+
+  prove tally.fits(complete)
+}
+
+// **Never late.** If an up-to-date subscription still owes an answer about a forecast, then its
+// unfinished runs could give a yes by all being as high as can be, and a no by all being as low.
+pub proof fn silence_means_undecided(
+  subscription: Subscription,
+  state: State,
+  id: ForecastId,
+  complete: [List<Level>],
+) {
+  require subscription.follows(state), subscription.is_up_to_date(state), subscription.owes(id) > 0
+  require could_end_as(state, id, subscription.question.station, complete)
+
+  spec question = subscription.question
+  claim not state.has_expired(id)
+  claim state.saved_forecast(id)?.stations.has(question.station) == true
+  claim if unsaved_stay_at(max_level, state, id, question.station, complete) {
+    ends_in_yes(question, state, id, complete)
+  }
+
+  claim if unsaved_stay_at(-max_level, state, id, question.station, complete) {
+    not ends_in_yes(question, state, id, complete)
+  }
+
+  prove any tally in subscription.undecided { tally.forecast == id }
+  if subscription.undecided.first_where(it => it.forecast == id) is some(tally) {
+    prove has_first_runs(tally, state) and has_all_runs(tally, state)
+    prove tally.fits(complete) and tally.verdict() is none
+    prove (tally.final_verdict(complete) is :yes) == ends_in_yes(question, state, id, complete)
+    prove every level: Int {
+      if unsaved_stay_at(level, state, id, question.station, complete) {
+        tally.unfinished_stay_at(level, complete)
+      }
+    }
+  }
+}
