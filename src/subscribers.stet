@@ -24,7 +24,22 @@ pub const options: listener.Options = listener.Options {
 
 type Subscriber { subscriptions: Map<Name, Subscription> = Map() }
 
+spec fn Subscriber.follows(self, state: State) -> Bool {
+  every _, subscription in @subscriptions { subscription.follows(state) }
+}
+
+spec fn Subscriber.is_up_to_date(self, state: State) -> Bool {
+  every _, subscription in @subscriptions { subscription.is_up_to_date(state) }
+}
+
 pub fn handle_connection(edit connection: listener.Connection) {
+  // It never waits without having sent its latest answers.
+  claim before listener.Connection.read_line_or(_, _, _, _) {
+    last Subscriber.catch_up returned lines
+      and last listener.Connection.send(_, sent) returned _
+      and sent == lines.bytes
+  }
+
   var subscriber = Subscriber {}
   loop {
     connection.send(subscriber.catch_up(database.state()))
@@ -52,11 +67,18 @@ pub fn handle_connection(edit connection: listener.Connection) {
 }
 
 fn Subscriber.is_behind(self, state: State) -> Bool {
+  // A connection is woken if any one of its subscriptions is due an answer.
+  claim if @follows(state) { result == not @is_up_to_date(state) }
+
   @subscriptions.any((_, subscription) => subscription.is_behind(state))
 }
 
 // Returns a line for each new answer.
 fn Subscriber.catch_up(edit self, state: State) -> Text {
+  // No subscription is skipped or dropped.
+  claim if (old self).follows(state) { @follows(state) and @is_up_to_date(state) }
+  claim every name: Name { @subscriptions.has(name) == (old @subscriptions).has(name) }
+
   var lines = ""
   for name, edit subscription in @subscriptions {
     for answer in subscription.catch_up(state) { lines.add(replies.answer(state, name, answer)) }

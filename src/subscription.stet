@@ -143,8 +143,17 @@ fn Subscription.follow(edit self, state: State, take tally: Tally, edit answers:
       if can_follow { next_run_tells_all(tally, state) }
     }
 
-    (id, series) = state.arrival(tally.forecast, @question.station, tally.counted())
+    (id, series) = state.arrival(tally.forecast, tally.question.station, tally.counted())
       else return @undecided.push(tally)
+
+    // The series fits, so `count` won't refuse it, and it's a new run, so this loop moves on.
+    prove if can_follow {
+      state.saved_forecast(tally.forecast) is some(announced)
+        and tally.has_shape_of(announced)
+        and announced.has_place_for(id, series.levels)
+        and tally.outcome_of(id.run) is :pending
+    }
+
     tally.count(id, series.levels)
   }
 }

@@ -88,6 +88,7 @@ pub fn Tally.count(edit self, id: SeriesId, levels: [Level]) {
   // **Never mixed.** Only this forecast's runs, at this station, can be counted.
   require id.forecast == @forecast and id.station == @question.station
   require id.run <= @outcomes.size and levels.size == @points
+  proved require @is_about(id)
 
   // **Counted once.** A run's first series settles its outcome, and nothing else changes.
   spec at = id.run - 1
