@@ -14,6 +14,10 @@ import ./replies
 import ./state { database }
 import ./subscribers
 
+// The only way to save anything is through a publisher's connection, which has to sign in.
+claim never uses saved_state.Database.change except [publishers.publish]
+claim never uses publishers.publish except [publishers.handle_connection]
+
 data Options is cli.Cli {
   publishers: net.Address,   // where the forecasting unit connects
   subscribers: net.Address,  // where harbor and dike managers connect

@@ -4,6 +4,7 @@ import server/auth_throttle
 import server/config
 import server/listener
 import server/rules
+import server/saved_state
 import ./protocol
 import ./refusal { Refusal }
 import ./replies
@@ -39,6 +40,8 @@ pub fn handle_connection(edit connection: listener.Connection, tokens: config.To
 }
 
 fn sign_in(edit connection: listener.Connection, tokens: config.Tokens) -> Bool {
+  claim if succeeds and result { auth_throttle.verify_token_text returned :valid(_) }
+
   connection.mark_idle()
   line = connection.read_line(max_auth_size)
   token = protocol.parse_token(line) else return false
@@ -46,6 +49,9 @@ fn sign_in(edit connection: listener.Connection, tokens: config.Tokens) -> Bool 
 }
 
 fn publish(line: [u8]) -> Receipt {
+  // There's no receipt until the store has synced the change.
+  claim if succeeds { saved_state.Database.change returned _ }
+
   publication = protocol.parse_publication(line)
   database.change(rules.no_caller(), (state, tx) => match publication {
     :forecast(forecast) => {

@@ -2,6 +2,7 @@
 // disk, so no crash can take back a verdict.
 import server/listener
 import server/rate
+import server/saved_state
 import ./forecast { Name }
 import ./protocol
 import ./refusal { Refusal }
@@ -33,6 +34,8 @@ spec fn Subscriber.is_up_to_date(self, state: State) -> Bool {
 }
 
 pub fn handle_connection(edit connection: listener.Connection) {
+  claim never uses saved_state.Store except [saved_state.Database.state, saved_state.Database.watch]
+
   // It never waits without having sent its latest answers.
   claim before listener.Connection.read_line_or(_, _, _, _) {
     last Subscriber.catch_up returned lines
