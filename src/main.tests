@@ -221,6 +221,22 @@ test "a connection has up to 100 subscriptions, each with its own name" {
   })
 }
 
+test "a connection that's waiting for as many verdicts as it can is woken for any one" {
+  with_server(() => {
+    stations = List.filled_by(100, i => "s{i}")
+    requests = stations.map(it => "SUBSCRIBE {it} {it} 300 20 50%")
+    expect send("ann", requests.join("\n")).count("OK") == 100
+    for number in 0..16 {
+      publish("{storm.replace("storm", "f{number}")} {stations.join(" ")}")
+    }
+
+    for (name, station) in [("f15", "s99"), ("f0", "s0"), ("f7", "s50")] {
+      for run in 1..=2 { publish("LEVELS {name} {run} {station} {high}") }
+      expect receive("ann") == "VERDICT {station} {name} YES {counts(2, 0, 2)}"
+    }
+  })
+}
+
 test "STATUS shows the counts so far, until there's a verdict" {
   with_server(() => {
     expect send("ann", dike) == "OK"
@@ -369,6 +385,26 @@ test "whatever fails, a run that was confirmed or counted is kept, and a retry c
 
     close("ann")
     expect send("ann", dike) == "OK\n{verdict}"
+  })
+}
+
+test "whatever fails while a forecast expires, the live ones keep their runs" {
+  set_time_limit(120s)
+  with_server(() => {
+    for number in 0..16 { publish(storm.replace("storm", "f{number}")) }
+    for name in ["f0", "f1"] { publish("LEVELS {name} 1 hoek {high}") }
+    reply = simulate(() => send("unit", storm))
+
+    power_loss()
+    start([])
+    sign_in("unit")
+    oldest = send("unit", "LEVELS f0 1 hoek {high}")
+    retry = send("unit", storm)
+    expect (oldest == "ERR expired" and retry == "OK repeat")
+      or (oldest == "OK repeat" and retry == "OK saved" and reply != "OK saved")
+
+    publish("LEVELS f1 2 hoek {high}")
+    expect send("ann", dike) == "OK\nVERDICT dike f1 YES {counts(2, 0, 2)}"
   })
 }
 
