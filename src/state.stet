@@ -332,6 +332,7 @@ fn State.next_arrival(self, forecast: ForecastId, station: Station, runs: RunCou
 
   var next: Size = 0, stride: Size = runs
   while stride > 0 {
+    // It only moves past a number that is taken, and only stops at one that is free.
     invariant next == 0 or @has_arrival(forecast, station, next - 1)
     invariant stride > 0 or not @has_arrival(forecast, station, next)
 

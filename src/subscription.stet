@@ -71,7 +71,6 @@ pub fn Subscription.catch_up(edit self, state: State) -> List<Answer> {
 
   var answers = List<Answer>()
   for done, tally in replace(edit @undecided, []) {
-    invariant @question == old @question
     invariant if was_following {
       every it in @undecided { has_all_runs(it, state) }
     }
@@ -80,7 +79,6 @@ pub fn Subscription.catch_up(edit self, state: State) -> List<Answer> {
       @follows(state) and every answer in answers { answer.is_right(@question, state) }
     }
 
-    invariant @next_forecast == old @next_forecast
     invariant every id: ForecastId {
       answers_about(answers, id) + @undecided.count(it => it.forecast == id)
         == (old @undecided)[..done].count(it => it.forecast == id)
@@ -90,17 +88,12 @@ pub fn Subscription.catch_up(edit self, state: State) -> List<Answer> {
   }
 
   while state.has_forecast(ForecastId(@next_forecast)) {
-    invariant @question == old @question
     invariant if was_following {
       every it in @undecided { has_all_runs(it, state) }
     }
 
     invariant if was_following {
       @follows(state) and every answer in answers { answer.is_right(@question, state) }
-    }
-
-    invariant every id: ForecastId {
-      answers_about(answers, id) + @owes(id) == (old self).owes(id)
     }
 
     id = ForecastId(@next_forecast)

@@ -82,7 +82,6 @@ pub proof fn silence_means_undecided(
     not ends_in_yes(question, state, id, complete)
   }
 
-  prove any tally in subscription.undecided { tally.forecast == id }
   if subscription.undecided.first_where(it => it.forecast == id) is some(tally) {
     prove has_first_runs(tally, state) and has_all_runs(tally, state)
     prove tally.fits(complete) and tally.verdict() is none
