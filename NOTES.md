@@ -25,6 +25,8 @@ SPEC.md leaves these open. Each says what the program does for now.
 6. A run that the broker has confirmed, or has counted in a verdict, is never lost or changed by a
    crash.
 7. Only the forecasting unit can publish.
+8. Every saved series fits its forecast, and forecasts and each station's arrivals are numbered with
+   no gap. Subscriptions rely on both, and would wait at a gap without saying so.
 
 ## Other rules
 - Names are case-sensitive, and so are commands.

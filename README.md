@@ -79,20 +79,51 @@ again with the same counts, including any that you missed.
 - A subscriber's address may send 5,000 commands at once, and then 100 a second.
 
 ## What's proved, checked and tested
-**Proved,** for all levels, heights, durations and odds:
+**Proved of a tally,** for all levels, heights, durations and odds:
 - A run counts as exceeding exactly when it has an unbroken stretch above the height that lasts for
   the duration.
-- A verdict is the one that the complete forecast gives, whatever the unfinished runs turn out to be.
-- A tally has no verdict only while the unfinished runs could still give both YES and NO.
 - Counting a run settles that run alone, and counting it again changes nothing.
-- A publisher's connection saves nothing until its sign-in has succeeded. That only a right token
-  signs in is tested.
+- It's never given a run from another forecast or station.
 
-**Checked at run time:**
-- A tally refuses a run from another forecast or station.
-- No change is saved that alters a forecast or a run, or removes a live one.
+**Proved of the saved data,** for every change, starting from an empty store:
+- Each series fits a live forecast, by its run number, its station and its count of readings.
+- Forecasts, and the arrivals at each of their stations, are numbered with no gap or repeat.
+- No change alters or removes a forecast, or a live forecast's run.
+- A forecast with a new name is accepted. So is a series that fits a live forecast and contradicts
+  nothing. Each goes to the store as it was parsed, though a full disk can still fail the save.
 
-**Only tested:** everything around the tally. That's parsing, giving it each saved run, sending its
-verdict promptly and once with the right counts, expiry, and surviving crashes, power failures and
-full disks. The tests compare subscriptions with a slow model, run the whole server under simulated
-faults and races, and drive the built program with the largest forecasts.
+**Proved of a subscription,** whenever it begins and however seldom it looks at that data:
+- It owes one answer for each forecast that's live when it begins, and for each later one. None is
+  dropped or given twice.
+- A verdict is the one that the complete forecast gives, whatever the unfinished runs turn out to be.
+- After a look, each undecided tally has counted every saved run of its own forecast and station,
+  and no other. An announced forecast is only left unanswered if it's live, and its unfinished runs
+  could still give both YES and NO.
+- UNCOVERED is only given if the forecast lacks the station, and EXPIRED only if it has expired.
+- A connection's look covers all of its subscriptions. Its test for waking is true exactly when one
+  of them has a forecast that it hasn't seen, or an undecided one with a run that it hasn't counted.
+
+**Proved of the connections:**
+- Only a publisher's connection calls the store's `change`, and only once the library has accepted a
+  token from it. A subscriber's can only read.
+- Publishing a line only succeeds if the store has confirmed its change.
+- A subscriber's connection sends the lines from its latest look before it waits for more.
+
+**Where the proofs stop:**
+- They take the libraries' word: that the store's tables and indexes work, that each look gets the
+  same state as the last or a later one, and that a restart gives back what was saved.
+- They don't follow a connection's loop from one look to the next. That it keeps its subscriptions,
+  and that the store really wakes it when its test becomes true, is only tested.
+- They cover the calls that return, and don't rule out a panic or an endless loop.
+- They use the code's own idea of which forecasts are live. That it's the latest 16 is only tested.
+
+**Checked at run time too:** a change isn't saved if it adds a series that doesn't fit, skips or
+repeats a number, alters a forecast or a run, or removes a live one. The rows that are already in a
+data folder aren't checked against these rules at startup.
+
+**Only tested:** parsing, that only a right token signs in, turning answers into lines with the right
+names and counts, that a verdict's counts are those at the deciding run, the limits, and surviving
+crashes, power failures and full disks. The tests compare both the subscriptions and the whole server
+with a slow model, on random stories with unlike forecasts, late subscribers, missing stations and
+expiry. They also run the server under simulated faults and races, and drive the built program with
+the largest forecasts.
