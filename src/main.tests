@@ -366,6 +366,29 @@ test "while runs race with each other and with subscribers, everyone hears one a
   })
 }
 
+test "a deciding run that races with its forecast's expiry gives a verdict if it's confirmed" {
+  set_time_limit(120s)
+  with_server(() => {
+    sign_in("scheduler")
+    expect send("ann", dike) == "OK"
+    for number in 0..16 { publish(storm.replace("storm", "f{number}")) }
+    publish("LEVELS f0 1 hoek {high}")
+    (reply, _) = simulate(
+      only: [],
+      () => tasks.all(
+        () => send("unit", "LEVELS f0 2 hoek {high}"),
+        () => send("scheduler", storm),
+      ),
+    )
+
+    if reply == "OK saved" {
+      expect receive("ann") == "VERDICT dike f0 YES {counts(2, 0, 2)}"
+    } else {
+      expect reply == "ERR expired" and receive("ann") == "EXPIRED dike f0 {counts(1, 0, 3)}"
+    }
+  })
+}
+
 // This runs many times, with a crash, a power loss or a bad disk at each step in turn.
 test "whatever fails, a run that was confirmed or counted is kept, and a retry counts once" {
   with_server(() => {
