@@ -93,3 +93,22 @@ pub proof fn silence_means_undecided(
     }
   }
 }
+
+// **Never lost.** EXPIRED means that the forecast's runs didn't decide. It has counted every run
+// that was ever saved, unless the subscription only looked after four more forecasts had expired.
+pub proof fn expiry_hides_no_verdict(
+  question: Question,
+  earlier: State,
+  state: State,
+  tally: Tally,
+  run: RunNumber,
+) {
+  require Answer.expired(tally).is_right(question, state), state.continues(earlier)
+  require not state.has_expired(ForecastId(Int(tally.forecast) + 4))
+
+  spec id = SeriesId { forecast: tally.forecast, station: question.station, run }
+  claim tally.question == question and tally.verdict() is none
+  claim if earlier.saved_series(id) is some(series) {
+    tally.outcome_of(run) == tally.outcome_for(series.levels)
+  }
+}
