@@ -14,6 +14,9 @@ SPEC.md leaves these open. Each says what the program does for now.
 - **Can a run be corrected?** No, since a verdict may rest on it. Publish a new forecast.
 - **Does a new forecast replace the last?** No. Each gets its own verdict, and stays live until there
   are 16 newer ones. Its age doesn't matter, so a new subscriber may hear about a surge that's over.
+- **How far behind may a subscriber fall?** A forecast's runs are removed once there are 20 newer
+  ones. A connection that's held up from before the deciding run until then, which is at least five
+  announcements, gets EXPIRED in place of its verdict. Keeping runs longer takes more memory.
 - **Who may subscribe?** Anyone who can reach the port.
 
 ## Rules that must always hold
@@ -33,7 +36,6 @@ SPEC.md leaves these open. Each says what the program does for now.
 - A forecast's stations may be listed in any order, and it's still the same forecast.
 - A name is never used for a second forecast, even after the first has expired. So announcements are
   kept for good, though their runs aren't.
-- A subscriber who stops reading for a minute while lines are waiting is disconnected. One who's 16
-  forecasts behind gets EXPIRED, even if that forecast's runs did arrive.
+- A subscriber who stops reading for a minute while lines are waiting is disconnected.
 - When memory or the disk is short, LEVELS gets `ERR try_again`. FORECAST may still work, since it's
   what frees an old forecast's room.

@@ -73,7 +73,8 @@ again with the same counts, including any that you missed.
 - A level is from -2,000 to 2,000, and a height is below 2,000. A step is at most a day, and a
   duration 366 days.
 - A forecast has up to 500 runs, 5,000 points and 1,000 stations, and in all 20,000 LEVELS lines and
-  20 million readings. Sixteen of the largest take about 700 MB of memory.
+  20 million readings. The latest 20 keep their runs, and 20 of the largest take about 900 MB of
+  memory.
 - A line has up to 64 KB from a publisher, and 256 bytes from a subscriber.
 - A connection has up to 100 subscriptions. With none, it's closed after a minute's silence.
 - A subscriber's address may send 5,000 commands at once, and then 100 a second.
@@ -86,9 +87,11 @@ again with the same counts, including any that you missed.
 - It's never given a run from another forecast or station.
 
 **Proved of the saved data,** for every change, starting from an empty store:
-- Each series fits a live forecast, by its run number, its station and its count of readings.
+- Each series fits its forecast, by its run number, its station and its count of readings, and was
+  added while that was live.
 - Forecasts, and the arrivals at each of their stations, are numbered with no gap or repeat.
-- No change alters or removes a forecast, or a live forecast's run.
+- No change alters or removes a forecast, or a run of one that's live or among the last four to
+  expire.
 - A forecast with a new name is accepted. So is a series that fits a live forecast and contradicts
   nothing. Each goes to the store as it was parsed, though a full disk can still fail the save.
 
@@ -100,6 +103,8 @@ again with the same counts, including any that you missed.
   and no other. An announced forecast is only left unanswered if it's live, and its unfinished runs
   could still give both YES and NO.
 - UNCOVERED is only given if the forecast lacks the station, and EXPIRED only if it has expired.
+- EXPIRED has counted every run that was ever saved, and they don't decide. That doesn't cover a
+  subscription that first looks again after four more forecasts have expired.
 - A connection's look covers all of its subscriptions. Its test for waking is true exactly when one
   of them has a forecast that it hasn't seen, or an undecided one with a run that it hasn't counted.
 

@@ -414,6 +414,9 @@ test "whatever fails, a run that was confirmed or counted is kept, and a retry c
 test "whatever fails while a forecast expires, the live ones keep their runs" {
   set_time_limit(120s)
   with_server(() => {
+    // The same announcement removes the run of old0.
+    for number in 0..4 { publish(storm.replace("storm", "old{number}")) }
+    publish("LEVELS old0 1 hoek {high}")
     for number in 0..16 { publish(storm.replace("storm", "f{number}")) }
     for name in ["f0", "f1"] { publish("LEVELS {name} 1 hoek {high}") }
     reply = simulate(() => send("unit", storm))

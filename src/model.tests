@@ -28,6 +28,7 @@ pub type Model {
 pub fn Model.new() -> Model { Model {} }
 
 fn Model.is_live(self, forecast: Int) -> Bool { @forecasts.size - forecast <= 16 }
+fn Model.keeps_runs_of(self, forecast: Int) -> Bool { @forecasts.size - forecast <= 20 }
 
 pub fn Model.announce(edit self, shape: Shape) {
   for edit subscriber in @subscribers { subscriber.unanswered[@forecasts.size] = 0 }
@@ -70,7 +71,7 @@ pub fn Model.look(edit self, subscriber: Int) -> List<Report> {
   var answers = List<Report>(), pending = List<Report>(), unanswered = Map<Int, Int>()
   for forecast, seen in @subscribers[subscriber].unanswered {
     var runs = @runs_at(forecast, ask.station)
-    if not @is_live(forecast) { runs.truncate(seen) }
+    if not @keeps_runs_of(forecast) { runs.truncate(seen) }
     report = @report(ask, forecast, runs)
     if report.kind is :pending {
       unanswered[forecast] = runs.size
@@ -144,8 +145,8 @@ pub fn story(seed: u64, events: Int) -> List<Step> {
   for _ in 0..events {
     match rng.below(20) {
       0..=1 => {
-        // A burst expires the earlier forecasts, or leaves them about to expire.
-        for _ in 0..if rng.below(5) == 0 { 13 + rng.below(5) } else { 1 } {
+        // A burst leaves the earlier forecasts about to expire, expired or without their runs.
+        for _ in 0..if rng.below(5) == 0 { 13 + rng.below(9) } else { 1 } {
           shape = draw_shape(edit rng)
           shapes.push(shape)
           steps.push(:announce(shape))

@@ -4,9 +4,13 @@ import server/store
 import ./forecast { Forecast, ForecastId, Level, Name, RunCount, RunNumber, SeriesId, Station }
 import ./refusal { Refusal }
 
-// Only this many of the latest forecasts keep their runs. An older one has expired, and just its
-// announcement stays, so that its name can never come to mean another forecast.
+// Only this many of the latest forecasts take runs and new subscriptions. An older one has expired.
 pub const live_forecasts = 16
+
+// Runs are kept a little longer, for subscriptions that haven't looked since the last one arrived.
+// Then the forecast is cleared, and just its announcement stays, so that its name can never come to
+// mean another forecast.
+const kept_forecasts = live_forecasts + 4
 
 data ForecastIndexes { name: store.Index<Name> }
 
@@ -42,13 +46,16 @@ pub State is saved_state.Stored {
 
     series_are_fixed = after.series.all_changes(
       before.series,
-      (id, earlier, later) => if after.has_expired(id.forecast) {
+      (id, earlier, later) => if after.is_cleared(id.forecast) {
         later is none
       } else {
-        earlier is none
+        earlier is none and not after.has_expired(id.forecast)
       },
     )
-    tx.guard_rule("a series stays as it is until its forecast expires", series_are_fixed)
+    tx.guard_rule(
+      "a series joins a live forecast, and stays until that's cleared",
+      series_are_fixed,
+    )
 
     series_fit = after.series.all_changes(before.series, (id, _, later) => {
       series = later else return true
@@ -121,7 +128,7 @@ spec fn State.series_fit(self) -> Bool {
   every id: SeriesId {
     if @saved_series(id) is some(series) {
       @saved_forecast(id.forecast) is some(forecast)
-        and not @has_expired(id.forecast)
+        and not @is_cleared(id.forecast)
         and forecast.has_place_for(id, series.levels)
     }
   }
@@ -149,15 +156,15 @@ spec fn State.arrivals_have_no_gap(self) -> Bool {
   }
 }
 
-// Whether this still has all that `earlier` had, apart from the series of expired forecasts.
+// Whether this still has all that `earlier` had, apart from the series of cleared forecasts.
 pub spec fn State.continues(self, earlier: State) -> Bool {
-  @first_live() >= earlier.first_live()
+  @forecasts.size() >= earlier.forecasts.size()
     and every id: ForecastId {
       earlier.saved_forecast(id) is none or @saved_forecast(id) == earlier.saved_forecast(id)
     }
     and every id: SeriesId {
       earlier.saved_series(id) is none
-        or @has_expired(id.forecast)
+        or @is_cleared(id.forecast)
         or @saved_series(id) == earlier.saved_series(id)
     }
 }
@@ -196,6 +203,11 @@ pub fn State.forecast(self, id: ForecastId) -> Forecast {
 pub fn State.first_live(self) -> Size { max(@forecasts.size() - live_forecasts, 0) }
 
 pub fn State.has_expired(self, id: ForecastId) -> Bool { Int(id) < @first_live() }
+
+// Returns the number of the oldest forecast that still has its runs.
+fn State.first_kept(self) -> Size { max(@forecasts.size() - kept_forecasts, 0) }
+
+pub fn State.is_cleared(self, id: ForecastId) -> Bool { Int(id) < @first_kept() }
 
 pub fn State.has_arrived(self, forecast: ForecastId, station: Station, arrival: Size) -> Bool {
   claim result == @has_arrival(forecast, station, arrival)
@@ -245,7 +257,7 @@ pub fn State.announce(edit self, forecast: Forecast) -> Receipt {
   }
 
   @forecasts.insert(ForecastId(@forecasts.size()), forecast)
-  @remove_series_of(ForecastId(@first_live() - 1))  // That one has just expired, if any has.
+  @remove_series_of(ForecastId(@first_kept() - 1))  // At first there's no such forecast.
   :saved
 }
 

@@ -85,12 +85,23 @@ test "a forecast can only have the next number" {
     == "forecasts are numbered without a gap"
 }
 
-test "a forecast's series are removed when it expires, and no sooner" {
+test "a forecast's series are removed when there are 20 newer ones, and no sooner" {
   var state = State.new()
-  for number in 0..=live_forecasts {
+  for number in 0..=20 {
     _ = state.announce(forecast_named("f{number}"))
     _ = state.add_series("f{number}", 1, "hoek", [300])
-    expect state.series.size() == min(number + 1, live_forecasts)
-    expect state.series.has(first_series) == (number < live_forecasts)
+    expect state.series.size() == min(number + 1, 20)
+    expect state.series.has(first_series) == (number < 20)
   }
+}
+
+test "an expired forecast gets no more series, though it still has its own" {
+  second = SeriesId { ..first_series, run: 2 }
+  broken = broken_by(state => {
+    for number in 0..16 { _ = state.announce(forecast_named("f{number}")) }
+    expect state.series.has(first_series)
+    state.series.insert(second, Series { arrival: 1, levels: [300] })
+  })
+
+  expect broken == "a series joins a live forecast, and stays until that's cleared"
 }

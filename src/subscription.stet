@@ -72,7 +72,7 @@ pub fn Subscription.catch_up(edit self, state: State) -> List<Answer> {
   var answers = List<Answer>()
   for done, tally in replace(edit @undecided, []) {
     invariant if was_following {
-      every it in @undecided { has_all_runs(it, state) }
+      every it in @undecided { is_waiting(it, state) }
     }
 
     invariant if was_following {
@@ -89,7 +89,7 @@ pub fn Subscription.catch_up(edit self, state: State) -> List<Answer> {
 
   while state.has_forecast(ForecastId(@next_forecast)) {
     invariant if was_following {
-      every it in @undecided { has_all_runs(it, state) }
+      every it in @undecided { is_waiting(it, state) }
     }
 
     invariant if was_following {
@@ -119,8 +119,8 @@ fn Subscription.follow(edit self, state: State, take tally: Tally, edit answers:
 
   spec can_follow = (old self).follows(state) and can_resume(old tally, old @question, state)
   claim if can_follow { @follows(state) }
-  claim if can_follow and every it in old @undecided { has_all_runs(it, state) } {
-    every it in @undecided { has_all_runs(it, state) }
+  claim if can_follow and every it in old @undecided { is_waiting(it, state) } {
+    every it in @undecided { is_waiting(it, state) }
   }
 
   claim if can_follow and every answer in old answers { answer.is_right(@question, state) } {
@@ -131,13 +131,14 @@ fn Subscription.follow(edit self, state: State, take tally: Tally, edit answers:
     invariant if can_follow { can_resume(tally, @question, state) }
 
     if tally.verdict() is some(verdict) { return answers.push(:verdict(verdict, tally)) }
-    if state.has_expired(tally.forecast) { return answers.push(:expired(tally)) }
     proof {
-      if can_follow { next_run_tells_all(tally, state) }
+      if can_follow and not state.is_cleared(tally.forecast) { next_run_tells_all(tally, state) }
     }
 
-    (id, series) = state.arrival(tally.forecast, tally.question.station, tally.counted())
-      else return @undecided.push(tally)
+    (id, series) = state.arrival(tally.forecast, tally.question.station, tally.counted()) else {
+      if state.has_expired(tally.forecast) { return answers.push(:expired(tally)) }
+      return @undecided.push(tally)
+    }
 
     // The series fits, so `count` won't refuse it, and it's a new run, so this loop moves on.
     prove if can_follow {
@@ -184,11 +185,11 @@ spec fn has_first_runs(tally: Tally, state: State) -> Bool {
     }
 }
 
-// Whether counting can go on from this tally. An expired forecast has no runs to compare it with.
+// Whether counting can go on from this tally. A cleared forecast has no runs to compare it with.
 spec fn can_resume(tally: Tally, question: Question, state: State) -> Bool {
   tally.question == question
     and (has_first_runs(tally, state)
-      or (state.has_expired(tally.forecast) and tally.verdict() is none))
+      or (state.is_cleared(tally.forecast) and tally.verdict() is none))
 }
 
 pub spec fn Answer.is_right(self, question: Question, state: State) -> Bool {
@@ -197,7 +198,11 @@ pub spec fn Answer.is_right(self, question: Question, state: State) -> Bool {
       tally.question == question and has_first_runs(tally, state) and tally.verdict() == verdict
     :uncovered(id) =>
       state.saved_forecast(id) is some(announced) and not announced.stations.has(question.station)
-    :expired(tally) => state.has_expired(tally.forecast) and tally.verdict() is none
+    :expired(tally) => tally.question == question
+      and state.has_expired(tally.forecast)
+      and tally.verdict() is none
+      and (state.is_cleared(tally.forecast)
+        or (has_first_runs(tally, state) and has_all_runs(tally, state)))
   }
 }
 
@@ -212,19 +217,23 @@ pub spec fn Subscription.follows(self, state: State) -> Bool {
     and @next_forecast <= state.first_live() + live_forecasts
 }
 
-// The forecast is live, and the tally has counted every run that's saved.
+// The tally has counted every run that's saved.
 spec fn has_all_runs(tally: Tally, state: State) -> Bool {
-  not state.has_expired(tally.forecast) and every id: SeriesId {
+  every id: SeriesId {
     if tally.is_about(id) and state.saved_series(id) is some(series) {
       tally.outcome_of(id.run) == tally.outcome_for(series.levels)
     }
   }
 }
 
+spec fn is_waiting(tally: Tally, state: State) -> Bool {
+  not state.has_expired(tally.forecast) and has_all_runs(tally, state)
+}
+
 // No answer is due: it has seen every forecast, and all the saved runs of the undecided ones.
 pub spec fn Subscription.is_up_to_date(self, state: State) -> Bool {
   every id: ForecastId { state.saved_forecast(id) is none or Int(id) < @next_forecast }
-    and every tally in @undecided { has_all_runs(tally, state) }
+    and every tally in @undecided { is_waiting(tally, state) }
 }
 
 // How many answers about this forecast are still to come.

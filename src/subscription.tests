@@ -134,13 +134,19 @@ test "a forecast that doesn't have the station says so, once" {
   expect subscription.catch_up(state).is_empty()
 }
 
-test "a subscription that's too slow to see a forecast's runs is told that it expired" {
+test "a slow subscription still gets its verdict, until the forecast's runs are removed" {
   var saved = State.new()
   var subscription = Subscription(any_flood_at("hoek"), saved)
   saved.announce_shape(0, four_runs)
   _ = saved.add_series("f0", 1, "hoek", [301, 301, 301, 301])
-  for number in 1..=16 { saved.announce_shape(number, four_runs) }
+  newer = each(16..22)
+  for number in 1..=newer { saved.announce_shape(number, four_runs) }
 
-  expect subscription.catch_up(saved) is [:expired(tally)] and tally.forecast == ForecastId(0)
-  expect subscription.undecided.size == 16
+  answers = subscription.catch_up(saved)
+  expect answers.size == newer - 15 and subscription.undecided.size == 16
+  if newer < 20 {
+    expect answers[0] is :verdict(:yes, tally) and tally.forecast == ForecastId(0)
+  } else {
+    expect answers[0] is :expired(tally) and tally.forecast == ForecastId(0)
+  }
 }

@@ -156,7 +156,7 @@ def main():
         expect(client.read_counts(), verdict)
 
         unit = sign_in()
-        timed("expiring them", lambda: [announce(unit, f"f{n}", 1, 1, ["hoek"]) for n in range(16)])
+        timed("clearing them", lambda: [announce(unit, f"f{n}", 1, 1, ["hoek"]) for n in range(20)])
         expect(unit.ask("LEVELS wide 1 hoek 0"), "ERR expired")
 
         broker.terminate()

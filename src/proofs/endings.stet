@@ -103,7 +103,8 @@ pub proof fn expiry_hides_no_verdict(
   tally: Tally,
   run: RunNumber,
 ) {
-  require Answer.expired(tally).is_right(question, state), state.continues(earlier)
+  require earlier.is_valid(), state.continues(earlier)
+  require Answer.expired(tally).is_right(question, state)
   require not state.has_expired(ForecastId(Int(tally.forecast) + 4))
 
   spec id = SeriesId { forecast: tally.forecast, station: question.station, run }

@@ -10,13 +10,13 @@ pub proof fn follows_later_states(subscription: Subscription, earlier: State, la
   prove every tally in subscription.undecided {
     can_resume(tally, subscription.question, later)
   } by {
-    if not later.has_expired(tally.forecast) { first_runs_stay_first(tally, earlier, later) }
+    if not later.is_cleared(tally.forecast) { first_runs_stay_first(tally, earlier, later) }
   }
 }
 
 proof fn first_runs_stay_first(tally: Tally, earlier: State, later: State) {
   require has_first_runs(tally, earlier), later.is_valid(), later.continues(earlier)
-  require not later.has_expired(tally.forecast)
+  require not later.is_cleared(tally.forecast)
 
   claim has_first_runs(tally, later)
 
@@ -32,7 +32,7 @@ proof fn first_runs_stay_first(tally: Tally, earlier: State, later: State) {
 
 // With no gap in the arrival numbers, it's enough to look for the next one.
 proof fn next_run_tells_all(tally: Tally, state: State) {
-  require state.is_valid(), has_first_runs(tally, state), not state.has_expired(tally.forecast)
+  require state.is_valid(), has_first_runs(tally, state)
 
   claim has_all_runs(tally, state)
     == not state.has_arrival(tally.forecast, tally.question.station, tally.counted())
