@@ -5,61 +5,11 @@ The expected verdicts are worked out here, from the levels alone.
 """
 import itertools
 import math
-import os
 import random
-import secrets
-import socket
-import subprocess
 import time
 from fractions import Fraction
 
-SUBSCRIBER_PORT = int(os.environ["PORT"])
-PUBLISHER_PORT = SUBSCRIBER_PORT + 1
-TOKEN = secrets.token_hex(16)
-START = "2027-01-08T06:00:00Z"
-STEP = 10
-
-
-class Client:
-    def __init__(self, port):
-        self.file = socket.create_connection(("127.0.0.1", port), timeout=60).makefile("rw")
-
-    def read(self):
-        return self.file.readline().rstrip("\n")
-
-    def ask(self, line):
-        print(line, file=self.file, flush=True)
-        return self.read()
-
-    def read_counts(self):
-        """Reads a verdict, and leaves off its times."""
-        return self.read().split(" from=")[0]
-
-
-def expect(actual, expected):
-    assert actual == expected, f"got {actual!r}, but expected {expected!r}"
-
-
-def start_broker():
-    broker = subprocess.Popen(
-        [os.environ["PROGRAM"], "--subscribers", f"127.0.0.1:{SUBSCRIBER_PORT}",
-         "--publishers", f"127.0.0.1:{PUBLISHER_PORT}"],
-        env={**os.environ, "PUBLISHER_TOKENS": f"unit:{TOKEN}"},
-        stdout=subprocess.PIPE,
-    )
-    for _ in range(2):
-        assert broker.stdout.readline(), "the broker didn't start"
-    return broker
-
-
-def sign_in():
-    unit = Client(PUBLISHER_PORT)
-    expect(unit.ask(f"AUTH {TOKEN}"), "OK")
-    return unit
-
-
-def announce(unit, name, runs, points, stations):
-    expect(unit.ask(f"FORECAST {name} {runs} {START} {STEP} {points} {' '.join(stations)}"), "OK saved")
+from harness import STEP, SUBSCRIBER_PORT, Client, announce, expect, sign_in, start_broker
 
 
 def surge(rng):
