@@ -26,6 +26,9 @@ class Client:
         self.send(line)
         return self.read()
 
+    def skip_to(self, text):
+        assert any(text in line for line in self.file), f"it was closed before {text!r}"
+
     def read_counts(self):
         """Reads a verdict, and leaves off its times."""
         return self.read().split(" from=")[0]
@@ -55,3 +58,28 @@ def sign_in():
 
 def announce(unit, name, runs, points, stations):
     expect(unit.ask(f"FORECAST {name} {runs} {START} {STEP} {points} {' '.join(stations)}"), "OK saved")
+
+
+def longest_name(stem):
+    return stem.ljust(48, "x")
+
+
+STATIONS = [longest_name(f"station-{number}") for number in range(40)]
+LIVE_FORECASTS = [longest_name(f"live-{number}") for number in range(16)]
+
+
+def announce_live_forecasts(unit):
+    for name in LIVE_FORECASTS:
+        announce(unit, name, 500, 1, STATIONS)
+
+
+def busiest_subscriber():
+    """Waits for as many verdicts as a connection can. Returns None if the broker is full."""
+    client = Client(SUBSCRIBER_PORT)
+    for number in range(100):
+        station = STATIONS[number % len(STATIONS)]
+        reply = client.ask(f"SUBSCRIBE {longest_name(f'dike-{number}')} {station} 300 0 1/500")
+        if reply == "BYE full":
+            return None
+        expect(reply, "OK")
+    return client
