@@ -75,6 +75,8 @@ again with the same counts, including any that you missed.
 - A forecast has up to 500 runs, 5,000 points and 1,000 stations, and in all 20,000 LEVELS lines and
   20 million readings. The latest 20 keep their runs, and 20 of the largest take about 900 MB of
   memory.
+- There's room for 128 subscribers' connections in each GB of memory, if there are file descriptors
+  for them. That goes by STET_MEMORY, or else the machine's memory. Keep the data under half of it.
 - A line has up to 64 KB from a publisher, and 256 bytes from a subscriber.
 - A connection has up to 100 subscriptions. With none, it's closed after a minute's silence.
 - A subscriber's address may send 5,000 commands at once, and then 100 a second.

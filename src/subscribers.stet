@@ -18,7 +18,7 @@ const commands_per_address = rate.Rate { name: "commands", n: 100, per: 1s, burs
 
 pub const options: listener.Options = listener.Options {
   files_per_connection: 0,
-  memory_per_connection: 1 << 20,
+  memory_per_connection: 2 << 20,  // The tallies can take 1.1 MB, and a reply is made beside them.
   read_timeout: 30s,
   shutdown_timeout: 4s,
 }
@@ -90,13 +90,14 @@ fn Subscriber.catch_up(edit self, state: State) -> Text {
   lines
 }
 
-// Returns any new answers, and then a line for each verdict that's still to come.
+// Returns any new answers, a line for each verdict that's still to come, and then OK.
 fn Subscriber.status(edit self, state: State) -> Text {
   var lines = @catch_up(state)
   for name, subscription in @subscriptions {
     for tally in subscription.undecided { lines.add(replies.pending(state, name, tally)) }
   }
 
+  lines.add("OK\n")
   lines
 }
 
@@ -115,6 +116,6 @@ fn Subscriber.respond(edit self, line: [u8], source: u64) -> Text {
       @subscriptions.retain((other, _) => other != name)
       "OK\n"
     }
-    :status => "{@status(database.state())}OK\n"
+    :status => @status(database.state())
   }
 }

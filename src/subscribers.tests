@@ -32,7 +32,7 @@ test "the busiest possible connection fits in the memory that the listener allow
       subscriber.subscriptions[longest_name(number)] = Subscription(question, saved)
     }
 
-    "{subscriber.status(saved)}OK\n".count("PENDING")
+    subscriber.status(saved).count("PENDING")
   })
 
   expect lines == max_subscriptions * live_forecasts
