@@ -1,0 +1,78 @@
+#!/usr/bin/env python3
+"""Checks that one subscriber's address can't keep the broker busy, whatever it does."""
+import contextlib
+import itertools
+import os
+import shutil
+import sys
+import threading
+import time
+
+from harness import (LIVE_FORECASTS, STATIONS, announce_live_forecasts, busiest_subscriber,
+                     expect, sign_in, start_broker)
+
+
+def in_background(work):
+    def until_the_broker_has_gone():
+        with contextlib.suppress(OSError):
+            work()
+
+    threading.Thread(target=until_the_broker_has_gone, daemon=True).start()
+
+
+def only_listening(unit):
+    crowd = [busiest_subscriber() for _ in range(45)]
+
+    def publish():
+        for run, station in itertools.product(range(1, 500), STATIONS):
+            time.sleep(0.005)
+            unit.ask(f"LEVELS {LIVE_FORECASTS[-1]} {run} {station} 0")
+
+    in_background(publish)
+    return crowd
+
+
+def cpu_seconds(broker):
+    with open(f"/proc/{broker.pid}/stat") as file:
+        user, system = file.read().rpartition(")")[2].split()[11:13]
+    return (int(user) + int(system)) / os.sysconf("SC_CLK_TCK")
+
+
+def share_of_core(broker):
+    began, used = time.monotonic(), cpu_seconds(broker)
+    time.sleep(1)
+    return (cpu_seconds(broker) - used) / (time.monotonic() - began)
+
+
+def check(start_load):
+    """`start_load` returns any clients that are only listening, who have to miss nothing."""
+    broker = start_broker()
+    try:
+        unit = sign_in()
+        announce_live_forecasts(unit)
+        listeners = start_load(sign_in())
+
+        # It may have a burst at first. What's measured includes the publisher's share.
+        settles = any(share_of_core(broker) < 0.5 for _ in range(15))
+        assert settles, f"{start_load.__name__} kept the broker busy"
+
+        latest = LIVE_FORECASTS[-1]
+        expect(unit.ask(f"LEVELS {latest} 500 {STATIONS[0]} 400"), "OK saved")
+        for client in listeners:
+            client.skip_to(f" {latest} YES ")
+
+        broker.terminate()
+        for client in listeners:
+            client.skip_to("BYE shutdown")
+    finally:
+        broker.kill()
+        broker.wait()
+        shutil.rmtree("data")
+
+
+if not os.path.exists("/proc/self/stat"):
+    with open(os.environ["SKIP_FILE"], "w") as reason:
+        reason.write("it reads the broker's CPU time from /proc")
+    sys.exit()
+
+check(only_listening)
