@@ -8,8 +8,8 @@ import sys
 import threading
 import time
 
-from harness import (LIVE_FORECASTS, STATIONS, announce_live_forecasts, busiest_subscriber,
-                     expect, sign_in, start_broker)
+from harness import (LIVE_FORECASTS, STATIONS, SUBSCRIBER_PORT, Client, announce,
+                     announce_live_forecasts, busiest_subscriber, expect, sign_in, start_broker)
 
 
 def in_background(work):
@@ -30,6 +30,40 @@ def only_listening(unit):
 
     in_background(publish)
     return crowd
+
+
+def flood(client, *lines):
+    def send():
+        while True:
+            client.send(*lines * 100)
+
+    def discard_replies():
+        while client.socket.recv(1 << 20):
+            pass
+
+    in_background(send)
+    in_background(discard_replies)
+    return []
+
+
+def malformed_commands(_unit):
+    return flood(busiest_subscriber(), "STATUS now")
+
+
+def refused_commands(_unit):
+    return flood(busiest_subscriber(), "UNSUBSCRIBE nothing")
+
+
+def long_replies(_unit):
+    return flood(busiest_subscriber(), "STATUS")
+
+
+def rereading_runs(unit):
+    for name in (f"long-{number}" for number in range(12)):
+        announce(unit, name, 500, 5000, ["hoek"])
+        for run in range(1, 501):
+            expect(unit.ask(f"LEVELS {name} {run} hoek{' -1999' * 5000}"), "OK saved")
+    return flood(Client(SUBSCRIBER_PORT), "SUBSCRIBE dike hoek 300 0 1/500", "UNSUBSCRIBE dike")
 
 
 def cpu_seconds(broker):
@@ -76,3 +110,7 @@ if not os.path.exists("/proc/self/stat"):
     sys.exit()
 
 check(only_listening)
+check(malformed_commands)
+check(refused_commands)
+check(long_replies)
+check(rereading_runs)
