@@ -17,7 +17,12 @@ SPEC.md leaves these open. Each says what the program does for now.
 - **How far behind may a subscriber fall?** A forecast's runs are removed once there are 20 newer
   ones. A connection that's held up from before the deciding run until then, which is at least five
   announcements, gets EXPIRED in place of its verdict. Keeping runs longer takes more memory.
-- **Who may subscribe?** Anyone who can reach the port.
+- **Who may subscribe?** Anyone who can reach the port. The limits are for each address, so about ten
+  addresses together can keep the broker busy, and a few can take nearly all of its connections.
+  Only tokens for subscribers, or a firewall, would stop that.
+- **May a very busy address hear late?** Yes, so that it can't make everyone else late. It takes
+  thousands of subscriptions while runs pour in, or a flood of commands. The alternative is a list of
+  addresses that have no limit.
 
 ## Rules that must always hold
 1. An early verdict is the one that the complete forecast would give me.
@@ -30,6 +35,8 @@ SPEC.md leaves these open. Each says what the program does for now.
 7. Only the forecasting unit can publish.
 8. Every saved series fits its forecast, and forecasts and each station's arrivals are numbered with
    no gap. Subscriptions rely on both, and would wait at a gap without saying so.
+9. No one subscriber's address can keep the broker busy, and a subscriber who's let in has the memory
+   that they need.
 
 ## Other rules
 - Names are case-sensitive, and so are commands.

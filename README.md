@@ -80,6 +80,9 @@ again with the same counts, including any that you missed.
 - A line has up to 64 KB from a publisher, and 256 bytes from a subscriber.
 - A connection has up to 100 subscriptions. With none, it's closed after a minute's silence.
 - A subscriber's address may send 5,000 commands at once, and then 100 a second.
+- It may also keep the broker busy for 2 seconds at once, and then for a tenth of the time. Past that
+  its connections rest, so their replies and verdicts come later. Well past it, SUBSCRIBE gets
+  `ERR slow_down`. All subscribers behind one proxy share these limits.
 
 ## What's proved, checked and tested
 **Proved of a tally,** for all levels, heights, durations and odds:
@@ -114,7 +117,7 @@ again with the same counts, including any that you missed.
 - Only a publisher's connection calls the store's `change`, and only once the library has accepted a
   token from it. A subscriber's can only read.
 - Publishing a line only succeeds if the store has confirmed its change.
-- A subscriber's connection sends the lines from its latest look before it waits for more.
+- A subscriber's connection sends the lines from its latest look before it waits for more, or rests.
 
 **Where the proofs stop:**
 - They take the libraries' word: that the store's tables and indexes work, that each look gets the

@@ -477,6 +477,26 @@ test "an address that floods the broker is slowed down, but still gets its verdi
   })
 }
 
+test "connections that overwork the broker together are paced, and each gets every verdict" {
+  set_time_limit(120s)
+  with_server(() => {
+    names: List<Text> = ["ann", "bo"]
+    subscriptions = List.filled_by(100, i => dike.replace("dike", "d{i}")).join("\n")
+    for name in names { expect send(name, subscriptions).count("OK") == 100 }
+    for number in 0..16 { publish(storm.replace("storm", "f{number}")) }
+
+    // These come to over 2.4 s of work, and what's beyond the first 2 s takes ten times as long.
+    began = Clock.monotonic()
+    replies = tasks.map(names, name => send(name, "STATUS now\n".repeat(1_500).trim_end()))
+    expect replies.all(reply => reply == "ERR bad_arguments\n".repeat(1_500).trim_end())
+    expect 4s < Clock.monotonic() - began < 5s
+
+    for run in 1..=2 { publish("LEVELS f7 {run} hoek {high}") }
+    verdicts = List.filled_by(100, i => "VERDICT d{i} f7 YES {counts(2, 0, 2)}").join("\n")
+    for name in names { expect receive(name) == verdicts }
+  })
+}
+
 test "clients are told of a shutdown" {
   with_server(() => {
     expect send("ann", dike) == "OK"

@@ -24,4 +24,4 @@ pub type Refusal =
   | name_in_use  // The connection already has a subscription with that name.
   | too_many_subscriptions
   | unknown_subscription
-  | slow_down  // The address has sent too many commands lately.
+  | slow_down  // The address has sent too many commands, or caused too much work, lately.

@@ -4,6 +4,7 @@ import server/listener
 import server/rate
 import server/saved_state
 import ./forecast { Name }
+import ./pace { Meter, Pace }
 import ./protocol
 import ./refusal { Refusal }
 import ./replies
@@ -43,9 +44,16 @@ pub fn handle_connection(edit connection: listener.Connection) {
       and sent == lines.bytes
   }
 
-  var subscriber = Subscriber {}
+  claim before Meter.rest(_, _, _) {
+    last Subscriber.catch_up returned lines
+      and last listener.Connection.send(_, sent) returned _
+      and sent == lines.bytes
+  }
+
+  var subscriber = Subscriber {}, meter = Meter()
   loop {
-    connection.send(subscriber.catch_up(database.state()))
+    connection.send(meter.measure(() => subscriber.catch_up(database.state())))
+    meter.rest(edit connection, subscriber.undecided_count())
     news = database.watch(state => subscriber.is_behind(state)) catch failure {
       Log.line("can't watch for new runs: {failure}")
       fail listener.EndReason.aborted
@@ -60,13 +68,17 @@ pub fn handle_connection(edit connection: listener.Connection) {
 
     connection.mark_idle()
     line = connection.read_line_or(max_line_size, news.key, () => news.is_due()) else continue
-    reply = subscriber.respond(line, connection.source()) catch refusal {
+    reply = meter.measure(() => subscriber.respond(line, connection.source())) catch refusal {
       if refusal is :unknown_command { return connection.send(replies.refusal(refusal)) }
       replies.refusal(refusal)
     }
 
     connection.send(reply)
   }
+}
+
+fn Subscriber.undecided_count(self) -> Size {
+  @subscriptions.map((_, subscription) => subscription.undecided.size).sum()
 }
 
 fn Subscriber.is_behind(self, state: State) -> Bool {
@@ -108,6 +120,7 @@ fn Subscriber.respond(edit self, line: [u8], source: u64) -> Text {
     :subscribe(name, question) => {
       if @subscriptions.has(name) { fail Refusal.name_in_use }
       if @subscriptions.size >= max_subscriptions { fail Refusal.too_many_subscriptions }
+      if Pace.is_swamped(source, Clock.monotonic()) { fail Refusal.slow_down }
       @subscriptions[name] = Subscription(question, database.state())
       "OK\n"
     }

@@ -11,6 +11,8 @@ import time
 from harness import (LIVE_FORECASTS, STATIONS, SUBSCRIBER_PORT, Client, announce,
                      announce_live_forecasts, busiest_subscriber, expect, sign_in, start_broker)
 
+READ_EVERY_RUN = "SUBSCRIBE dike hoek 300 0 1/500"
+
 
 def in_background(work):
     def until_the_broker_has_gone():
@@ -21,11 +23,11 @@ def in_background(work):
 
 
 def only_listening(unit):
-    crowd = [busiest_subscriber() for _ in range(45)]
+    crowd = [busiest_subscriber() for _ in range(20)]
 
     def publish():
         for run, station in itertools.product(range(1, 500), STATIONS):
-            time.sleep(0.005)
+            time.sleep(0.003)
             unit.ask(f"LEVELS {LIVE_FORECASTS[-1]} {run} {station} 0")
 
     in_background(publish)
@@ -50,6 +52,10 @@ def malformed_commands(_unit):
     return flood(busiest_subscriber(), "STATUS now")
 
 
+def cheap_commands(_unit):
+    return flood(Client(SUBSCRIBER_PORT), "STATUS now")
+
+
 def refused_commands(_unit):
     return flood(busiest_subscriber(), "UNSUBSCRIBE nothing")
 
@@ -58,12 +64,16 @@ def long_replies(_unit):
     return flood(busiest_subscriber(), "STATUS")
 
 
-def rereading_runs(unit):
-    for name in (f"long-{number}" for number in range(12)):
+def publish_long_runs(unit):
+    for name in (f"long-{number}" for number in range(15)):
         announce(unit, name, 500, 5000, ["hoek"])
         for run in range(1, 501):
             expect(unit.ask(f"LEVELS {name} {run} hoek{' -1999' * 5000}"), "OK saved")
-    return flood(Client(SUBSCRIBER_PORT), "SUBSCRIBE dike hoek 300 0 1/500", "UNSUBSCRIBE dike")
+
+
+def rereading_runs(unit):
+    publish_long_runs(unit)
+    return flood(Client(SUBSCRIBER_PORT), READ_EVERY_RUN, "UNSUBSCRIBE dike")
 
 
 def cpu_seconds(broker):
@@ -78,10 +88,20 @@ def share_of_core(broker):
     return (cpu_seconds(broker) - used) / (time.monotonic() - began)
 
 
-def check(start_load):
-    """`start_load` returns any clients that are only listening, who have to miss nothing."""
+@contextlib.contextmanager
+def new_broker():
     broker = start_broker()
     try:
+        yield broker
+    finally:
+        broker.kill()
+        broker.wait()
+        shutil.rmtree("data")
+
+
+def check(start_load):
+    """`start_load` returns any clients that are only listening, who have to miss nothing."""
+    with new_broker() as broker:
         unit = sign_in()
         announce_live_forecasts(unit)
         listeners = start_load(sign_in())
@@ -98,10 +118,21 @@ def check(start_load):
         broker.terminate()
         for client in listeners:
             client.skip_to("BYE shutdown")
-    finally:
-        broker.kill()
-        broker.wait()
-        shutil.rmtree("data")
+
+
+def check_stampede():
+    """Many connections each ask for a lot of work, before any of them has had to rest."""
+    with new_broker() as broker:
+        publish_long_runs(sign_in())
+        crowd = [Client(SUBSCRIBER_PORT) for _ in range(600)]
+        for client in crowd:
+            expect(client.ask("STATUS"), "OK")
+
+        used = cpu_seconds(broker)
+        for client in crowd:
+            client.send(READ_EVERY_RUN)
+        expect({client.read() for client in crowd}, {"OK", "ERR slow_down"})
+        assert cpu_seconds(broker) - used < 6, "a stampede kept the broker busy"
 
 
 if not os.path.exists("/proc/self/stat"):
@@ -111,6 +142,8 @@ if not os.path.exists("/proc/self/stat"):
 
 check(only_listening)
 check(malformed_commands)
+check(cheap_commands)
 check(refused_commands)
 check(long_replies)
 check(rereading_runs)
+check_stampede()
