@@ -140,7 +140,7 @@ test "each subscriber hears with the run that decides their question, and only t
   with_server(() => {
     expect send("ann", dike) == "OK"
     expect send("bo", "SUBSCRIBE quay hoek 325 20 2/4") == "OK"
-    wait(1h, jumps: 3)
+    wait(48h, jumps: 3)
     publish(storm)
     publish("LEVELS storm 3 hoek {high}")
     publish("LEVELS storm 1 hoek {high}")
@@ -431,6 +431,23 @@ test "whatever fails while a forecast expires, the live ones keep their runs" {
 
     publish("LEVELS f1 2 hoek {high}")
     expect send("ann", dike) == "OK\nVERDICT dike f1 YES {counts(2, 0, 2)}"
+  })
+}
+
+test "a run that was confirmed as a repeat is kept, even if its first sender is still waiting" {
+  with_server(() => {
+    sign_in("retry")
+    publish(storm)
+    line = "LEVELS storm 1 hoek {high}"
+    set_disk_fault(:slow(2s))
+    expect write_bytes("unit", "{line}\n", 100ms).bytes() == ""
+    expect send("retry", line) == "OK repeat"
+
+    power_loss()
+    set_disk_fault(:ok)
+    start([])
+    sign_in("unit")
+    expect send("unit", line) == "OK repeat"
   })
 }
 

@@ -104,6 +104,10 @@ fn Subscriber.catch_up(edit self, state: State) -> Text {
 
 // Returns any new answers, a line for each verdict that's still to come, and then OK.
 fn Subscriber.status(edit self, state: State) -> Text {
+  // An answer that's found here is no longer owed, so it has to be in the reply.
+  claim last Subscriber.catch_up returned answers and result.starts_with(answers)
+  claim Subscriber.catch_up.calls.size == 1
+
   var lines = @catch_up(state)
   for name, subscription in @subscriptions {
     for tally in subscription.undecided { lines.add(replies.pending(state, name, tally)) }
