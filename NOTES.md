@@ -11,6 +11,8 @@ SPEC.md leaves these open. Each says what the program does for now.
   is sent before any run arrives.
 - **What if a run never finishes?** It stays pending, and is never counted for either side. A verdict
   that depends on it is never sent, and the subscriber gets EXPIRED when the forecast expires.
+- **Can a reading be missing?** No. A placeholder such as -999 is taken for low water, so it breaks a
+  stretch and can give a NO. The alternative is to name such a value, and refuse a run that has it.
 - **Can a run be corrected?** No, since a verdict may rest on it. Publish a new forecast.
 - **Does a new forecast replace the last?** No. Each gets its own verdict, and stays live until there
   are 16 newer ones. Its age doesn't matter, so a new subscriber may hear about a surge that's over.
@@ -23,6 +25,8 @@ SPEC.md leaves these open. Each says what the program does for now.
 - **May a very busy address hear late?** Yes, so that it can't make everyone else late. It takes
   thousands of subscriptions while runs pour in, or a flood of commands. The alternative is a list of
   addresses that have no limit.
+- **Is a data folder trusted?** Yes, if it passes the store's own check for damage. Checking rule 8 at
+  startup would also catch rows from a faulty build, but one bad row would then stop every verdict.
 
 ## Rules that must always hold
 1. An early verdict is the one that the complete forecast would give me.
@@ -44,5 +48,7 @@ SPEC.md leaves these open. Each says what the program does for now.
 - A name is never used for a second forecast, even after the first has expired. So announcements are
   kept for good, though their runs aren't.
 - A subscriber who stops reading for a minute while lines are waiting is disconnected.
+- A client that closes its sending side, as `nc -N` does, has ended its connection and its
+  subscriptions. A blank line is an unknown command, so it ends them too.
 - When memory or the disk is short, LEVELS gets `ERR try_again`. FORECAST may still work, since it's
   what frees an old forecast's room.

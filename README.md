@@ -9,7 +9,8 @@ change it.
     export TOKEN=$(python3 -c 'import secrets; print(secrets.token_hex(16))')
     PUBLISHER_TOKENS=unit:$TOKEN tmp/main --subscribers 127.0.0.1:7000 --publishers 127.0.0.1:7001 &
 
-Forecasts are saved in ./data, or the folder that `--data` names. There's no TLS, so keep the
+Forecasts are saved in ./data, or the folder that `--data` names. After the first start, set
+DATA_THERE=1, so that a missing folder isn't taken for an empty one. There's no TLS, so keep the
 publishers' port on a private network. Once it's listening, publish two of four runs, in bash:
 
     exec 3<>/dev/tcp/127.0.0.1/7001
@@ -71,7 +72,8 @@ again with the same counts, including any that you missed.
 
 ### Limits
 - A level is from -2,000 to 2,000, and a height is below 2,000. A step is at most a day, and a
-  duration 366 days.
+  duration 366 days. A forecast starts on a whole second, in the years 1970 to 2999.
+- Odds have a denominator of up to a million, or up to four decimals of a percent.
 - A forecast has up to 500 runs, 5,000 points and 1,000 stations, and in all 20,000 LEVELS lines and
   20 million readings. The latest 20 keep their runs, and 20 of the largest take about 900 MB of
   memory.
@@ -98,7 +100,7 @@ again with the same counts, including any that you missed.
 - No change alters or removes a forecast, or a run of one that's live or among the last four to
   expire.
 - A forecast with a new name is accepted. So is a series that fits a live forecast and contradicts
-  nothing. Each goes to the store as it was parsed, though a full disk can still fail the save.
+  nothing. Each is stored just as it was passed in, though a full disk can still fail the save.
 
 **Proved of a subscription,** whenever it begins and however seldom it looks at that data:
 - It owes one answer for each forecast that's live when it begins, and for each later one. None is
@@ -118,6 +120,7 @@ again with the same counts, including any that you missed.
   token from it. A subscriber's can only read.
 - Publishing a line only succeeds if the store has confirmed its change.
 - A subscriber's connection sends the lines from its latest look before it waits for more, or rests.
+  The reply to STATUS begins with the lines from its own look.
 
 **Where the proofs stop:**
 - They take the libraries' word: that the store's tables and indexes work, that each look gets the
@@ -125,15 +128,17 @@ again with the same counts, including any that you missed.
 - They don't follow a connection's loop from one look to the next. That it keeps its subscriptions,
   and that the store really wakes it when its test becomes true, is only tested.
 - They cover the calls that return, and don't rule out a panic or an endless loop.
-- They use the code's own idea of which forecasts are live. That it's the latest 16 is only tested.
+- They use the code's own idea of which forecasts are live, and of how many runs have each outcome.
+  That it's the latest 16, and that the counts are right, is only tested.
 
-**Checked at run time too:** a change isn't saved if it adds a series that doesn't fit, skips or
-repeats a number, alters a forecast or a run, or removes a live one. The rows that are already in a
-data folder aren't checked against these rules at startup.
+**Checked at run time too:** a change isn't saved if it adds a series that doesn't fit a live
+forecast, skips or repeats a number, alters a forecast or a run, or removes one that should be kept.
+The rows that are already in a data folder aren't checked against these rules at startup.
 
-**Only tested:** parsing, that only a right token signs in, turning answers into lines with the right
-names and counts, that a verdict's counts are those at the deciding run, the limits, and surviving
+**Only tested:** parsing and passing on what was parsed, that only a right token signs in, that each
+answer becomes one line with the right verdict, names and counts, that a verdict's counts are those
+at the deciding run, the limits (including those on a subscriber's work and memory), and surviving
 crashes, power failures and full disks. The tests compare both the subscriptions and the whole server
 with a slow model, on random stories with unlike forecasts, late subscribers, missing stations and
 expiry. They also run the server under simulated faults and races, and drive the built program with
-the largest forecasts.
+the largest forecasts and the most demanding subscribers.
