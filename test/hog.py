@@ -64,15 +64,20 @@ def long_replies(_unit):
     return flood(busiest_subscriber(), "STATUS")
 
 
-def publish_long_runs(unit):
-    for name in (f"long-{number}" for number in range(15)):
+def publish_long_runs():
+    """Each forecast has its own publisher, so that many runs are saved in one sync."""
+    units = {f"long-{number}": sign_in() for number in range(15)}
+    for name, unit in units.items():
         announce(unit, name, 500, 5000, ["hoek"])
-        for run in range(1, 501):
-            expect(unit.ask(f"LEVELS {name} {run} hoek{' -1999' * 5000}"), "OK saved")
+    for run in range(1, 501):
+        for name, unit in units.items():
+            unit.send(f"LEVELS {name} {run} hoek{' -1999' * 5000}")
+        for unit in units.values():
+            expect(unit.read(), "OK saved")
 
 
-def rereading_runs(unit):
-    publish_long_runs(unit)
+def rereading_runs(_unit):
+    publish_long_runs()
     return flood(Client(SUBSCRIBER_PORT), READ_EVERY_RUN, "UNSUBSCRIBE dike")
 
 
@@ -123,7 +128,7 @@ def check(start_load):
 def check_stampede():
     """Many connections each ask for a lot of work, before any of them has had to rest."""
     with new_broker() as broker:
-        publish_long_runs(sign_in())
+        publish_long_runs()
         crowd = [Client(SUBSCRIBER_PORT) for _ in range(600)]
         for client in crowd:
             expect(client.ask("STATUS"), "OK")
