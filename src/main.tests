@@ -261,6 +261,45 @@ test "UNSUBSCRIBE ends just that subscription, on just that connection" {
   })
 }
 
+// ## Missing readings
+
+const two_runs = "FORECAST storm 2 2027-01-08T06:00:00Z 10 4 hoek delfzijl"
+const period = "from=2027-01-08T06:00:00Z until=2027-01-08T06:30:00Z"
+
+test "a run with a missing reading is refused, and stays pending until it's sent whole" {
+  with_server(() => {
+    publish(two_runs)
+    expect send("ann", dike) == "OK"
+    for (line, reply) in [
+      ("LEVELS storm 1 hoek 310 -999 330 320", "ERR missing_level"),
+      ("LEVELS storm 2 hoek 310 320 -999 -999", "ERR missing_level"),
+      ("LEVELS storm 1 hoek 310 320 330 -999", "ERR missing_level"),
+      ("LEVELS storm 1 hoek -0999 320 330 320", "ERR missing_level"),
+      ("LEVELS storm 1 hoek -999 5000 1 1", "ERR missing_level"),
+      ("LEVELS nosuch 1 hoek -999", "ERR missing_level"),
+      ("LEVELS storm 1 hoek 5000 -999 1 1", "ERR bad_level"),
+      ("LEVELS storm 1 hoek -9999 1 1 1", "ERR bad_level"),
+    ] {
+      expect send("unit", line) == reply
+      expect receive("ann") == ""
+      expect send("ann", "STATUS")
+        == "PENDING dike storm exceeding=0 not_exceeding=0 pending=2 needed=1 {period}\nOK"
+    }
+
+    yes = "YES exceeding=1 not_exceeding=0 pending=1 needed=1 {period}"
+    publish("LEVELS storm 1 delfzijl -998 -1000 999 -2000")
+    expect send("ann", "SUBSCRIBE low delfzijl -999 0 1/2") == "OK\nVERDICT low storm {yes}"
+
+    send_sigterm()
+    start([])
+    sign_in("unit")
+    close("ann")
+    expect send("ann", dike) == "OK"
+    publish("LEVELS storm 1 hoek 310 325 330 320")
+    expect receive("ann") == "VERDICT dike storm {yes}"
+  })
+}
+
 // ## Against the model
 
 // The model's subscribers take turns between these connections.
