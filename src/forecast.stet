@@ -9,6 +9,9 @@ const max_series = 20_000                                 // runs × stations
 const max_readings = 20_000_000                           // runs × stations × points
 const latest_start = Moment.from_seconds(32_503_680_000)  // the year 3000
 
+// What the forecasting unit sends in place of a reading that it doesn't have.
+pub const missing_mark = -999
+
 pub type Name = Text where is_name(it)
 pub type Station = Text where is_name(it)
 pub type Level = i16 where -max_level <= it <= max_level  // in centimeters above the datum

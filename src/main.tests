@@ -346,11 +346,7 @@ fn take_step(edit slow: Model, step: Step) {
       )
       slow.announce(shape)
     }
-    :deliver(sent) => {
-      levels = sent.levels.map(level => "{level}").join(" ")
-      expect send("unit", "LEVELS f{sent.forecast} {sent.run} {sent.station} {levels}")
-        == slow.deliver(sent)
-    }
+    :deliver(sent) => expect send("unit", sent.line()) == slow.deliver(sent)
     :subscribe(ask) => {
       number = slow.subscribers.size
       line = "SUBSCRIBE s{number} {ask.station} {ask.height} {ask.minutes} {ask.fifths}/5"

@@ -9,6 +9,10 @@ pub data Shape { runs: Int, step: Int, points: Int, stations: List<Text> }
 pub data Delivery { forecast: Int, station: Text, run: Int, levels: List<Int> }
 pub data Ask { station: Text, height: Int, minutes: Int, fifths: Int }
 
+pub fn Delivery.line(self) -> Text {
+  "LEVELS f{@forecast} {@run} {@station} {@levels.map(level => "{level}").join(" ")}"
+}
+
 pub type Step = announce(Shape) | deliver(Delivery) | subscribe(Ask) | look(subscriber: Int)
 
 // What a subscriber is told about one forecast.
@@ -37,6 +41,11 @@ pub fn Model.announce(edit self, shape: Shape) {
 
 // Returns the publisher's reply.
 pub fn Model.deliver(edit self, sent: Delivery) -> Text {
+  for level in sent.levels {
+    if level == -999 { return "ERR missing_level" }
+    if level.abs() > 2_000 { return "ERR bad_level" }
+  }
+
   shape = @forecasts.get(sent.forecast) else return "ERR unknown_forecast"
   if not @is_live(sent.forecast) { return "ERR expired" }
   if sent.run > shape.runs { return "ERR bad_run" }
@@ -205,6 +214,14 @@ fn draw_delivery(edit rng: random.Rng, shapes: [Shape]) -> Delivery {
     3 => sent.levels.push(300)
     4 => sent.levels.truncate(1)
     else => {}
+  }
+
+  // Whatever else is wrong with it, any of its readings may be missing, out of range or nearly so.
+  odd_levels = [-999, -999, -999, -998, -1_000, 999, -2_000, -2_001, 2_001]
+  if rng.below(6) == 0 {
+    for edit level in sent.levels {
+      if rng.below(2) == 0 { level = odd_levels[rng.below(odd_levels.size)] }
+    }
   }
 
   sent

@@ -1,7 +1,9 @@
 // What has been published, and the rules that every change to it has to follow.
 import server/saved_state
 import server/store
-import ./forecast { Forecast, ForecastId, Level, Name, RunCount, RunNumber, SeriesId, Station }
+import ./forecast {
+  Forecast, ForecastId, Level, Name, RunCount, RunNumber, SeriesId, Station, missing_mark,
+}
 import ./refusal { Refusal }
 
 // Only this many of the latest forecasts take runs and new subscriptions. An older one has expired.
@@ -67,6 +69,14 @@ pub State is saved_state.Stored {
 
     tx.guard_rule("a series fits its forecast", series_fit)
 
+    // This is only about new series. One that an earlier version saved may have the mark.
+    series_are_whole = after.series.all_changes(before.series, (_, _, later) => {
+      series = later else return true
+      not series.levels.has(missing_mark)
+    })
+
+    tx.guard_rule("a new series has no missing reading", series_are_whole)
+
     // A subscription would wait for good at a gap in either numbering.
     forecasts_have_no_gap = after.forecasts.all_changes(
       before.forecasts,
@@ -86,7 +96,7 @@ pub State is saved_state.Stored {
       proved require if before.is_valid() { after.is_valid() and after.continues(before) }
       proved require if before.is_valid() { forecasts_are_fixed and forecasts_have_no_gap }
       proved require if before.is_valid() {
-        series_are_fixed and series_fit and arrivals_have_no_gap
+        series_are_fixed and series_fit and series_are_whole and arrivals_have_no_gap
       }
     }
   }

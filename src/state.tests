@@ -66,6 +66,7 @@ test broken_by_series {
   0, "hoek", 3, 1, [300]      => "a series fits its forecast"
   0, "hoek", 2, 1, []         => "a series fits its forecast"
   0, "hoek", 2, 1, [300, 300] => "a series fits its forecast"
+  0, "hoek", 2, 1, [-999]     => "a new series has no missing reading"
   0, "hoek", 2, 2, [300]      => "a station's arrivals are numbered without a gap"
   0, "hoek-2", 2, 1, [300]    => "a station's arrivals are numbered without a gap"
 }

@@ -1,6 +1,7 @@
 // Compares subscriptions, and the State that they read, with the slow model.
-import ./forecast { Forecast, Level, Station }
+import ./forecast { Forecast, Station }
 import ./model { Ask, Counts, Delivery, Kind, Model, Report, Shape, Step }
+import ./protocol
 import ./tally { Odds }
 import ./threshold { Threshold }
 
@@ -28,8 +29,11 @@ fn State.announce_shape(edit self, number: Int, shape: Shape) {
 }
 
 fn State.deliver(edit self, sent: Delivery) -> Text {
-  levels = sent.levels.map(level => Level(i16(level)))
-  receipt = @add_series("f{sent.forecast}", sent.run, sent.station, levels) catch refusal {
+  receipt = {
+    :levels(name, run, station, levels) =
+      protocol.parse_publication(sent.line()) else panic("a delivery is a LEVELS line")
+    @add_series(name, run, station, levels)
+  } catch refusal {
     return "ERR {refusal.name}"
   }
 
