@@ -11,8 +11,6 @@ SPEC.md leaves these open. Each says what the program does for now.
   is sent before any run arrives.
 - **What if a run never finishes?** It stays pending, and is never counted for either side. A verdict
   that depends on it is never sent, and the subscriber gets EXPIRED when the forecast expires.
-- **Can a reading be missing?** No. A placeholder such as -999 is taken for low water, so it breaks a
-  stretch and can give a NO. The alternative is to name such a value, and refuse a run that has it.
 - **Can a run be corrected?** No, since a verdict may rest on it. Publish a new forecast.
 - **Does a new forecast replace the last?** No. Each gets its own verdict, and stays live until there
   are 16 newer ones. Its age doesn't matter, so a new subscriber may hear about a surge that's over.
@@ -41,9 +39,15 @@ SPEC.md leaves these open. Each says what the program does for now.
    no gap. Subscriptions rely on both, and would wait at a gap without saying so.
 9. No one subscriber's address can keep the broker busy, and a subscriber who's let in has the memory
    that they need.
+10. A missing reading is never accepted as a water level, wherever in the line it stands. One that an
+    earlier version confirmed stays, by rule 6.
+11. A line that's refused for what it says changes nobody's counts, and doesn't stop me from sending
+    the right one.
 
 ## Other rules
 - Names are case-sensitive, and so are commands.
+- `missing_level` ranks where `bad_level` does: after a malformed name, run or station, and before
+  any refusal that depends on what's saved, such as `unknown_forecast`, `wrong_count` or `conflict`.
 - A forecast's stations may be listed in any order, and it's still the same forecast.
 - A name is never used for a second forecast, even after the first has expired. So announcements are
   kept for good, though their runs aren't.

@@ -47,6 +47,14 @@ Levels and heights are whole centimeters above one datum, such as NAP. A name or
 `OK saved` means that it's on disk. After `ERR try_again` or no reply, send the line again: it gets
 `OK repeat` if it was saved the first time. A line that contradicts a saved one gets `ERR conflict`.
 
+A reading of -999 is missing, and a line that has one gets `ERR missing_level`. None of the line is
+saved, so the run stays pending at that station until it's sent whole. If a line also has a reading
+that would get `ERR bad_level`, the first of them decides. No other value is a mark: -998, -1000 and
+999 are ordinary levels, and a subscriber's height may be -999.
+
+An earlier version took -999 for low water. A run that it saved stays, and counts as it did, since a
+verdict may rest on it. Sending that line again now gets `ERR missing_level`.
+
 ### Subscribers
 | Command | Meaning |
 |-|-|

@@ -23,6 +23,10 @@ pub type StepMinutes = Int where 1 <= it <= 24 * 60
 pub type StartTime = Moment
   where Moment.epoch() <= it < latest_start and it.micros() % 1_000_000 == 0
 
+// Only these can be published. What's saved is a plain List<Level>, since a data folder from an
+// earlier version may have the mark, and has to open.
+pub type WholeSeries = List<Level> where not it.has(missing_mark)
+
 // The broker numbers forecasts from 0, in the order in which they're announced.
 pub type ForecastId = distinct Int
 

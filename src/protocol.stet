@@ -2,6 +2,7 @@
 import time
 import ./forecast {
   Forecast, Level, Name, PointCount, RunCount, RunNumber, StartTime, Station, StepMinutes,
+  WholeSeries, missing_mark,
 }
 import ./refusal { Refusal }
 import ./tally { Odds, Question }
@@ -13,7 +14,7 @@ pub type Request = subscribe(name: Name, question: Question) | unsubscribe(name:
 
 pub type Publication =
   | forecast(Forecast)
-  | levels(forecast: Name, run: RunNumber, station: Station, levels: List<Level>)
+  | levels(forecast: Name, run: RunNumber, station: Station, levels: WholeSeries)
 
 // Returns the token from a publisher's first line, or none if that isn't an AUTH.
 pub fn parse_token(line: [u8]) -> Str? {
@@ -30,7 +31,7 @@ pub fn parse_publication(line: [u8]) -> Publication {
       parse_name(name),
       parse_run(run) else fail Refusal.bad_run,
       parse_station(station),
-      words[4..].map(word => parse_level(word) else fail Refusal.bad_level),
+      parse_series(words[4..]),
     )
     ["FORECAST" | "LEVELS", ..] => fail Refusal.bad_arguments
     else => fail Refusal.unknown_command
@@ -77,6 +78,15 @@ fn parse_forecast(
   stations = station_words.map(word => parse_station(word)).sorted()
   if Set.of(stations).size < stations.size { fail Refusal.bad_station }
   Forecast { name, runs, start, step, points, stations }
+}
+
+// The first reading that's bad or missing decides the refusal.
+fn parse_series(words: [Str]) -> WholeSeries {
+  words.map(word => {
+    level = parse_level(word) else fail Refusal.bad_level
+    if level == missing_mark { fail Refusal.missing_level }
+    level
+  })
 }
 
 fn parse_name(word: Str) -> Name { Name.of(word) else fail Refusal.bad_name }

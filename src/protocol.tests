@@ -35,6 +35,22 @@ test "levels are whole centimeters, within 20 meters of the datum" {
   expect parse_publication("LEVELS f 2 hoek 1 {level} 1") fails :bad_level
 }
 
+test "-999 marks a missing reading however it's spelled, and no other level does" {
+  for level in -2_000..=2_000 {
+    expect refusal_of(() => { _ = parse_publication("LEVELS f 2 hoek {level}") })
+      == if level == -999 { :missing_level } else { none }
+  }
+
+  expect parse_publication("LEVELS f 2 hoek 1 -{"0".repeat(30)}999 1") fails :missing_level
+}
+
+test "a bad name, run or station outranks a missing level, as it does a bad one" {
+  level = each("-999", "5000")
+  expect parse_publication("LEVELS f=1 1 hoek {level}") fails :bad_name
+  expect parse_publication("LEVELS f 0 hoek {level}") fails :bad_run
+  expect parse_publication("LEVELS f 1 é {level}") fails :bad_station
+}
+
 test "levels need a run and at least one reading" {
   expect parse_publication("LEVELS f 0 hoek 1") fails :bad_run
   expect parse_publication("LEVELS f 1 hoek") fails :bad_arguments

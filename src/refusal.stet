@@ -11,7 +11,8 @@ pub type Refusal =
   | bad_points
   | bad_run  // The forecast has no run with that number.
   | bad_level
-  | wrong_count  // There isn't exactly one level for each of the forecast's points.
+  | missing_level  // A reading is -999, which marks it as missing.
+  | wrong_count    // There isn't exactly one level for each of the forecast's points.
   | unknown_forecast
   | expired          // The forecast is no longer one of the latest.
   | unknown_station  // The forecast doesn't list it.

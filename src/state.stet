@@ -2,7 +2,8 @@
 import server/saved_state
 import server/store
 import ./forecast {
-  Forecast, ForecastId, Level, Name, RunCount, RunNumber, SeriesId, Station, missing_mark,
+  Forecast, ForecastId, Level, Name, RunCount, RunNumber, SeriesId, Station, WholeSeries,
+  missing_mark,
 }
 import ./refusal { Refusal }
 
@@ -298,7 +299,7 @@ pub fn State.add_series(
   name: Name,
   run: RunNumber,
   station: Station,
-  levels: List<Level>,
+  levels: WholeSeries,
 ) -> Receipt {
   claim if (old self).is_valid() { @is_valid() and @continues(old self) }
 
