@@ -95,6 +95,10 @@ again with the same counts, including any that you missed.
   `ERR slow_down`. All subscribers behind one proxy share these limits.
 
 ## What's proved, checked and tested
+**Proved of a LEVELS line's readings,** once the line has been split into words:
+- They pass the parser exactly when each is a level from -2,000 to 2,000, and none is -999. None is
+  then changed, left out or filled in.
+
 **Proved of a tally,** for all levels, heights, durations and odds:
 - A run counts as exceeding exactly when it has an unbroken stretch above the height that lasts for
   the duration.
@@ -104,11 +108,14 @@ again with the same counts, including any that you missed.
 **Proved of the saved data,** for every change, starting from an empty store:
 - Each series fits its forecast, by its run number, its station and its count of readings, and was
   added while that was live.
+- No series is added that has -999 anywhere in it. That also holds if older ones have it.
 - Forecasts, and the arrivals at each of their stations, are numbered with no gap or repeat.
 - No change alters or removes a forecast, or a run of one that's live or among the last four to
   expire.
-- A forecast with a new name is accepted. So is a series that fits a live forecast and contradicts
-  nothing. Each is stored just as it was passed in, though a full disk can still fail the save.
+- A forecast with a new name is accepted. So is a whole series that fits a live forecast and
+  contradicts nothing. Each is stored just as it was passed in, though a full disk can still fail the
+  save.
+- A forecast or a series that's refused for what it says leaves the data exactly as it was.
 
 **Proved of a subscription,** whenever it begins and however seldom it looks at that data:
 - It owes one answer for each forecast that's live when it begins, and for each later one. None is
@@ -126,7 +133,8 @@ again with the same counts, including any that you missed.
 **Proved of the connections:**
 - Only a publisher's connection calls the store's `change`, and only once the library has accepted a
   token from it. A subscriber's can only read.
-- Publishing a line only succeeds if the store has confirmed its change.
+- A line that the parser refuses never reaches the store, and publishing one only succeeds if the
+  store has confirmed its change.
 - A subscriber's connection sends the lines from its latest look before it waits for more, or rests.
   The reply to STATUS begins with the lines from its own look.
 
@@ -139,14 +147,16 @@ again with the same counts, including any that you missed.
 - They use the code's own idea of which forecasts are live, and of how many runs have each outcome.
   That it's the latest 16, and that the counts are right, is only tested.
 
-**Checked at run time too:** a change isn't saved if it adds a series that doesn't fit a live
-forecast, skips or repeats a number, alters a forecast or a run, or removes one that should be kept.
-The rows that are already in a data folder aren't checked against these rules at startup.
+**Checked at run time too:** a change isn't saved if it adds a series that has a missing reading or
+doesn't fit a live forecast, skips or repeats a number, alters a forecast or a run, or removes one
+that should be kept. The rows that are already in a data folder aren't checked against these rules
+at startup.
 
-**Only tested:** parsing and passing on what was parsed, that only a right token signs in, that each
-answer becomes one line with the right verdict, names and counts, that a verdict's counts are those
-at the deciding run, the limits (including those on a subscriber's work and memory), and surviving
-crashes, power failures and full disks. The tests compare both the subscriptions and the whole server
-with a slow model, on random stories with unlike forecasts, late subscribers, missing stations and
-expiry. They also run the server under simulated faults and races, and drive the built program with
-the largest forecasts and the most demanding subscribers.
+**Only tested:** the rest of parsing, passing on what was parsed, which refusal a line gets, that
+only a right token signs in, that each answer becomes one line with the right verdict, names and
+counts, that a verdict's counts are those at the deciding run, the limits (including those on a
+subscriber's work and memory), and surviving crashes, power failures and full disks. The tests
+compare both the subscriptions and the whole server with a slow model, on random stories with unlike
+forecasts, late subscribers, missing stations, missing readings and expiry. They also run the server
+under simulated faults and races, and drive the built program with the largest forecasts and the
+most demanding subscribers.

@@ -300,6 +300,21 @@ test "a run with a missing reading is refused, and stays pending until it's sent
   })
 }
 
+test "refused lines that race with the right one don't stop it, and aren't counted" {
+  with_server(() => {
+    publish(storm)
+    expect send("ann", dike) == "OK"
+    readings = ["310 -999 330 320", "310 5000 330 320", "310 330 320", high]
+    for i in 0..readings.size { sign_in("unit-{i}") }
+    replies = simulate(only: [], () => {
+      tasks.map_index(readings.size, i => send("unit-{i}", "LEVELS storm 1 hoek {readings[i]}"))
+    })
+
+    expect replies == ["ERR missing_level", "ERR bad_level", "ERR wrong_count", "OK saved"]
+    expect send("ann", "STATUS") == "PENDING dike storm {counts(1, 0, 3)}\nOK"
+  })
+}
+
 // ## Against the model
 
 // The model's subscribers take turns between these connections.

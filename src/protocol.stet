@@ -80,8 +80,18 @@ fn parse_forecast(
   Forecast { name, runs, start, step, points, stations }
 }
 
-// The first reading that's bad or missing decides the refusal.
+spec fn is_real_level(word: Str) -> Bool {
+  word.to_int() is some(number) and -2_000 <= number <= 2_000 and number != -999
+}
+
 fn parse_series(words: [Str]) -> WholeSeries {
+  // A missing reading is never accepted, left out or filled in, and a real one is never refused.
+  claim succeeds == every word in words { is_real_level(word) }
+  claim if succeeds {
+    result.size == words.size and every at, level in result { words[at].to_int() == Int(level) }
+  }
+
+  // The first reading that's bad or missing decides the refusal.
   words.map(word => {
     level = parse_level(word) else fail Refusal.bad_level
     if level == missing_mark { fail Refusal.missing_level }

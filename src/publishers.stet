@@ -52,6 +52,9 @@ fn publish(line: [u8]) -> Receipt {
   // There's no receipt until the store has synced the change.
   claim if succeeds { saved_state.Database.change returned _ }
 
+  // Nothing of a line is saved unless the parser has accepted all of it.
+  claim before saved_state.Database.change { protocol.parse_publication(line) returned _ }
+
   publication = protocol.parse_publication(line)
   database.change(rules.no_caller(), (state, tx) => match publication {
     :forecast(forecast) => {

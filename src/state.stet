@@ -251,6 +251,7 @@ pub type Receipt = saved | repeat
 
 pub fn State.announce(edit self, forecast: Forecast) -> Receipt {
   claim if (old self).is_valid() { @is_valid() and @continues(old self) }
+  claim if fails { identical(self, old self) }
 
   // A forecast with a new name is accepted, and one that's accepted is there as it was sent.
   claim if every id: ForecastId { (old self).saved_forecast(id)?.name != forecast.name } {
@@ -302,6 +303,7 @@ pub fn State.add_series(
   levels: WholeSeries,
 ) -> Receipt {
   claim if (old self).is_valid() { @is_valid() and @continues(old self) }
+  claim if fails { identical(self, old self) }
 
   // A series is accepted just if it fits a live forecast and contradicts nothing. It's then there
   // as it was sent, and no other series is touched.
