@@ -155,8 +155,8 @@ at startup.
 **Only tested:** the rest of parsing, passing on what was parsed, which refusal a line gets, that
 only a right token signs in, that each answer becomes one line with the right verdict, names and
 counts, that a verdict's counts are those at the deciding run, the limits (including those on a
-subscriber's work and memory), and surviving crashes, power failures and full disks. The tests
-compare both the subscriptions and the whole server with a slow model, on random stories with unlike
-forecasts, late subscribers, missing stations, missing readings and expiry. They also run the server
-under simulated faults and races, and drive the built program with the largest forecasts and the
-most demanding subscribers.
+subscriber's work and memory), opening an earlier version's data folder, and surviving crashes,
+power failures and full disks. The tests compare both the subscriptions and the whole server with a
+slow model, on random stories with unlike forecasts, late subscribers, missing stations, missing
+readings and expiry. They also run the server under simulated faults and races, and drive the built
+program with the largest forecasts and the most demanding subscribers.

@@ -15,7 +15,7 @@ const high = "290 310 320 305"  // It's above 300 for 20 minutes.
 const low = "310 320 300 330"
 const dike = "SUBSCRIBE dike hoek 300 20 50%"
 
-fn with_server(scenario: fn()) {
+fn with_server(files: [(Str, [u8])] = [], scenario: fn()) {
   scenarios.run(
     main,
     settings: [
@@ -25,6 +25,7 @@ fn with_server(scenario: fn()) {
       "127.0.0.1:8090",
       "PUBLISHER_TOKENS=unit:{token}",
     ],
+    files: files,
     () => {
       sign_in("unit")
       scenario()
@@ -312,6 +313,34 @@ test "refused lines that race with the right one don't stop it, and aren't count
 
     expect replies == ["ERR missing_level", "ERR bad_level", "ERR wrong_count", "OK saved"]
     expect send("ann", "STATUS") == "PENDING dike storm {counts(1, 0, 3)}\nOK"
+  })
+}
+
+// A version that took -999 for low water saved `two_runs` here, and then `old_runs`. The zeros that
+// padded state.1 have been cut off.
+const old_disk = embed "old-disk/"
+
+const old_runs: List<Text> = [
+  "LEVELS storm 1 hoek 310 -999 330 320",
+  "LEVELS storm 2 hoek 310 320 -999 -999",
+]
+
+test "a run that an earlier version saved with -999 stays, and counts as it did" {
+  with_server(files: old_disk, () => {
+    heard = "OK\nVERDICT dike storm NO exceeding=0 not_exceeding=2 pending=0 needed=1 {period}"
+    expect send("ann", dike) == heard
+    for line in old_runs { expect send("unit", line) == "ERR missing_level" }
+    expect send("unit", "LEVELS storm 1 hoek 310 325 330 320") == "ERR conflict"
+    publish("LEVELS storm 1 delfzijl {high}")
+
+    power_loss()
+    start([])
+    expect send("bo", dike) == heard
+
+    // Such runs don't stop the announcement that clears them.
+    sign_in("unit")
+    for number in 0..20 { publish(storm.replace("storm", "f{number}")) }
+    expect scenarios.stored_rows("series").is_empty()
   })
 }
 

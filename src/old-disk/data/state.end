@@ -1,0 +1,2 @@
+
+1199082463 1638 7 2 1398
