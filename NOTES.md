@@ -1,30 +1,7 @@
 # Notes
 
 ## Open questions
-SPEC.md leaves these open. Each says what the program does for now.
-- **How long is a stretch?** It's measured from its first reading above the height to its last, so
-  four readings ten minutes apart last 30 minutes. Nothing is assumed about the water between a low
-  reading and a high one, so the real stretch can be up to two steps longer.
-- **Is a level that equals the height above it?** No.
-- **Is exactly the fraction enough?** Yes. Half of 50 runs is 25, and half of 51 is 26.
-- **What if a forecast is shorter than the duration?** No run can meet it, so the verdict is NO, and
-  is sent before any run arrives.
-- **What if a run never finishes?** It stays pending, and is never counted for either side. A verdict
-  that depends on it is never sent, and the subscriber gets EXPIRED when the forecast expires.
-- **Can a run be corrected?** No, since a verdict may rest on it. Publish a new forecast.
-- **Does a new forecast replace the last?** No. Each gets its own verdict, and stays live until there
-  are 16 newer ones. Its age doesn't matter, so a new subscriber may hear about a surge that's over.
-- **How far behind may a subscriber fall?** A forecast's runs are removed once there are 20 newer
-  ones. A connection that's held up from before the deciding run until then, which is at least five
-  announcements, gets EXPIRED in place of its verdict. Keeping runs longer takes more memory.
-- **Who may subscribe?** Anyone who can reach the port. The limits are for each address, so about ten
-  addresses together can keep the broker busy, and a few can take nearly all of its connections.
-  Only tokens for subscribers, or a firewall, would stop that.
-- **May a very busy address hear late?** Yes, so that it can't make everyone else late. It takes
-  thousands of subscriptions while runs pour in, or a flood of commands. The alternative is a list of
-  addresses that have no limit.
-- **Is a data folder trusted?** Yes, if it passes the store's own check for damage. Checking rule 8 at
-  startup would also catch rows from a faulty build, but one bad row would then stop every verdict.
+None.
 
 ## Rules that must always hold
 1. An early verdict is the one that the complete forecast would give me.
@@ -38,13 +15,35 @@ SPEC.md leaves these open. Each says what the program does for now.
 8. Every saved series fits its forecast, and forecasts and each station's arrivals are numbered with
    no gap. Subscriptions rely on both, and would wait at a gap without saying so.
 9. No one subscriber's address can keep the broker busy, and a subscriber who's let in has the memory
-   that they need.
+   that they need. The occasional stall that's among README.md's limits is allowed.
 10. A missing reading is never accepted as a water level, wherever in the line it stands. One that an
     earlier version confirmed stays, by rule 6.
 11. A line that's refused for what it says changes nobody's counts, and doesn't stop me from sending
-    the right one.
+    the right one. I may have to reconnect, if it was an unknown command or a bad token. A
+    subscriber's refused commands still count toward their address's limits, by rule 9.
 
 ## Other rules
+- A stretch is measured from its first reading above the height to its last, so four readings ten
+  minutes apart last 30 minutes. Nothing is assumed about the water between a low reading and a high
+  one, so the real stretch can be up to two steps longer.
+- A level that equals the height isn't above it.
+- Exactly the fraction is enough. Half of 50 runs is 25, and half of 51 is 26.
+- If a forecast is shorter than the duration, the verdict is NO, and is sent before any run arrives.
+- A run that never finishes, or is never sent whole, stays pending and is never counted for either
+  side. If the verdict depends on it, the subscriber gets EXPIRED when the forecast expires.
+- A saved run can't be corrected, since a verdict may rest on it. Publish a new forecast.
+- A new forecast doesn't replace the last. Each gets its own verdict, and stays live until there are
+  16 newer ones. Its age doesn't matter, so a new subscriber may hear about a surge that's over.
+- An expired forecast keeps its runs for a margin of four more forecasts. A connection that's held up
+  from before the deciding run until they're removed, which is at least five announcements, gets
+  EXPIRED in place of its verdict.
+- Subscribers need no token, so anyone who can reach the port may subscribe. The limits are for each
+  address, so about ten addresses together can keep the broker busy, and a few can take nearly all
+  of its connections.
+- No subscriber's address is without limits. A very busy one hears late, so that it can't keep
+  everyone else late.
+- A data folder is trusted if it passes the store's own check for damage. Its rows aren't checked at
+  startup, since one bad row would then stop every verdict.
 - Names are case-sensitive, and so are commands.
 - `missing_level` ranks where `bad_level` does: after a malformed name, run or station, and before
   any refusal that depends on what's saved, such as `unknown_forecast`, `wrong_count` or `conflict`.

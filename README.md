@@ -93,6 +93,8 @@ again with the same counts, including any that you missed.
 - It may also keep the broker busy for 2 seconds at once, and then for a tenth of the time. Past that
   its connections rest, so their replies and verdicts come later. Well past it, SUBSCRIBE gets
   `ERR slow_down`. All subscribers behind one proxy share these limits.
+- With the largest forecasts, one address can still cause an occasional stall of a few seconds, which
+  holds up everyone's replies and verdicts.
 
 ## What's proved, checked and tested
 **Proved of a LEVELS line's readings,** once the line has been split into words:
