@@ -73,6 +73,8 @@ def large_forecast(name, runs, points, station_count):
     unit = sign_in()
     announce(unit, name, runs, points, stations)
     series = " ".join(["-1999"] * points)
+    last_is_missing = series.removesuffix("-1999") + "-999"
+    expect(unit.ask(f"LEVELS {name} 1 {stations[-1]} {last_is_missing}"), "ERR missing_level")
     for run in range(1, runs + 1):
         for station in stations:
             expect(unit.ask(f"LEVELS {name} {run} {station} {series}"), "OK saved")
