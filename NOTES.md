@@ -21,6 +21,12 @@ None.
 11. A line that's refused for what it says changes nobody's counts, and doesn't stop me from sending
     the right one. I may have to reconnect, if it was an unknown command or a bad token. A
     subscriber's refused commands still count toward their address's limits, by rule 9.
+12. Periods never hide a surge. A run that exceeds for a plain subscription exceeds in every period
+    that its stretch overlaps, and in no period that no such stretch overlaps.
+13. I never get NO for a period that the forecast doesn't span.
+14. Each period's answer comes once, as soon as it's certain, and is the one that the complete
+    forecast would give.
+15. Asking for 100 periods doesn't hold other people up for longer than 100 plain subscriptions do.
 
 ## Other rules
 - A stretch is measured from its first reading above the height to its last, so four readings ten
@@ -29,6 +35,15 @@ None.
 - A level that equals the height isn't above it.
 - Exactly the fraction is enough. Half of 50 runs is 25, and half of 51 is 26.
 - If a forecast is shorter than the duration, the verdict is NO, and is sent before any run arrives.
+  So is each reached period's NO or PARTIAL.
+- A stretch ends where the forecast does. So a spanned period near either end can get NO, though the
+  water is high there and might have lasted for the duration in a longer forecast.
+- A period that lies between two readings only exceeds if both are in the stretch.
+- Periods keep the seconds of their `start`, and aren't rounded to a forecast's readings.
+- If a connection takes in several runs at once, the periods that they decide come earliest first,
+  whichever run decided each.
+- A SUBSCRIBE with periods is one command toward its address's limit on commands. Its periods keep
+  their places even when they're answered, or no forecast reaches them.
 - A run that never finishes, or is never sent whole, stays pending and is never counted for either
   side. If the verdict depends on it, the subscriber gets EXPIRED when the forecast expires.
 - A saved run can't be corrected, since a verdict may rest on it. Publish a new forecast.
