@@ -3,9 +3,10 @@
 // In the claims, `complete` is the complete forecast: each run's levels at the question's station.
 // They're proved for every one, so they hold whatever the unfinished runs turn out to be.
 import ./forecast {
-  Forecast, ForecastId, Level, PointCount, SeriesId, Station, StepMinutes, max_level, max_runs,
+  Forecast, ForecastId, Level, SeriesId, Station, StepMinutes, max_level, max_runs,
 }
-import ./threshold { Threshold }
+import ./period { Timeline }
+import ./threshold { Scan, Threshold }
 
 const max_denominator = 1_000_000
 
@@ -29,13 +30,12 @@ pub type Outcome = pending | exceeding | not_exceeding
 pub type Tally {
   pub readonly question: Question,
   pub readonly forecast: ForecastId,
-  step: StepMinutes,
-  points: PointCount,
+  pub readonly timeline: Timeline,
   outcomes: List<Outcome>,  // one for each run
 } where 1 <= outcomes.size <= max_runs
 
 pub spec fn Tally.has_shape_of(self, announced: Forecast) -> Bool {
-  @step == announced.step and @points == announced.points and @outcomes.size == announced.runs
+  @timeline == Timeline.of_forecast(announced) and @outcomes.size == announced.runs
 }
 
 pub spec fn Tally.is_about(self, id: SeriesId) -> Bool {
@@ -47,12 +47,12 @@ pub spec fn Tally.outcome_of(self, run: Int) -> Outcome { @outcomes.get(run - 1)
 
 // How a run with these levels should be counted.
 pub spec fn Tally.outcome_for(self, levels: [Level]) -> Outcome {
-  if @question.threshold.has_stretch(levels, @step) { :exceeding } else { :not_exceeding }
+  if @question.threshold.has_stretch(levels, @timeline.step) { :exceeding } else { :not_exceeding }
 }
 
 // The verdict of a complete forecast.
 pub spec fn Tally.final_verdict(self, complete: [List<Level>]) -> Verdict {
-  exceeding = complete.count(levels => @question.threshold.has_stretch(levels, @step))
+  exceeding = complete.count(levels => @question.threshold.has_stretch(levels, @timeline.step))
   odds = @question.odds
   if exceeding * odds.denominator >= odds.numerator * complete.size { :yes } else { :no }
 }
@@ -60,9 +60,9 @@ pub spec fn Tally.final_verdict(self, complete: [List<Level>]) -> Verdict {
 // Whether the runs that have been counted so far could be part of this complete forecast.
 pub spec fn Tally.fits(self, complete: [List<Level>]) -> Bool {
   complete.size == @outcomes.size and every at, levels in complete {
-    levels.size == @points
+    levels.size == @timeline.points
       and (@outcomes[at] is :pending
-        or (@outcomes[at] is :exceeding) == @question.threshold.has_stretch(levels, @step))
+        or (@outcomes[at] is :exceeding) == @question.threshold.has_stretch(levels, @timeline.step))
   }
 }
 
@@ -76,18 +76,18 @@ pub spec fn Tally.unfinished_stay_at(self, level: Int, complete: [List<Level>]) 
 
 pub fn Tally.new(question: Question, id: ForecastId, of: Forecast) -> Tally {
   claim result.question == question and result.forecast == id
-  claim result.step == of.step and result.points == of.points
+  claim result.timeline == Timeline.of_forecast(of)
   claim result.outcomes.size == of.runs and result.runs_that_are(:pending) == of.runs
   claim result.counted() == 0 and every run: Int { result.outcome_of(run) is :pending }
 
   outcomes = List.filled(of.runs, Outcome.pending)
-  Tally { question, forecast: id, step: of.step, points: of.points, outcomes }
+  Tally { question, forecast: id, timeline: Timeline.of_forecast(of), outcomes }
 }
 
 pub fn Tally.count(edit self, id: SeriesId, levels: [Level]) {
   // **Never mixed.** Only this forecast's runs, at this station, can be counted.
   require id.forecast == @forecast and id.station == @question.station
-  require id.run <= @outcomes.size and levels.size == @points
+  require id.run <= @outcomes.size and levels.size == @timeline.points
   proved require @is_about(id)
 
   // **Counted once.** A run's first series settles its outcome, and nothing else changes.
@@ -96,7 +96,11 @@ pub fn Tally.count(edit self, id: SeriesId, levels: [Level]) {
   claim @outcomes == (old @outcomes).with_item_at(at, @outcomes[at])
   claim if (old @outcomes)[at] is :pending {
     @outcomes[at]
-      == if @question.threshold.has_stretch(levels, @step) { :exceeding } else { :not_exceeding }
+      == if @question.threshold.has_stretch(levels, @timeline.step) {
+        :exceeding
+      } else {
+        :not_exceeding
+      }
   } else {
     @outcomes[at] == (old @outcomes)[at]
   }
@@ -109,7 +113,8 @@ pub fn Tally.count(edit self, id: SeriesId, levels: [Level]) {
   }
 
   if @outcomes[id.run - 1] is not :pending { return }
-  is_exceeding = @question.threshold.is_exceeded_by(levels, @step)
+  var scan = Scan(@question.threshold, levels, @timeline)
+  is_exceeding = scan.exceeds_in(none)
   @outcomes[id.run - 1] = if is_exceeding { :exceeding } else { :not_exceeding }
 }
 
@@ -159,7 +164,7 @@ pub fn Tally.verdict(self) -> Verdict? {
   exceeding = @runs_that_are(:exceeding)
   if exceeding >= @needed() { return :yes }
 
-  is_long_enough = (@points - 1) * @step >= @question.threshold.minutes
+  is_long_enough = (@timeline.points - 1) * @timeline.step >= @question.threshold.minutes
   may_yet_exceed = if is_long_enough { @runs_that_are(:pending) } else { 0 }
   if exceeding + may_yet_exceed < @needed() { :no } else { none }
 }
@@ -169,10 +174,10 @@ proof fn counts_bound_the_total(tally: Tally, complete: [List<Level>], size: Int
   require tally.fits(complete), 0 <= size <= complete.size
 
   spec threshold = tally.question.threshold
-  spec total = complete[..size].count(levels => threshold.has_stretch(levels, tally.step))
+  spec total = complete[..size].count(levels => threshold.has_stretch(levels, tally.timeline.step))
   spec exceeding = tally.outcomes[..size].count(it => it == :exceeding)
   spec pending = tally.outcomes[..size].count(it => it == :pending)
-  spec is_long_enough = (tally.points - 1) * tally.step >= threshold.minutes
+  spec is_long_enough = (tally.timeline.points - 1) * tally.timeline.step >= threshold.minutes
   claim exceeding <= total <= exceeding + pending
   claim if not is_long_enough { total == 0 }
   claim if is_long_enough and tally.unfinished_stay_at(max_level, complete) {
@@ -183,7 +188,7 @@ proof fn counts_bound_the_total(tally: Tally, complete: [List<Level>], size: Int
 
   if size > 0 {
     counts_bound_the_total(tally, complete, size - 1)
-    extremes(threshold, complete[size - 1], tally.step)
+    extremes(threshold, complete[size - 1], tally.timeline.step)
   }
 }
 

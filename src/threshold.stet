@@ -1,5 +1,6 @@
 // Whether one run exceeds a subscriber's height for their duration.
 import ./forecast { Level, StepMinutes, max_level }
+import ./period { Period, Timeline }
 
 // A height is below the highest level, so that a run can always go above it.
 pub type Height = Int where -max_level <= it < max_level
@@ -21,22 +22,80 @@ pub spec fn Threshold.has_stretch(self, levels: [Level], step: Int) -> Bool {
   }
 }
 
-pub fn Threshold.is_exceeded_by(self, levels: [Level], step: StepMinutes) -> Bool {
+// A stretch is measured in full, and only has to overlap the period. With no period, any will do.
+pub spec fn Threshold.has_stretch_in(
+  self,
+  period: Period?,
+  levels: [Level],
+  timeline: Timeline,
+) -> Bool {
+  asked = period else return @has_stretch(levels, timeline.step)
+  any last in 0..levels.size {
+    any first in 0..=last {
+      @is_stretch(levels, timeline.step, first, last)
+        and timeline.time_of(first) < asked.end
+        and timeline.time_of(last) >= asked.start
+    }
+  }
+}
+
+// One pass over a run's readings. It keeps its place from one period to the next, so a hundred
+// periods cost little more than one.
+pub type Scan {
+  pub readonly threshold: Threshold,
+  pub readonly levels: [Level],
+  pub readonly timeline: Timeline,
+  from: Size = 0,   // the first reading that isn't before the latest period
+  start: Size = 0,  // where the current stretch began
+  at: Size = 0,     // the next reading to look at
+} where levels.size <= timeline.points
+  // The current stretch is unbroken, and couldn't have begun any earlier.
+  claim @start <= @at <= @levels.size and every i in @start..@at { @levels[i] > @threshold.height }
+  claim @start == 0 or @levels[@start - 1] <= @threshold.height
+
+  // It has passed no stretch that a later period could need.
+  claim every last in @from..@at {
+    every first in 0..=last {
+      not @threshold.is_stretch(@levels, @timeline.step, first, last)
+    }
+  }
+
+pub fn Scan.new(threshold: Threshold, levels: [Level], timeline: Timeline) -> Scan {
+  Scan { threshold, levels, timeline }
+}
+
+// Periods have to come earliest first.
+pub fn Scan.exceeds_in(edit self, period: Period?) -> Bool {
   // **Unbroken stretch.** Nothing else meets a duration, and no such stretch is missed.
-  claim result == @has_stretch(levels, step)
+  claim result == @threshold.has_stretch_in(period, @levels, @timeline)
+  claim @threshold == old @threshold and @levels == old @levels and @timeline == old @timeline
 
-  var start = 0  // where the current stretch began
-  for at, level in levels {
-    // The current stretch is unbroken, and couldn't have begun any earlier.
-    invariant 0 <= start <= at and every i in start..at { levels[i] > @height }
-    invariant start == 0 or levels[start - 1] <= @height
+  asked = period else return @finds_stretch_from(0)
+  @finds_stretch_from(@timeline.readings_before(asked.start))
+    and @timeline.time_of(@start) < asked.end
+}
 
-    if level <= @height {
-      start = at + 1
-    } else if (at - start) * step >= @minutes {
-      prove @is_stretch(levels, step, start, at)
+// Stops at the first reading, from `from` on, by which a stretch has lasted for the duration.
+fn Scan.finds_stretch_from(edit self, from: Size) -> Bool {
+  require from >= @from
+
+  claim @threshold == old @threshold and @levels == old @levels and @timeline == old @timeline
+  claim @from == from
+  claim if result {
+    @at >= from and @threshold.is_stretch(@levels, @timeline.step, @start, @at)
+  } else {
+    @at == @levels.size
+  }
+
+  @from = from
+  while @at < @levels.size {
+    if @levels[@at] <= @threshold.height {
+      @start = @at + 1
+    } else if (@at - @start) * @timeline.step >= @threshold.minutes and @at >= from {
       return true
     }
+
+    @at += 1
   }
 
   false

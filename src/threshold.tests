@@ -1,6 +1,16 @@
 // The readings are ten minutes apart, and the height is 300.
-fn lasts(minutes: Minutes, levels: [Level]) -> Bool {
-  Threshold { height: 300, minutes }.is_exceeded_by(levels, 10)
+fn scan_of(minutes: Minutes, levels: [Level]) -> Scan {
+  timeline = Timeline { start: Moment.epoch(), step: 10, points: 10 }
+  Scan(Threshold { height: 300, minutes }, levels, timeline)
+}
+
+fn lasts(minutes: Minutes, levels: [Level], period: Period? = none) -> Bool {
+  var scan = scan_of(minutes, levels)
+  scan.exceeds_in(period)
+}
+
+fn during(start: Duration, end: Duration) -> Period {
+  Period { start: Moment.epoch() + start, end: Moment.epoch() + end }
 }
 
 test "a stretch is measured from its first reading to its last" {
@@ -23,4 +33,25 @@ test "with no duration, one reading is enough" {
   expect lasts(0, [0, 301, 0])
   expect not lasts(1, [0, 301, 0])
   expect not lasts(0, [])
+}
+
+test "a stretch counts in full in each period that it overlaps" {
+  levels: List<Level> = [0, 0, 301, 301, 301, 0, 301]
+  expect not lasts(20, levels, during(0m, 20m))
+  expect lasts(20, levels, during(0m, 20m + 1s))
+  expect lasts(20, levels, during(21m, 26m))
+  expect lasts(20, levels, during(40m, 70m))
+  expect not lasts(20, levels, during(40m + 1s, 70m))
+}
+
+test "a period between two readings needs both of them to be high" {
+  expect lasts(0, [301, 301], during(1m, 9m))
+  expect not lasts(0, [301, 0], during(1m, 9m))
+  expect not lasts(0, [0, 301], during(1m, 9m))
+}
+
+test "one scan answers for one period after another" {
+  var scan = scan_of(10, [301, 301, 301, 0, 301, 0, 0, 301, 301, 0])
+  expect List.filled_by(7, at => scan.exceeds_in(during(15m * at, 15m * (at + 1))))
+    == [true, true, false, false, true, true, false]
 }
