@@ -6,6 +6,7 @@
 import ./forecast { ForecastId, Level, RunNumber, SeriesId, Station, max_level }
 import ./state { State, arrived_in_order, live_forecasts }
 import ./tally { Question, Tally, Verdict }
+import ./threshold { Scan }
 
 part proofs/endings, proofs/following
 
@@ -100,7 +101,7 @@ pub fn Subscription.catch_up(edit self, state: State) -> List<Answer> {
     @next_forecast += 1
     announced = state.forecast(id)
     if announced.stations.has(@question.station) {
-      @follow(state, Tally(@question, id, announced), edit answers)
+      @follow(state, Tally(@question, id, announced, none), edit answers)
     } else {
       answers.push(:uncovered(id))
     }
@@ -148,7 +149,8 @@ fn Subscription.follow(edit self, state: State, take tally: Tally, edit answers:
         and tally.outcome_of(id.run) is :pending
     }
 
-    tally.count(id, series.levels)
+    var scan = Scan(tally.question.threshold, series.levels, tally.timeline)
+    tally.count(id, edit scan)
   }
 }
 

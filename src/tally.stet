@@ -1,11 +1,10 @@
-// Counts one forecast's runs for one subscriber's question, and decides it as early as it can.
+// Counts one forecast's runs for one subscriber's question, or for one of its periods, and decides
+// it as early as it can.
 //
 // In the claims, `complete` is the complete forecast: each run's levels at the question's station.
 // They're proved for every one, so they hold whatever the unfinished runs turn out to be.
-import ./forecast {
-  Forecast, ForecastId, Level, SeriesId, Station, StepMinutes, max_level, max_runs,
-}
-import ./period { Timeline }
+import ./forecast { Forecast, ForecastId, Level, SeriesId, Station, max_level, max_runs }
+import ./period { Period, Timeline }
 import ./threshold { Scan, Threshold }
 
 const max_denominator = 1_000_000
@@ -31,8 +30,10 @@ pub type Tally {
   pub readonly question: Question,
   pub readonly forecast: ForecastId,
   pub readonly timeline: Timeline,
-  outcomes: List<Outcome>,  // one for each run
+  pub readonly period: Period?,  // or none, for the whole forecast
+  outcomes: List<Outcome>,       // one for each run
 } where 1 <= outcomes.size <= max_runs
+  claim if @period is some(it) { @timeline.reaches(it) }
 
 pub spec fn Tally.has_shape_of(self, announced: Forecast) -> Bool {
   @timeline == Timeline.of_forecast(announced) and @outcomes.size == announced.runs
@@ -45,14 +46,18 @@ pub spec fn Tally.is_about(self, id: SeriesId) -> Bool {
 // How a run has been counted.
 pub spec fn Tally.outcome_of(self, run: Int) -> Outcome { @outcomes.get(run - 1) else :pending }
 
+pub spec fn Tally.is_exceeded_by(self, levels: [Level]) -> Bool {
+  @question.threshold.has_stretch_in(@period, levels, @timeline)
+}
+
 // How a run with these levels should be counted.
 pub spec fn Tally.outcome_for(self, levels: [Level]) -> Outcome {
-  if @question.threshold.has_stretch(levels, @timeline.step) { :exceeding } else { :not_exceeding }
+  if @is_exceeded_by(levels) { :exceeding } else { :not_exceeding }
 }
 
 // The verdict of a complete forecast.
 pub spec fn Tally.final_verdict(self, complete: [List<Level>]) -> Verdict {
-  exceeding = complete.count(levels => @question.threshold.has_stretch(levels, @timeline.step))
+  exceeding = complete.count(levels => @is_exceeded_by(levels))
   odds = @question.odds
   if exceeding * odds.denominator >= odds.numerator * complete.size { :yes } else { :no }
 }
@@ -61,8 +66,7 @@ pub spec fn Tally.final_verdict(self, complete: [List<Level>]) -> Verdict {
 pub spec fn Tally.fits(self, complete: [List<Level>]) -> Bool {
   complete.size == @outcomes.size and every at, levels in complete {
     levels.size == @timeline.points
-      and (@outcomes[at] is :pending
-        or (@outcomes[at] is :exceeding) == @question.threshold.has_stretch(levels, @timeline.step))
+      and (@outcomes[at] is :pending or (@outcomes[at] is :exceeding) == @is_exceeded_by(levels))
   }
 }
 
@@ -74,20 +78,24 @@ pub spec fn Tally.unfinished_stay_at(self, level: Int, complete: [List<Level>]) 
   }
 }
 
-pub fn Tally.new(question: Question, id: ForecastId, of: Forecast) -> Tally {
-  claim result.question == question and result.forecast == id
+pub fn Tally.new(question: Question, id: ForecastId, of: Forecast, period: Period?) -> Tally {
+  require period is not some(it) or Timeline.of_forecast(of).reaches(it)
+
+  claim result.question == question and result.forecast == id and result.period == period
   claim result.timeline == Timeline.of_forecast(of)
   claim result.outcomes.size == of.runs and result.runs_that_are(:pending) == of.runs
   claim result.counted() == 0 and every run: Int { result.outcome_of(run) is :pending }
 
   outcomes = List.filled(of.runs, Outcome.pending)
-  Tally { question, forecast: id, timeline: Timeline.of_forecast(of), outcomes }
+  Tally { question, forecast: id, timeline: Timeline.of_forecast(of), period, outcomes }
 }
 
-pub fn Tally.count(edit self, id: SeriesId, levels: [Level]) {
+// The tallies of one question's periods share the scan of a run, and take it earliest first.
+pub fn Tally.count(edit self, id: SeriesId, edit scan: Scan) {
   // **Never mixed.** Only this forecast's runs, at this station, can be counted.
   require id.forecast == @forecast and id.station == @question.station
-  require id.run <= @outcomes.size and levels.size == @timeline.points
+  require id.run <= @outcomes.size and scan.levels.size == @timeline.points
+  require scan.threshold == @question.threshold and scan.timeline == @timeline
   proved require @is_about(id)
 
   // **Counted once.** A run's first series settles its outcome, and nothing else changes.
@@ -95,27 +103,21 @@ pub fn Tally.count(edit self, id: SeriesId, levels: [Level]) {
   claim identical(self, Tally { ..old self, outcomes: @outcomes })
   claim @outcomes == (old @outcomes).with_item_at(at, @outcomes[at])
   claim if (old @outcomes)[at] is :pending {
-    @outcomes[at]
-      == if @question.threshold.has_stretch(levels, @timeline.step) {
-        :exceeding
-      } else {
-        :not_exceeding
-      }
+    @outcomes[at] == @outcome_for(scan.levels)
   } else {
     @outcomes[at] == (old @outcomes)[at]
   }
 
   claim @counted() == (old self).counted() + Int((old @outcomes)[at] is :pending)
+  claim scan.has_inputs_of(old scan)
 
   // So a tally that's given a forecast's own runs, in any order, goes on fitting that forecast.
   claim every complete: [List<Level>] {
-    if (old self).fits(complete) and complete[at] == levels { @fits(complete) }
+    if (old self).fits(complete) and complete[at] == scan.levels { @fits(complete) }
   }
 
   if @outcomes[id.run - 1] is not :pending { return }
-  var scan = Scan(@question.threshold, levels, @timeline)
-  is_exceeding = scan.exceeds_in(none)
-  @outcomes[id.run - 1] = if is_exceeding { :exceeding } else { :not_exceeding }
+  @outcomes[id.run - 1] = if scan.exceeds_in(@period) { :exceeding } else { :not_exceeding }
 }
 
 pub fn Tally.runs_that_are(self, outcome: Outcome) -> Size { @outcomes.count(it => it == outcome) }
@@ -174,7 +176,7 @@ proof fn counts_bound_the_total(tally: Tally, complete: [List<Level>], size: Int
   require tally.fits(complete), 0 <= size <= complete.size
 
   spec threshold = tally.question.threshold
-  spec total = complete[..size].count(levels => threshold.has_stretch(levels, tally.timeline.step))
+  spec total = complete[..size].count(levels => tally.is_exceeded_by(levels))
   spec exceeding = tally.outcomes[..size].count(it => it == :exceeding)
   spec pending = tally.outcomes[..size].count(it => it == :pending)
   spec is_long_enough = (tally.timeline.points - 1) * tally.timeline.step >= threshold.minutes
@@ -188,19 +190,21 @@ proof fn counts_bound_the_total(tally: Tally, complete: [List<Level>], size: Int
 
   if size > 0 {
     counts_bound_the_total(tally, complete, size - 1)
-    extremes(threshold, complete[size - 1], tally.timeline.step)
+    extremes(tally, complete[size - 1])
   }
 }
 
 // What can be told about a run from its length alone, or from its staying at the highest or lowest
 // level.
-proof fn extremes(threshold: Threshold, levels: [Level], step: StepMinutes) {
-  require levels.size > 0
+proof fn extremes(tally: Tally, levels: [Level]) {
+  require levels.size == tally.timeline.points
 
+  spec threshold = tally.question.threshold
+  spec step = tally.timeline.step
   spec is_long_enough = (levels.size - 1) * step >= threshold.minutes
-  claim if threshold.has_stretch(levels, step) { is_long_enough }
-  claim if every it in levels { it == -max_level } { not threshold.has_stretch(levels, step) }
+  claim if tally.is_exceeded_by(levels) { is_long_enough }
+  claim if every it in levels { it == -max_level } { not tally.is_exceeded_by(levels) }
   claim if is_long_enough and every it in levels { it == max_level } {
-    threshold.has_stretch(levels, step)
+    tally.is_exceeded_by(levels)
   }
 }

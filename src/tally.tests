@@ -2,16 +2,23 @@ const high: [Level] = [400, 400]
 const low: [Level] = [400, 0]
 
 // The question is about 300 cm, in a forecast that has two readings, ten minutes apart.
-fn tally_of(runs: forecast.RunCount, odds: Odds, minutes: threshold.Minutes = 10) -> Tally {
+fn tally_of(
+  runs: forecast.RunCount,
+  odds: Odds,
+  minutes: threshold.Minutes = 10,
+  period: Period? = none,
+) -> Tally {
   Tally(
     Question { station: "hoek", threshold: Threshold { height: 300, minutes }, odds },
     ForecastId(0),
     Forecast { name: "f", runs, start: Moment.epoch(), step: 10, points: 2, stations: ["hoek"] },
+    period,
   )
 }
 
 fn Tally.verdict_after(edit self, run: forecast.RunNumber, levels: [Level]) -> Verdict? {
-  @count(SeriesId { forecast: ForecastId(0), station: "hoek", run }, levels)
+  var scan = Scan(@question.threshold, levels, @timeline)
+  @count(SeriesId { forecast: ForecastId(0), station: "hoek", run }, edit scan)
   @verdict()
 }
 
@@ -46,4 +53,13 @@ test "a run that's given twice counts once" {
 test "a forecast that's shorter than the duration needs no runs" {
   expect tally_of(4, half, minutes: 10).verdict() is none
   expect tally_of(4, half, minutes: 11).verdict() == :no
+}
+
+test "a period counts only the stretches that overlap it" {
+  for (start, verdict) in [(0m, Verdict.yes), (5m, Verdict.no)] {
+    period = Period { start: Moment.epoch() + start, end: Moment.epoch() + 10m }
+    var tally = tally_of(1, half, 0, period)
+    expect tally.verdict() is none
+    expect tally.verdict_after(1, low) == verdict
+  }
 }

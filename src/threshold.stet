@@ -60,6 +60,10 @@ pub type Scan {
     }
   }
 
+pub spec fn Scan.has_inputs_of(self, other: Scan) -> Bool {
+  @threshold == other.threshold and @levels == other.levels and @timeline == other.timeline
+}
+
 pub fn Scan.new(threshold: Threshold, levels: [Level], timeline: Timeline) -> Scan {
   Scan { threshold, levels, timeline }
 }
@@ -68,7 +72,7 @@ pub fn Scan.new(threshold: Threshold, levels: [Level], timeline: Timeline) -> Sc
 pub fn Scan.exceeds_in(edit self, period: Period?) -> Bool {
   // **Unbroken stretch.** Nothing else meets a duration, and no such stretch is missed.
   claim result == @threshold.has_stretch_in(period, @levels, @timeline)
-  claim @threshold == old @threshold and @levels == old @levels and @timeline == old @timeline
+  claim @has_inputs_of(old self)
 
   asked = period else return @finds_stretch_from(0)
   @finds_stretch_from(@timeline.readings_before(asked.start))
@@ -79,7 +83,7 @@ pub fn Scan.exceeds_in(edit self, period: Period?) -> Bool {
 fn Scan.finds_stretch_from(edit self, from: Size) -> Bool {
   require from >= @from
 
-  claim @threshold == old @threshold and @levels == old @levels and @timeline == old @timeline
+  claim @has_inputs_of(old self)
   claim @from == from
   claim if result {
     @at >= from and @threshold.is_stretch(@levels, @timeline.step, @start, @at)
