@@ -71,23 +71,8 @@ pub fn Subscription.catch_up(edit self, state: State) -> List<Answer> {
   claim if was_following { @is_up_to_date(state) }
 
   var answers = List<Answer>()
-  for done, tally in replace(edit @undecided, []) {
-    invariant if was_following {
-      every it in @undecided { is_waiting(it, state) }
-    }
-
-    invariant if was_following {
-      @follows(state) and every answer in answers { answer.is_right(@question, state) }
-    }
-
-    invariant every id: ForecastId {
-      answers_about(answers, id) + @undecided.count(it => it.forecast == id)
-        == (old @undecided)[..done].count(it => it.forecast == id)
-    }
-
-    @follow(state, tally, edit answers)
-  }
-
+  waiting = replace(edit @undecided, [])
+  @follow(state, waiting, edit answers)
   while state.has_forecast(ForecastId(@next_forecast)) {
     invariant if was_following {
       every it in @undecided { is_waiting(it, state) }
@@ -101,7 +86,7 @@ pub fn Subscription.catch_up(edit self, state: State) -> List<Answer> {
     @next_forecast += 1
     announced = state.forecast(id)
     if announced.stations.has(@question.station) {
-      @follow(state, Tally(@question, id, announced, none), edit answers)
+      @follow(state, [Tally(@question, id, announced, none)], edit answers)
     } else {
       answers.push(:uncovered(id))
     }
@@ -110,15 +95,24 @@ pub fn Subscription.catch_up(edit self, state: State) -> List<Answer> {
   answers
 }
 
-// Counts runs until they decide or run out. The tally then goes in `answers` or in `undecided`.
-fn Subscription.follow(edit self, state: State, take tally: Tally, edit answers: List<Answer>) {
+// Counts runs until they decide or run out. Each tally then goes in `answers` or in `undecided`,
+// and they keep their order.
+fn Subscription.follow(
+  edit self,
+  state: State,
+  take tallies: List<Tally>,
+  edit answers: List<Answer>,
+) {
   claim @question == old @question and @next_forecast == old @next_forecast
   claim every id: ForecastId {
     answers_about(answers, id) + @owes(id)
-      == answers_about(old answers, id) + (old self).owes(id) + Int(id == old tally.forecast)
+      == answers_about(old answers, id)
+        + (old self).owes(id)
+        + (old tallies).count(it => it.forecast == id)
   }
 
-  spec can_follow = (old self).follows(state) and can_resume(old tally, old @question, state)
+  spec can_follow = (old self).follows(state)
+    and every it in old tallies { can_resume(it, old @question, state) }
   claim if can_follow { @follows(state) }
   claim if can_follow and every it in old @undecided { is_waiting(it, state) } {
     every it in @undecided { is_waiting(it, state) }
@@ -128,30 +122,41 @@ fn Subscription.follow(edit self, state: State, take tally: Tally, edit answers:
     every answer in answers { answer.is_right(@question, state) }
   }
 
-  loop {
-    invariant if can_follow { can_resume(tally, @question, state) }
-
-    if tally.verdict() is some(verdict) { return answers.push(:verdict(verdict, tally)) }
-    proof {
-      if can_follow and not state.is_cleared(tally.forecast) { next_run_tells_all(tally, state) }
+  count_new_runs(edit tallies, state)
+  for tally in take tallies {
+    if tally.verdict() is some(verdict) {
+      answers.push(:verdict(verdict, tally))
+    } else if state.has_expired(tally.forecast) {
+      answers.push(:expired(tally))
+    } else {
+      @undecided.push(tally)
     }
-
-    (id, series) = state.arrival(tally.forecast, tally.question.station, tally.counted()) else {
-      if state.has_expired(tally.forecast) { return answers.push(:expired(tally)) }
-      return @undecided.push(tally)
-    }
-
-    // The series fits, so `count` won't refuse it, and it's a new run, so this loop moves on.
-    prove if can_follow {
-      state.saved_forecast(tally.forecast) is some(announced)
-        and tally.has_shape_of(announced)
-        and announced.has_place_for(id, series.levels)
-        and tally.outcome_of(id.run) is :pending
-    }
-
-    var scan = Scan(tally.question.threshold, series.levels, tally.timeline)
-    tally.count(id, edit scan)
   }
+}
+
+// One forecast's tallies are next to each other, earliest period first. They take each run
+// together, so that it's only read once.
+fn count_new_runs(edit tallies: [Tally], state: State) {
+  claim every at, tally in tallies { carries_on(tally, (old tallies)[at], state) }
+  claim every tally in tallies { not wants_a_saved_run(tally, state) }
+
+  for at in 0..tallies.size {
+    while tallies[at].verdict() is none {
+      first = tallies[at]
+      (id, series) =
+        state.arrival(first.forecast, first.question.station, first.counted()) else break
+      var scan = Scan(first.question.threshold, series.levels, first.timeline)
+      for edit tally in tallies[at..] {
+        if tally.forecast != id.forecast { break }
+        offer_run(edit tally, id, series.arrival, edit scan)
+      }
+    }
+  }
+}
+
+// Counts a run if the tally is undecided, and it's the next one to have arrived.
+fn offer_run(edit tally: Tally, id: SeriesId, arrival: Size, edit scan: Scan) {
+  if tally.counted() == arrival and tally.verdict() is none { tally.count(id, edit scan) }
 }
 
 // ## The terms that the claims use
@@ -192,6 +197,21 @@ spec fn can_resume(tally: Tally, question: Question, state: State) -> Bool {
   tally.question == question
     and (has_first_runs(tally, state)
       or (state.is_cleared(tally.forecast) and tally.verdict() is none))
+}
+
+// The tally is `earlier` with perhaps more runs counted.
+spec fn carries_on(tally: Tally, earlier: Tally, state: State) -> Bool {
+  tally.question == earlier.question
+    and tally.forecast == earlier.forecast
+    and tally.period == earlier.period
+    and if state.is_valid() and can_resume(earlier, earlier.question, state) {
+      can_resume(tally, tally.question, state)
+    }
+}
+
+spec fn wants_a_saved_run(tally: Tally, state: State) -> Bool {
+  tally.verdict() is none
+    and state.has_arrival(tally.forecast, tally.question.station, tally.counted())
 }
 
 pub spec fn Answer.is_right(self, question: Question, state: State) -> Bool {
