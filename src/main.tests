@@ -351,22 +351,31 @@ const shared_connections: List<Text> = ["ann", "bo"]
 
 type EventCount = Int where 0 <= it <= 60
 
+// The model counts its seconds from 06:00.
+fn model_time(seconds: Int) -> Text {
+  since_midnight = 6 * 3600 + seconds
+  parts = [since_midnight / 3600, since_midnight / 60 % 60, since_midnight % 60]
+  "2027-01-08T{parts.map(it => it.zero_pad(2)).join(":")}Z"
+}
+
 fn line_for(slow: Model, subscriber: Int, report: Report) -> Text {
   about = "s{subscriber} f{report.forecast}"
   head: Text = match report.kind {
     :yes => "VERDICT {about} YES"
     :no => "VERDICT {about} NO"
+    :partial => "PARTIAL {about}"
     :uncovered => "UNCOVERED {about}"
+    :outside => "OUTSIDE {about}"
     :expired => "EXPIRED {about}"
     :pending => "PENDING {about}"
   }
 
   runs = report.counts else return head
   shape = slow.forecasts[report.forecast]
-  minutes = (shape.points - 1) * shape.step
+  ending = report.tide.map(it => " period={model_time(it.start)}/{model_time(it.end)}") else ""
   "{head} exceeding={runs.exceeding} not_exceeding={runs.not_exceeding} pending={runs.pending}"
-    + " needed={runs.needed} from=2027-01-08T06:00:00Z"
-    + " until=2027-01-08T{(6 + minutes / 60).zero_pad(2)}:{(minutes % 60).zero_pad(2)}:00Z"
+    + " needed={runs.needed} from={model_time(shape.start)}"
+    + " until={model_time(shape.time_of(shape.points - 1))}{ending}"
 }
 
 // Has each of a connection's subscribers look, and returns what the model tells them.
@@ -385,7 +394,7 @@ fn take_step(edit slow: Model, step: Step) {
   match step {
     :announce(shape) => {
       publish(
-        "FORECAST f{slow.forecasts.size} {shape.runs} 2027-01-08T06:00:00Z"
+        "FORECAST f{slow.forecasts.size} {shape.runs} {model_time(shape.start)}"
           + " {shape.step} {shape.points} {shape.stations.join(" ")}"
       )
       slow.announce(shape)
@@ -393,7 +402,9 @@ fn take_step(edit slow: Model, step: Step) {
     :deliver(sent) => expect send("unit", sent.line()) == slow.deliver(sent)
     :subscribe(ask) => {
       number = slow.subscribers.size
-      line = "SUBSCRIBE s{number} {ask.station} {ask.height} {ask.minutes} {ask.fifths}/5"
+      ending =
+        ask.tides.map(it => " PERIODS {model_time(it.start)} {it.minutes} {it.count}") else ""
+      line = "SUBSCRIBE s{number} {ask.station} {ask.height} {ask.minutes} {ask.fifths}/5{ending}"
       heard[number % 2] = send(shared_connections[number % 2], line)
       replies[number % 2] = ["OK"]
       slow.subscribe(ask)

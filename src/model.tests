@@ -4,10 +4,15 @@ import random
 
 const stations: List<Text> = ["delfzijl", "hoek", "hoek-2"]
 
-// Forecasts and subscribers are numbered from 0, in the order in which they appear.
-pub data Shape { runs: Int, step: Int, points: Int, stations: List<Text> }
+// Forecasts and subscribers are numbered from 0, in the order in which they appear. A start or an
+// end is in seconds, from a moment that the test chooses.
+pub data Shape { runs: Int, start: Int = 0, step: Int, points: Int, stations: List<Text> }
 pub data Delivery { forecast: Int, station: Text, run: Int, levels: List<Int> }
-pub data Ask { station: Text, height: Int, minutes: Int, fifths: Int }
+pub data Ask { station: Text, height: Int, minutes: Int, fifths: Int, tides: Tides? = none }
+pub data Tides { start: Int, minutes: Int, count: Int }
+pub data Tide { start: Int, end: Int }
+
+pub fn Shape.time_of(self, reading: Int) -> Int { @start + reading * @step * 60 }
 
 pub fn Delivery.line(self) -> Text {
   "LEVELS f{@forecast} {@run} {@station} {@levels.map(level => "{level}").join(" ")}"
@@ -15,13 +20,13 @@ pub fn Delivery.line(self) -> Text {
 
 pub type Step = announce(Shape) | deliver(Delivery) | subscribe(Ask) | look(subscriber: Int)
 
-// What a subscriber is told about one forecast.
-pub type Kind = yes | no | uncovered | expired | pending
+// What a subscriber is told about one forecast, or about one tide in it.
+pub type Kind = yes | no | partial | uncovered | outside | expired | pending
 pub data Counts { exceeding: Int, not_exceeding: Int, pending: Int, needed: Int }
-pub data Report { forecast: Int, kind: Kind, counts: Counts? }
+pub data Report { forecast: Int, kind: Kind, counts: Counts?, tide: Tide? = none }
 
 // `unanswered` says how many runs of each such forecast there were at the subscriber's last look.
-data Listener { ask: Ask, unanswered: Map<Int, Int> }
+data Listener { ask: Ask, unanswered: Map<Int, Int>, heard: List<Report> = [] }
 
 pub type Model {
   pub readonly forecasts: List<Shape> = [],
@@ -81,39 +86,60 @@ pub fn Model.look(edit self, subscriber: Int) -> List<Report> {
   for forecast, seen in @subscribers[subscriber].unanswered {
     var runs = @runs_at(forecast, ask.station)
     if not @keeps_runs_of(forecast) { runs.truncate(seen) }
-    report = @report(ask, forecast, runs)
-    if report.kind is :pending {
-      unanswered[forecast] = runs.size
-      pending.push(report)
-    } else {
-      answers.push(report)
+    for report in @reports(ask, forecast, runs) {
+      if report.kind is :pending {
+        unanswered[forecast] = runs.size
+        pending.push(report)
+      } else if not @subscribers[subscriber].heard.has(report) {
+        answers.push(report)
+      }
     }
   }
 
   @subscribers[subscriber].unanswered = unanswered
+  @subscribers[subscriber].heard.extend(answers)
   answers + pending
 }
 
-fn Model.report(self, ask: Ask, forecast: Int, runs: [Delivery]) -> Report {
+fn Model.reports(self, ask: Ask, forecast: Int, runs: [Delivery]) -> List<Report> {
   shape = @forecasts[forecast]
   if not shape.stations.has(ask.station) {
-    return Report { forecast, kind: :uncovered, counts: none }
+    return [Report { forecast, kind: :uncovered, counts: none }]
   }
 
+  tides = ask.tides else return [@report(ask, none, forecast, runs)]
+  var reports = List<Report>(), start = tides.start
+  for _ in 0..tides.count {
+    end = start + tides.minutes * 60
+    if shape.start < end and shape.time_of(shape.points - 1) >= start {
+      reports.push(@report(ask, Tide { start, end }, forecast, runs))
+    }
+
+    start = end
+  }
+
+  if reports.is_empty() { [Report { forecast, kind: :outside, counts: none }] } else { reports }
+}
+
+fn Model.report(self, ask: Ask, tide: Tide?, forecast: Int, runs: [Delivery]) -> Report {
+  shape = @forecasts[forecast]
+  lacks_hours =
+    tide is some(it) and (it.start < shape.start or it.end > shape.time_of(shape.points - 1))
   for size in 0..=runs.size {
-    if endings(ask, shape, runs[..size]).keys() is [kind] {
-      return Report { forecast, kind, counts: counts(ask, shape, runs[..size]) }
+    if endings(ask, tide, shape, runs[..size]).keys() is [kind] {
+      said: Kind = if kind is :no and lacks_hours { :partial } else { kind }
+      return Report { forecast, kind: said, counts: counts(ask, tide, shape, runs[..size]), tide }
     }
   }
 
   kind: Kind = if @is_live(forecast) { :pending } else { :expired }
-  Report { forecast, kind, counts: counts(ask, shape, runs) }
+  Report { forecast, kind, counts: counts(ask, tide, shape, runs), tide }
 }
 
 // Returns the verdicts that a forecast could still end with, by trying every way to finish it.
-fn endings(ask: Ask, shape: Shape, runs: [Delivery]) -> Set<Kind> {
-  so_far = counts(ask, shape, runs)
-  can_exceed = exceeds(ask, shape, List.filled(shape.points, ask.height + 1))
+fn endings(ask: Ask, tide: Tide?, shape: Shape, runs: [Delivery]) -> Set<Kind> {
+  so_far = counts(ask, tide, shape, runs)
+  can_exceed = exceeds(ask, tide, shape, List.filled(shape.points, ask.height + 1))
   var verdicts = Set<Kind>()
   for flooding in 0..=so_far.pending {
     total = so_far.exceeding + if can_exceed { flooding } else { 0 }
@@ -123,8 +149,8 @@ fn endings(ask: Ask, shape: Shape, runs: [Delivery]) -> Set<Kind> {
   verdicts
 }
 
-fn counts(ask: Ask, shape: Shape, runs: [Delivery]) -> Counts {
-  exceeding = runs.count(run => exceeds(ask, shape, run.levels))
+fn counts(ask: Ask, tide: Tide?, shape: Shape, runs: [Delivery]) -> Counts {
+  exceeding = runs.count(run => exceeds(ask, tide, shape, run.levels))
   var needed = 0
   while needed * 5 < ask.fifths * shape.runs { needed += 1 }
   Counts {
@@ -135,11 +161,13 @@ fn counts(ask: Ask, shape: Shape, runs: [Delivery]) -> Counts {
   }
 }
 
-fn exceeds(ask: Ask, shape: Shape, levels: [Int]) -> Bool {
+fn exceeds(ask: Ask, tide: Tide?, shape: Shape, levels: [Int]) -> Bool {
   for first in 0..levels.size {
     for last in first..levels.size {
       is_unbroken = levels[first..last + 1].all(level => level > ask.height)
-      if is_unbroken and (last - first) * shape.step >= ask.minutes { return true }
+      misses =
+        tide is some(it) and (shape.time_of(first) >= it.end or shape.time_of(last) < it.start)
+      if is_unbroken and not misses and (last - first) * shape.step >= ask.minutes { return true }
     }
   }
 
@@ -180,6 +208,7 @@ fn draw_shape(edit rng: random.Rng) -> Shape {
   listed.truncate(1 + rng.below(3))
   Shape {
     runs: 1 + rng.below(5),
+    start: 300 * rng.below(3),
     step: 5 * (1 + rng.below(3)),
     points: 1 + rng.below(5),
     stations: listed,
@@ -192,6 +221,16 @@ fn draw_ask(edit rng: random.Rng) -> Ask {
     height: 299 + rng.below(3),
     minutes: 5 * min(rng.below(9), rng.below(9)),
     fifths: 1 + rng.below(5),
+    tides: if rng.below(2) == 0 { draw_tides(edit rng) } else { none },
+  }
+}
+
+// Their edges are often at a reading, or a second to either side of one.
+fn draw_tides(edit rng: random.Rng) -> Tides {
+  Tides {
+    start: 300 * (rng.below(8) - 3) + [0, 0, -1, 1][rng.below(4)],
+    minutes: [1, 3, 5, 10, 15, 40][rng.below(6)],
+    count: 1 + rng.below(6),
   }
 }
 

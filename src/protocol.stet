@@ -4,6 +4,7 @@ import ./forecast {
   Forecast, Level, Name, PointCount, RunCount, RunNumber, StartTime, Station, StepMinutes,
   WholeSeries, missing_mark,
 }
+import ./period { PeriodCount, PeriodMinutes, Periods }
 import ./refusal { Refusal }
 import ./tally { Odds, Question }
 import ./threshold { Height, Minutes, Threshold }
@@ -40,14 +41,13 @@ pub fn parse_publication(line: [u8]) -> Publication {
 
 pub fn parse_request(line: [u8]) -> Request {
   match words_of(line) {
-    ["SUBSCRIBE", name, station, height, minutes, odds] => :subscribe(parse_name(name), Question {
-      station: parse_station(station),
-      threshold: Threshold {
-        height: parse_height(height) else fail Refusal.bad_height,
-        minutes: parse_minutes(minutes) else fail Refusal.bad_duration,
-      },
-      odds: parse_odds(odds) else fail Refusal.bad_odds,
-    })
+    ["SUBSCRIBE", name, station, height, minutes, odds] =>
+      :subscribe(parse_name(name), parse_question(station, height, minutes, odds))
+    ["SUBSCRIBE", name, station, height, minutes, odds, "PERIODS", start, length, count] =>
+      :subscribe(parse_name(name), Question {
+        ..parse_question(station, height, minutes, odds),
+        periods: parse_periods(start, length, count) else fail Refusal.bad_period,
+      })
     ["UNSUBSCRIBE", name] => :unsubscribe(parse_name(name))
     ["STATUS"] => :status
     ["SUBSCRIBE" | "UNSUBSCRIBE" | "STATUS", ..] => fail Refusal.bad_arguments
@@ -57,6 +57,25 @@ pub fn parse_request(line: [u8]) -> Request {
 
 fn words_of(line: [u8]) -> List<Str> {
   (line.utf8() else fail Refusal.unknown_command).words().list()
+}
+
+fn parse_question(station: Str, height: Str, minutes: Str, odds: Str) -> Question {
+  Question {
+    station: parse_station(station),
+    threshold: Threshold {
+      height: parse_height(height) else fail Refusal.bad_height,
+      minutes: parse_minutes(minutes) else fail Refusal.bad_duration,
+    },
+    odds: parse_odds(odds) else fail Refusal.bad_odds,
+  }
+}
+
+fn parse_periods(start: Str, length: Str, count: Str) -> Periods? {
+  Periods {
+    start: try parse_start(start),
+    length: try PeriodMinutes.of(try length.parse_digits(10)),
+    count: try PeriodCount.of(try count.parse_digits(10)),
+  }
 }
 
 fn parse_forecast(

@@ -73,6 +73,28 @@ test "a bad subscription is told what's wrong with it" {
   expect parse_request("SUBSCRIBE dike hoek 300 -1 1/2") fails :bad_duration
 }
 
+test "periods have a forecast's kind of start, a length of up to 366 days and a count of up to 100" {
+  for (ending, refusal) in [
+    ("PERIODS 1969-12-31T23:59:59Z 30 1", some(Refusal.bad_period)),
+    ("PERIODS 1970-01-01T00:00:00Z 1 1", none),
+    ("PERIODS 2999-12-31T23:59:59Z 527040 100", none),
+    ("PERIODS 3000-01-01T00:00:00Z 30 1", :bad_period),
+    ("PERIODS 2027-01-08T06:00:00.5Z 30 1", :bad_period),
+    ("PERIODS 2027-01-08T06:00:00Z -30 1", :bad_period),
+    ("PERIODS 2027-01-08T06:00:00Z 30 99999999999999999999", :bad_period),
+    ("PERIODS 2027-01-08T06:00:00Z 30 1 1", :bad_arguments),
+    ("periods 2027-01-08T06:00:00Z 30 1", :bad_arguments),
+    ("PERIODS", :bad_arguments),
+  ] {
+    expect refusal_of(() => { _ = parse_request("SUBSCRIBE a hoek 300 20 1/3 {ending}") })
+      == refusal
+  }
+}
+
+test "bad odds outrank a bad period" {
+  expect parse_request("SUBSCRIBE a hoek 300 20 4/3 PERIODS tomorrow 0 0") fails :bad_odds
+}
+
 fn refusal_of(parse: fn() fails Refusal) -> Refusal? {
   parse() catch refusal { return refusal }
   none

@@ -22,6 +22,7 @@ pub type Refusal =
   | bad_height
   | bad_duration
   | bad_odds
+  | bad_period
   | name_in_use  // The connection already has a subscription with that name.
   | too_many_subscriptions
   | unknown_subscription

@@ -16,11 +16,16 @@ pub fn answer(state: State, name: Name, given: Answer) -> Text {
       about = state.forecast(tally.forecast)
       "VERDICT {name} {about.name} {verdict.name.upper_ascii()} {details(tally, about)}\n"
     }
+    :partial(tally) => {
+      about = state.forecast(tally.forecast)
+      "PARTIAL {name} {about.name} {details(tally, about)}\n"
+    }
     :expired(tally) => {
       about = state.forecast(tally.forecast)
       "EXPIRED {name} {about.name} {details(tally, about)}\n"
     }
     :uncovered(id) => "UNCOVERED {name} {state.forecast(id).name}\n"
+    :outside(id) => "OUTSIDE {name} {state.forecast(id).name}\n"
   }
 }
 
@@ -30,7 +35,7 @@ pub fn pending(state: State, name: Name, tally: Tally) -> Text {
 }
 
 fn details(tally: Tally, about: Forecast) -> Text {
-  [
+  text = [
     "exceeding={tally.runs_that_are(:exceeding)}",
     "not_exceeding={tally.runs_that_are(:not_exceeding)}",
     "pending={tally.runs_that_are(:pending)}",
@@ -38,6 +43,8 @@ fn details(tally: Tally, about: Forecast) -> Text {
     "from={whole_seconds(about.start)}",
     "until={whole_seconds(about.end())}",
   ].join(" ")
+  period = tally.period else return text
+  "{text} period={whole_seconds(period.start)}/{whole_seconds(period.end)}"
 }
 
 fn whole_seconds(moment: Moment) -> Text { time.Timestamp.of(moment).format_fixed(0) }

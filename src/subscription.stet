@@ -4,16 +4,20 @@
 // at the one that decides. So its verdicts and counts don't depend on when it began or how often it
 // looks, and nothing has to be queued for a slow or absent subscriber.
 import ./forecast { ForecastId, Level, RunNumber, SeriesId, Station, max_level }
+import ./period { Period, Timeline }
 import ./state { State, arrived_in_order, live_forecasts }
 import ./tally { Question, Tally, Verdict }
 import ./threshold { Scan }
 
 part proofs/endings, proofs/following
 
-// A subscription gets exactly one of these for each forecast.
+// A subscription gets exactly one of these for each of its periods that a forecast reaches, or else
+// one for the forecast as a whole.
 pub type Answer =
   | verdict(Verdict, Tally)
+  | partial(Tally)         // It would be a no, but the forecast doesn't span the period.
   | uncovered(ForecastId)  // The forecast doesn't have the station.
+  | outside(ForecastId)    // The forecast reaches none of the periods.
   | expired(Tally)         // The forecast expired before the subscription had seen enough runs.
 
 pub type Subscription {
@@ -85,10 +89,13 @@ pub fn Subscription.catch_up(edit self, state: State) -> List<Answer> {
     id = ForecastId(@next_forecast)
     @next_forecast += 1
     announced = state.forecast(id)
-    if announced.stations.has(@question.station) {
-      @follow(state, [Tally(@question, id, announced, none)], edit answers)
-    } else {
+    periods = @question.periods_in(announced)
+    if not announced.stations.has(@question.station) {
       answers.push(:uncovered(id))
+    } else if periods.is_empty() {
+      answers.push(:outside(id))
+    } else {
+      @follow(state, periods.map(it => Tally(@question, id, announced, it)), edit answers)
     }
   }
 
@@ -125,7 +132,8 @@ fn Subscription.follow(
   count_new_runs(edit tallies, state)
   for tally in take tallies {
     if tally.verdict() is some(verdict) {
-      answers.push(:verdict(verdict, tally))
+      is_partial = verdict is :no and tally.is_partial()
+      answers.push(if is_partial { :partial(tally) } else { :verdict(verdict, tally) })
     } else if state.has_expired(tally.forecast) {
       answers.push(:expired(tally))
     } else {
@@ -163,8 +171,8 @@ fn offer_run(edit tally: Tally, id: SeriesId, arrival: Size, edit scan: Scan) {
 
 spec fn Answer.forecast(self) -> ForecastId {
   match self {
-    :verdict(_, tally) | :expired(tally) => tally.forecast
-    :uncovered(id) => id
+    :verdict(_, tally) | :partial(tally) | :expired(tally) => tally.forecast
+    :uncovered(id) | :outside(id) => id
   }
 }
 
@@ -216,8 +224,18 @@ spec fn wants_a_saved_run(tally: Tally, state: State) -> Bool {
 
 pub spec fn Answer.is_right(self, question: Question, state: State) -> Bool {
   match self {
-    :verdict(verdict, tally) =>
-      tally.question == question and has_first_runs(tally, state) and tally.verdict() == verdict
+    :verdict(verdict, tally) => tally.question == question
+      and has_first_runs(tally, state)
+      and tally.verdict() == verdict
+      and (verdict is :yes or not tally.is_partial())
+    :partial(tally) => tally.question == question
+      and has_first_runs(tally, state)
+      and tally.verdict() == :no
+      and tally.is_partial()
+    :outside(id) => state.saved_forecast(id) is some(announced)
+      and announced.stations.has(question.station)
+      and question.periods is some(periods)
+      and every it in periods.list() { not Timeline.of_forecast(announced).reaches(it) }
     :uncovered(id) =>
       state.saved_forecast(id) is some(announced) and not announced.stations.has(question.station)
     :expired(tally) => tally.question == question

@@ -1,17 +1,25 @@
 // Compares subscriptions, and the State that they read, with the slow model.
 import ./forecast { Forecast, Station }
-import ./model { Ask, Counts, Delivery, Kind, Model, Report, Shape, Step }
+import ./model { Ask, Counts, Delivery, Kind, Model, Report, Shape, Step, Tide }
+import ./period { Periods }
 import ./protocol
 import ./tally { Odds }
 import ./threshold { Threshold }
 
 type EventCount = Int where 0 <= it <= 200
 
+const origin = Moment.epoch() + 6h  // The model counts its seconds from this.
+
 fn question_of(ask: Ask) -> Question {
   Question {
     station: ask.station,
     threshold: Threshold { height: ask.height, minutes: ask.minutes },
     odds: Odds { numerator: ask.fifths, denominator: 5 },
+    periods: ask.tides.map(it => Periods {
+      start: origin + 1s * it.start,
+      length: it.minutes,
+      count: it.count,
+    }),
   }
 }
 
@@ -19,7 +27,7 @@ fn State.announce_shape(edit self, number: Int, shape: Shape) {
   receipt = @announce(Forecast {
     name: "f{number}",
     runs: shape.runs,
-    start: Moment.epoch(),
+    start: origin + 1s * shape.start,
     step: shape.step,
     points: shape.points,
     stations: shape.stations.map(it => Station(it)),
@@ -48,7 +56,12 @@ fn report_of(kind: Kind, tally: Tally) -> Report {
     needed: tally.needed(),
   }
 
-  Report { forecast: Int(tally.forecast), kind, counts }
+  tide = tally.period.map(it => Tide {
+    start: (it.start - origin).seconds(),
+    end: (it.end - origin).seconds(),
+  })
+
+  Report { forecast: Int(tally.forecast), kind, counts, tide }
 }
 
 fn Subscription.look(edit self, state: State) -> List<Report> {
@@ -62,15 +75,17 @@ fn Subscription.look(edit self, state: State) -> List<Report> {
   reports = answers.map(answer => match answer {
     :verdict(:yes, tally) => report_of(:yes, tally)
     :verdict(:no, tally) => report_of(:no, tally)
+    :partial(tally) => report_of(:partial, tally)
     :expired(tally) => report_of(:expired, tally)
     :uncovered(id) => Report { forecast: Int(id), kind: :uncovered, counts: none }
+    :outside(id) => Report { forecast: Int(id), kind: :outside, counts: none }
   })
 
   reports + @undecided.map(tally => report_of(:pending, tally))
 }
 
 // `is_late` says that the subscriber came after the forecast was announced.
-data Situation { kind: Kind, is_late: Bool, has_runs: Bool }
+data Situation { kind: Kind, is_late: Bool, has_periods: Bool, has_runs: Bool }
 
 // Takes each step in both, and returns the situations that came up.
 fn compare_with_model(steps: [Step]) -> Set<Situation> {
@@ -94,6 +109,7 @@ fn compare_with_model(steps: [Step]) -> Set<Situation> {
         situations.extend(reports.map(report => Situation {
           kind: report.kind,
           is_late: report.forecast < forecasts_at_start[subscriber],
+          has_periods: subscriptions[subscriber].question.periods is not none,
           has_runs: report.counts is some(counts) and counts.exceeding + counts.not_exceeding > 0,
         }))
       }
@@ -110,16 +126,21 @@ test "whenever it looks, a subscription has heard just what the model has decide
   _ = compare_with_model(model.story(seed, events))
 }
 
-test "the stories reach every kind of answer, for early and late subscribers" {
+test "the stories reach every kind of answer, early and late, with periods and without" {
   var reached = Set<Situation>()
-  for seed in 0..20 {
+  for seed in 0..40 {
     reached.add_all(compare_with_model(model.story(u64(seed), 100)))
   }
 
   for kind in Kind.all {
     for is_late in [false, true] {
-      expect reached.has(Situation { kind, is_late, has_runs: true }) == (kind is not :uncovered)
-      expect reached.has(Situation { kind, is_late, has_runs: false }) == (kind is not :yes)
+      for has_periods in [false, true] {
+        is_possible = has_periods or kind is not :partial | :outside
+        expect reached.has(Situation { kind, is_late, has_periods, has_runs: true })
+          == (is_possible and kind is not :uncovered | :outside)
+        expect reached.has(Situation { kind, is_late, has_periods, has_runs: false })
+          == (is_possible and kind is not :yes)
+      }
     }
   }
 }

@@ -4,7 +4,7 @@
 // In the claims, `complete` is the complete forecast: each run's levels at the question's station.
 // They're proved for every one, so they hold whatever the unfinished runs turn out to be.
 import ./forecast { Forecast, ForecastId, Level, SeriesId, Station, max_level, max_runs }
-import ./period { Period, Timeline }
+import ./period { Period, Periods, Timeline }
 import ./threshold { Scan, Threshold }
 
 const max_denominator = 1_000_000
@@ -21,7 +21,15 @@ pub fn Odds.ratio(numerator: Int, denominator: Int) -> Odds? {
   }
 }
 
-pub data Question { station: Station, threshold: Threshold, odds: Odds }
+// With no periods, it's about each forecast as a whole.
+pub data Question { station: Station, threshold: Threshold, odds: Odds, periods: Periods? = none }
+
+// Returns the period of each tally that a forecast needs, earliest first.
+pub fn Question.periods_in(self, announced: Forecast) -> List<Period?> {
+  periods = @periods else return [none]
+  timeline = Timeline.of_forecast(announced)
+  periods.list().filter(it => timeline.reaches(it)).map(it => some(it))
+}
 
 pub type Verdict = yes | no
 pub type Outcome = pending | exceeding | not_exceeding
@@ -170,6 +178,9 @@ pub fn Tally.verdict(self) -> Verdict? {
   may_yet_exceed = if is_long_enough { @runs_that_are(:pending) } else { 0 }
   if exceeding + may_yet_exceed < @needed() { :no } else { none }
 }
+
+// Whether the forecast lacks some of the period's hours, and so can't give an all-clear for it.
+pub fn Tally.is_partial(self) -> Bool { @period is some(it) and not @timeline.spans(it) }
 
 // Relates the counts to the runs that exceed in the end, among the first `size` runs.
 proof fn counts_bound_the_total(tally: Tally, complete: [List<Level>], size: Int) {
