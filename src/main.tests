@@ -344,6 +344,186 @@ test "a run that an earlier version saved with -999 stays, and counts as it did"
   })
 }
 
+// ## Periods
+
+// Its last reading is at 07:30.
+const ten_points = "FORECAST storm 3 2027-01-08T06:00:00Z 10 10 hoek"
+const five_periods = "SUBSCRIBE dike hoek 300 20 2/3 PERIODS 2027-01-08T06:00:00Z 30 5"
+
+const three_runs: List<Text> = [
+  "LEVELS storm 1 hoek 290 290 310 310 310 290 290 290 290 290",
+  "LEVELS storm 2 hoek 310 310 310 300 310 310 290 290 290 290",
+  "LEVELS storm 3 hoek 290 310 310 310 290 290 290 310 310 310",
+]
+
+fn utc(time: Str) -> Text { "2027-01-08T{time}:00Z" }
+
+// Joins lines about `ten_points`, and writes out each ending such as "(2 0 1 2) 06:00/06:30".
+fn in_full(lines: [Str]) -> Text {
+  lines
+    .map(line => {
+      (head, ending) = line.cut('(')
+      words = (ending else return copy line).words().map(word => word.trim_suffix(")"))
+      plain = "{head}exceeding={words[0]} not_exceeding={words[1]} pending={words[2]}"
+        + " needed={words[3]} from={utc("06:00")} until={utc("07:30")}"
+      times = words.get(4) else return plain
+      "{plain} period={times.split('/').map(time => utc(time)).join("/")}"
+    })
+    .join("\n")
+}
+
+fn leave_one_period_undecided() {
+  publish(ten_points)
+  expect send("ann", five_periods) == "OK"
+  expect send("ann", "STATUS") == in_full([
+    "PENDING dike storm (0 0 3 2) 06:00/06:30",
+    "PENDING dike storm (0 0 3 2) 06:30/07:00",
+    "PENDING dike storm (0 0 3 2) 07:00/07:30",
+    "PENDING dike storm (0 0 3 2) 07:30/08:00",
+    "OK",
+  ])
+
+  publish(three_runs[0])
+  expect receive("ann") == ""
+  publish(three_runs[1])
+  expect receive("ann") == in_full([
+    "VERDICT dike storm YES (2 0 1 2) 06:00/06:30",
+    "VERDICT dike storm NO (0 2 1 2) 07:00/07:30",
+    "PARTIAL dike storm (0 2 1 2) 07:30/08:00",
+  ])
+
+  expect send("ann", "STATUS") == in_full(["PENDING dike storm (1 1 1 2) 06:30/07:00", "OK"])
+}
+
+test "each period is decided by itself, and has the same answer after a restart" {
+  with_server(() => {
+    leave_one_period_undecided()
+    publish(three_runs[2])
+    expect receive("ann")
+      == "VERDICT dike storm YES exceeding=2 not_exceeding=1 pending=0 needed=2"
+        + " from=2027-01-08T06:00:00Z until=2027-01-08T07:30:00Z"
+        + " period=2027-01-08T06:30:00Z/2027-01-08T07:00:00Z"
+
+    send_sigterm()
+    start([])
+    expect send("bo", five_periods) == in_full([
+      "OK",
+      "VERDICT dike storm YES (2 0 1 2) 06:00/06:30",
+      "VERDICT dike storm YES (2 1 0 2) 06:30/07:00",
+      "VERDICT dike storm NO (0 2 1 2) 07:00/07:30",
+      "PARTIAL dike storm (0 2 1 2) 07:30/08:00",
+    ])
+  })
+}
+
+test "periods may lie anywhere, in a forecast or outside it" {
+  with_server(() => {
+    publish(ten_points)
+    for line in three_runs { publish(line) }
+    expect send("ann", "SUBSCRIBE edge hoek 300 20 1/3 PERIODS {utc("06:41")} 29 2") == in_full([
+      "OK",
+      "VERDICT edge storm NO (0 3 0 1) 06:41/07:10",
+      "VERDICT edge storm YES (1 2 0 1) 07:10/07:39",
+    ])
+
+    expect send("ann", "SUBSCRIBE gap hoek 300 20 1/3 PERIODS 2027-01-08T07:21:00+01:00 5 1")
+      == in_full(["OK", "VERDICT gap storm YES (1 0 2 1) 06:21/06:26"])
+    expect send("ann", "SUBSCRIBE long hoek 300 100 1/3 PERIODS {utc("05:30")} 60 2") == in_full([
+      "OK",
+      "PARTIAL long storm (0 0 3 1) 05:30/06:30",
+      "VERDICT long storm NO (0 0 3 1) 06:30/07:30",
+    ])
+
+    expect send("ann", "SUBSCRIBE past hoek 300 20 1/3 PERIODS {utc("05:00")} 60 1")
+      == "OK\nOUTSIDE past storm"
+    expect send("ann", "SUBSCRIBE typo huek 300 20 1/3 PERIODS {utc("05:00")} 60 1")
+      == "OK\nUNCOVERED typo storm"
+    expect send("ann", "SUBSCRIBE plain hoek 300 20 2/3")
+      == in_full(["OK", "VERDICT plain storm YES (2 0 1 2)"])
+  })
+}
+
+test "each period takes a place, and a SUBSCRIBE that's refused takes none" {
+  with_server(() => {
+    publish(ten_points)
+    for (ending, reply) in [
+      ("PERIODS 2027-01-08T06:00:00Z 0 1", "ERR bad_period"),
+      ("PERIODS 2027-01-08T06:00:00Z 527041 1", "ERR bad_period"),
+      ("PERIODS 2027-01-08T06:00:00Z 30 0", "ERR bad_period"),
+      ("PERIODS 2027-01-08T06:00:00Z 30 101", "ERR bad_period"),
+      ("PERIODS tomorrow 30 1", "ERR bad_period"),
+      ("PERIODS 2027-01-08T06:00:00Z 30", "ERR bad_arguments"),
+      ("TIDES 2027-01-08T06:00:00Z 30 1", "ERR bad_arguments"),
+      ("PERIODS 2027-01-08T08:00:00Z 30 99", "OK\nOUTSIDE a storm"),
+    ] {
+      expect send("ann", "SUBSCRIBE a hoek 300 20 1/3 {ending}") == reply
+    }
+
+    two_more = "SUBSCRIBE b hoek 300 20 1/3 PERIODS {utc("08:00")} 30 2"
+    expect send("ann", two_more) == "ERR too_many_subscriptions"
+    expect send("ann", dike) == "OK"
+    expect send("ann", dike.replace("dike", "quay")) == "ERR too_many_subscriptions"
+    expect send("ann", "UNSUBSCRIBE a") == "OK"
+    expect send("ann", two_more) == "OK\nOUTSIDE b storm"
+  })
+}
+
+test "only a period that's still undecided expires" {
+  with_server(() => {
+    leave_one_period_undecided()
+    for number in 1..16 {
+      publish("FORECAST f{number} 1 2027-01-09T06:00:00Z 10 10 hoek")
+      expect receive("ann") == "OUTSIDE dike f{number}"
+    }
+
+    publish("FORECAST f16 1 2027-01-09T06:00:00Z 10 10 hoek")
+    expect receive("ann")
+      == in_full(["EXPIRED dike storm (1 1 1 2) 06:30/07:00", "OUTSIDE dike f16"])
+  })
+}
+
+test "the longest SUBSCRIBE fits in a line, and its periods may end after the year 3000" {
+  with_server(() => {
+    name = "x".repeat(48)
+    latest = "2999-12-31T23:59:59+00:00"
+    publish("FORECAST far 1 {latest} 1440 2 {name}")
+    expect send(
+      "ann",
+      "SUBSCRIBE {name} {name} -2000 527040 1000000/1000000 PERIODS {latest} 527040 100",
+    )
+      == "OK\nPARTIAL {name} far exceeding=0 not_exceeding=0 pending=1 needed=1"
+        + " from=2999-12-31T23:59:59Z until=3000-01-01T23:59:59Z"
+        + " period=2999-12-31T23:59:59Z/3001-01-01T23:59:59Z"
+  })
+}
+
+test "while runs race with subscribers, everyone hears the same answer for each period, once" {
+  with_server(() => {
+    publish(ten_points)
+    for at in 0..3 { sign_in("unit-{at}") }
+    (_, first_lines) = simulate(
+      only: [],
+      () => tasks.all(
+        () => tasks.map_index(3, at => send("unit-{at}", three_runs[at])),
+        () => tasks.map(["ann", "bo"], name => send(name, five_periods)),
+      ),
+    )
+
+    heard = send("latecomer", five_periods)
+    expect heard.lines().map(line => line.cut_text(" exceeding").0) == [
+      "OK",
+      "VERDICT dike storm YES",
+      "VERDICT dike storm YES",
+      "VERDICT dike storm NO",
+      "PARTIAL dike storm",
+    ]
+    for at, name in ["ann", "bo"] {
+      expect "{first_lines[at]}\n{receive(name)}".trim_end().lines().sorted()
+        == heard.lines().sorted()
+    }
+  })
+}
+
 // ## Against the model
 
 // The model's subscribers take turns between these connections.

@@ -10,9 +10,10 @@ import ./refusal { Refusal }
 import ./replies
 import ./state { database, State }
 import ./subscription { Subscription }
+import ./tally { Question }
 
 const max_line_size = 256
-const max_subscriptions = 100  // on one connection
+const max_subscriptions = 100  // on one connection, where each period counts as one
 
 // Anyone can connect, and a command may read every live run at a station.
 const commands_per_address = rate.Rate { name: "commands", n: 100, per: 1s, burst: 5_000 }
@@ -77,6 +78,12 @@ pub fn handle_connection(edit connection: listener.Connection) {
   }
 }
 
+fn places_for(question: Question) -> Size { question.periods?.count else 1 }
+
+fn Subscriber.places_taken(self) -> Size {
+  @subscriptions.map((_, subscription) => places_for(subscription.question)).sum()
+}
+
 fn Subscriber.undecided_count(self) -> Size {
   @subscriptions.map((_, subscription) => subscription.undecided.size).sum()
 }
@@ -123,7 +130,10 @@ fn Subscriber.respond(edit self, line: [u8], source: u64) -> Text {
   match request {
     :subscribe(name, question) => {
       if @subscriptions.has(name) { fail Refusal.name_in_use }
-      if @subscriptions.size >= max_subscriptions { fail Refusal.too_many_subscriptions }
+      if @places_taken() + places_for(question) > max_subscriptions {
+        fail Refusal.too_many_subscriptions
+      }
+
       if Pace.is_swamped(source, Clock.monotonic()) { fail Refusal.slow_down }
       @subscriptions[name] = Subscription(question, database.state())
       "OK\n"
