@@ -17,18 +17,20 @@ test "the busiest possible connection fits in the memory that the listener allow
       runs: max_runs,
       start: Moment.epoch(),
       step: 10,
-      points: 1,
+      points: 11,
       stations: [station],
     })
   }
 
-  :subscribe(_, question) =
-    protocol.parse_request("SUBSCRIBE dike {station} 300 0 50%") else panic("that's a subscription")
+  periods = "PERIODS 1970-01-01T00:00:00Z 1"
+  ending = each("", "{periods} 1", "{periods} 20", "{periods} 100")
+  :subscribe(_, question) = protocol.parse_request("SUBSCRIBE dike {station} 300 0 50% {ending}")
+    else panic("that's a subscription")
 
   limits = tasks.Limits { memory: options.memory_per_connection - memory_for_libraries }
   lines = tasks.isolated(limits: limits, () => {
     var subscriber = Subscriber {}
-    for number in 0..max_subscriptions {
+    for number in 0..max_subscriptions / places_for(question) {
       subscriber.subscriptions[longest_name(number)] = Subscription(question, saved)
     }
 

@@ -21,7 +21,7 @@ pub type Answer =
   | expired(Tally)         // The forecast expired before the subscription had seen enough runs.
 
 pub type Subscription {
-  pub readonly question: Question,
+  pub readonly question: Frozen<Question>,
   pub readonly undecided: List<Tally> = [],
   next_forecast: Size,  // the first that it hasn't seen
 }
@@ -36,7 +36,7 @@ pub fn Subscription.new(question: Question, state: State) -> Subscription {
     result.owes(id) == if state.has_expired(id) { 0 } else { 1 }
   }
 
-  Subscription { question, next_forecast: state.first_live() }
+  Subscription { question: Frozen.of(question), next_forecast: state.first_live() }
 }
 
 // Whether `catch_up` has anything to do. A forecast only expires when another is announced.

@@ -35,7 +35,8 @@ pub type Verdict = yes | no
 pub type Outcome = pending | exceeding | not_exceeding
 
 pub type Tally {
-  pub readonly question: Question,
+  // It's shared, since a connection may have 1,600 tallies.
+  pub readonly question: Frozen<Question>,
   pub readonly forecast: ForecastId,
   pub readonly timeline: Timeline,
   pub readonly period: Period?,  // or none, for the whole forecast
@@ -86,7 +87,12 @@ pub spec fn Tally.unfinished_stay_at(self, level: Int, complete: [List<Level>]) 
   }
 }
 
-pub fn Tally.new(question: Question, id: ForecastId, of: Forecast, period: Period?) -> Tally {
+pub fn Tally.new(
+  question: Frozen<Question>,
+  id: ForecastId,
+  of: Forecast,
+  period: Period?,
+) -> Tally {
   require period is not some(it) or Timeline.of_forecast(of).reaches(it)
 
   claim result.question == question and result.forecast == id and result.period == period

@@ -9,7 +9,7 @@ fn tally_of(
   period: Period? = none,
 ) -> Tally {
   Tally(
-    Question { station: "hoek", threshold: Threshold { height: 300, minutes }, odds },
+    Frozen.of(Question { station: "hoek", threshold: Threshold { height: 300, minutes }, odds }),
     ForecastId(0),
     Forecast { name: "f", runs, start: Moment.epoch(), step: 10, points: 2, stations: ["hoek"] },
     period,
