@@ -41,7 +41,14 @@ pub type Tally {
   pub readonly timeline: Timeline,
   pub readonly period: Period?,  // or none, for the whole forecast
   outcomes: List<Outcome>,       // one for each run
+
+  // These are kept, since each period asks for them after each run.
+  exceeding: Size = 0,
+  not_exceeding: Size = 0,
 } where 1 <= outcomes.size <= max_runs
+  claim @exceeding == @outcomes.count(it => it == :exceeding)
+  claim @not_exceeding == @outcomes.count(it => it == :not_exceeding)
+  claim @outcomes.size - @exceeding - @not_exceeding == @outcomes.count(it => it == :pending)
   claim if @period is some(it) { @timeline.reaches(it) }
 
 pub spec fn Tally.has_shape_of(self, announced: Forecast) -> Bool {
@@ -114,7 +121,13 @@ pub fn Tally.count(edit self, id: SeriesId, edit scan: Scan) {
 
   // **Counted once.** A run's first series settles its outcome, and nothing else changes.
   spec at = id.run - 1
-  claim identical(self, Tally { ..old self, outcomes: @outcomes })
+  claim identical(self, Tally {
+    ..old self,
+    outcomes: @outcomes,
+    exceeding: @exceeding,
+    not_exceeding: @not_exceeding,
+  })
+
   claim @outcomes == (old @outcomes).with_item_at(at, @outcomes[at])
   claim if (old @outcomes)[at] is :pending {
     @outcomes[at] == @outcome_for(scan.levels)
@@ -131,12 +144,26 @@ pub fn Tally.count(edit self, id: SeriesId, edit scan: Scan) {
   }
 
   if @outcomes[id.run - 1] is not :pending { return }
-  @outcomes[id.run - 1] = if scan.exceeds_in(@period) { :exceeding } else { :not_exceeding }
+  if scan.exceeds_in(@period) {
+    @outcomes[id.run - 1] = :exceeding
+    @exceeding += 1
+  } else {
+    @outcomes[id.run - 1] = :not_exceeding
+    @not_exceeding += 1
+  }
 }
 
-pub fn Tally.runs_that_are(self, outcome: Outcome) -> Size { @outcomes.count(it => it == outcome) }
+pub fn Tally.runs_that_are(self, outcome: Outcome) -> Size {
+  claim result == @outcomes.count(it => it == outcome)
 
-pub fn Tally.counted(self) -> Size { @outcomes.count(it => it != :pending) }
+  match outcome {
+    :pending => @outcomes.size - @counted()
+    :exceeding => @exceeding
+    :not_exceeding => @not_exceeding
+  }
+}
+
+pub fn Tally.counted(self) -> Size { @exceeding + @not_exceeding }
 
 // The fewest exceeding runs that make the verdict a yes.
 pub fn Tally.needed(self) -> Int {
