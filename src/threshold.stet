@@ -45,10 +45,15 @@ pub type Scan {
   pub readonly threshold: Threshold,
   pub readonly levels: [Level],
   pub readonly timeline: Timeline,
+  steps: Size,      // the fewest that last for the duration
   from: Size = 0,   // the first reading that isn't before the latest period
   start: Size = 0,  // where the current stretch began
   at: Size = 0,     // the next reading to look at
 } where levels.size <= timeline.points
+  claim every steps: Int {
+    (steps >= @steps) == (steps * @timeline.step >= @threshold.minutes)
+  }
+
   // The current stretch is unbroken, and couldn't have begun any earlier.
   claim @start <= @at <= @levels.size and every i in @start..@at { @levels[i] > @threshold.height }
   claim @start == 0 or @levels[@start - 1] <= @threshold.height
@@ -65,7 +70,7 @@ pub spec fn Scan.has_inputs_of(self, other: Scan) -> Bool {
 }
 
 pub fn Scan.new(threshold: Threshold, levels: [Level], timeline: Timeline) -> Scan {
-  Scan { threshold, levels, timeline }
+  Scan { threshold, levels, timeline, steps: threshold.minutes.ceil_div(timeline.step) }
 }
 
 // Periods have to come earliest first.
@@ -95,7 +100,7 @@ fn Scan.finds_stretch_from(edit self, from: Size) -> Bool {
   while @at < @levels.size {
     if @levels[@at] <= @threshold.height {
       @start = @at + 1
-    } else if (@at - @start) * @timeline.step >= @threshold.minutes and @at >= from {
+    } else if @at - @start >= @steps and @at >= from {
       return true
     }
 
