@@ -1,25 +1,14 @@
 #!/usr/bin/env python3
 """Checks that one subscriber's address can't keep the broker busy, whatever it does."""
-import contextlib
 import itertools
-import os
-import shutil
-import sys
-import threading
 import time
 
-from harness import (LIVE_FORECASTS, STATIONS, SUBSCRIBER_PORT, Client, announce,
-                     announce_live_forecasts, busiest_subscriber, expect, sign_in, start_broker)
+from harness import (LIVE_FORECASTS, STATIONS, SUBSCRIBER_PORT, Client, announce_live_forecasts,
+                     busiest_subscriber, expect, sign_in)
+from load import (cpu_seconds, flood, in_background, new_broker, publish_long_runs, share_of_core,
+                  skip_without_cpu_times)
 
 READ_EVERY_RUN = "SUBSCRIBE dike hoek 300 0 1/500"
-
-
-def in_background(work):
-    def until_the_broker_has_gone():
-        with contextlib.suppress(OSError):
-            work()
-
-    threading.Thread(target=until_the_broker_has_gone, daemon=True).start()
 
 
 def only_listening(unit):
@@ -32,20 +21,6 @@ def only_listening(unit):
 
     in_background(publish)
     return crowd
-
-
-def flood(client, *lines):
-    def send():
-        while True:
-            client.send(*lines * 100)
-
-    def discard_replies():
-        while client.socket.recv(1 << 20):
-            pass
-
-    in_background(send)
-    in_background(discard_replies)
-    return []
 
 
 def malformed_commands(_unit):
@@ -64,44 +39,9 @@ def long_replies(_unit):
     return flood(busiest_subscriber(), "STATUS")
 
 
-def publish_long_runs():
-    """Each forecast has its own publisher, so that many runs are saved in one sync."""
-    units = {f"long-{number}": sign_in() for number in range(15)}
-    for name, unit in units.items():
-        announce(unit, name, 500, 5000, ["hoek"])
-    for run in range(1, 501):
-        for name, unit in units.items():
-            unit.send(f"LEVELS {name} {run} hoek{' -1999' * 5000}")
-        for unit in units.values():
-            expect(unit.read(), "OK saved")
-
-
 def rereading_runs(_unit):
     publish_long_runs()
     return flood(Client(SUBSCRIBER_PORT), READ_EVERY_RUN, "UNSUBSCRIBE dike")
-
-
-def cpu_seconds(broker):
-    with open(f"/proc/{broker.pid}/stat") as file:
-        user, system = file.read().rpartition(")")[2].split()[11:13]
-    return (int(user) + int(system)) / os.sysconf("SC_CLK_TCK")
-
-
-def share_of_core(broker):
-    began, used = time.monotonic(), cpu_seconds(broker)
-    time.sleep(1)
-    return (cpu_seconds(broker) - used) / (time.monotonic() - began)
-
-
-@contextlib.contextmanager
-def new_broker():
-    broker = start_broker()
-    try:
-        yield broker
-    finally:
-        broker.kill()
-        broker.wait()
-        shutil.rmtree("data")
 
 
 def check(start_load):
@@ -140,11 +80,7 @@ def check_stampede():
         assert cpu_seconds(broker) - used < 6, "a stampede kept the broker busy"
 
 
-if not os.path.exists("/proc/self/stat"):
-    with open(os.environ["SKIP_FILE"], "w") as reason:
-        reason.write("it reads the broker's CPU time from /proc")
-    sys.exit()
-
+skip_without_cpu_times()
 check(only_listening)
 check(malformed_commands)
 check(cheap_commands)

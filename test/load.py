@@ -1,0 +1,73 @@
+"""Loads the built broker and measures its work, for the scripts in this folder."""
+import contextlib
+import os
+import shutil
+import sys
+import threading
+import time
+
+from harness import announce, expect, sign_in, start_broker
+
+
+def in_background(work):
+    def until_the_broker_has_gone():
+        with contextlib.suppress(OSError):
+            work()
+
+    threading.Thread(target=until_the_broker_has_gone, daemon=True).start()
+
+
+def flood(client, *lines):
+    def send():
+        while True:
+            client.send(*lines * 100)
+
+    def discard_replies():
+        while client.socket.recv(1 << 20):
+            pass
+
+    in_background(send)
+    in_background(discard_replies)
+    return []
+
+
+def publish_long_runs():
+    """Each forecast has its own publisher, so that many runs are saved in one sync."""
+    units = {f"long-{number}": sign_in() for number in range(15)}
+    for name, unit in units.items():
+        announce(unit, name, 500, 5000, ["hoek"])
+    for run in range(1, 501):
+        for name, unit in units.items():
+            unit.send(f"LEVELS {name} {run} hoek{' -1999' * 5000}")
+        for unit in units.values():
+            expect(unit.read(), "OK saved")
+
+
+def cpu_seconds(broker):
+    with open(f"/proc/{broker.pid}/stat") as file:
+        user, system = file.read().rpartition(")")[2].split()[11:13]
+    return (int(user) + int(system)) / os.sysconf("SC_CLK_TCK")
+
+
+def share_of_core(broker):
+    began, used = time.monotonic(), cpu_seconds(broker)
+    time.sleep(1)
+    return (cpu_seconds(broker) - used) / (time.monotonic() - began)
+
+
+@contextlib.contextmanager
+def new_broker():
+    broker = start_broker()
+    try:
+        yield broker
+    finally:
+        broker.kill()
+        broker.wait()
+        shutil.rmtree("data")
+
+
+def skip_without_cpu_times():
+    if not os.path.exists("/proc/self/stat"):
+        with open(os.environ["SKIP_FILE"], "w") as reason:
+            reason.write("it reads the broker's CPU time from /proc")
+        sys.exit()
