@@ -10,12 +10,39 @@ pub data Period { start: Moment, end: Moment }
 // Consecutive periods of one length.
 pub data Periods { start: StartTime, length: PeriodMinutes, count: PeriodCount }
 
+pub spec fn Periods.number(self, at: Int) -> Period {
+  start = @start + 1m * @length * at
+  Period { start, end: start + 1m * @length }
+}
+
+pub spec fn Periods.has(self, period: Period) -> Bool {
+  any at in 0..@count { period == @number(at) }
+}
+
+pub spec fn Periods.are_outside(self, timeline: Timeline) -> Bool {
+  every at in 0..@count { not timeline.reaches(@number(at)) }
+}
+
 // Returns them earliest first.
 pub fn Periods.list(self) -> List<Period> {
+  claim result.size == @count and every at, period in result { period == @number(at) }
+  claim every period: Period { result.count(it => it == period) == Int(@has(period)) }
+
   List.filled_by(@count, at => Period { start: @edge(at), end: @edge(at + 1) })
 }
 
 fn Periods.edge(self, at: Int) -> Moment { @start + 1m * @length * at }
+
+// Periods leave no gap, so each moment from their start to their end is in one.
+pub proof fn periods_leave_no_gap(periods: Periods, moment: Moment) {
+  require periods.start <= moment < periods.number(periods.count - 1).end
+
+  claim any period: Period { periods.has(period) and period.start <= moment < period.end }
+
+  spec at = (moment - periods.start) / (1m * periods.length)
+  spec period = periods.list()[at]
+  prove periods.has(period) and period.start <= moment < period.end
+}
 
 // When a forecast's readings are.
 pub data Timeline { start: StartTime, step: StepMinutes, points: PointCount }

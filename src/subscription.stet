@@ -3,7 +3,7 @@
 // A subscription reads the runs from the saved State, in the order in which they arrived, and stops
 // at the one that decides. So its verdicts and counts don't depend on when it began or how often it
 // looks, and nothing has to be queued for a slow or absent subscriber.
-import ./forecast { ForecastId, Level, RunNumber, SeriesId, Station, max_level }
+import ./forecast { Forecast, ForecastId, Level, RunNumber, SeriesId, Station, max_level }
 import ./period { Period, Timeline }
 import ./state { State, arrived_in_order, live_forecasts }
 import ./tally { Question, Tally, Verdict }
@@ -31,9 +31,12 @@ pub fn Subscription.new(question: Question, state: State) -> Subscription {
   claim result.question == question
   claim if state.is_valid() { result.follows(state) }
 
-  // It owes one answer for each live forecast, and one for each later one.
+  // It owes each answer that's called for in a live forecast or a later one, once.
   claim every id: ForecastId {
-    result.owes(id) == if state.has_expired(id) { 0 } else { 1 }
+    every period: Period? {
+      result.owes(state, id, period)
+        == Int(not state.has_expired(id) and is_called_for(question, state, id, period))
+    }
   }
 
   Subscription { question: Frozen.of(question), next_forecast: state.first_live() }
@@ -62,7 +65,12 @@ pub fn Subscription.is_behind(self, state: State) -> Bool {
 // Takes in whatever has been published since the last call, and returns the new answers.
 pub fn Subscription.catch_up(edit self, state: State) -> List<Answer> {
   // **Answered once.** An answer that's owed is given or is still owed, and no other is given.
-  claim every id: ForecastId { answers_about(result, id) + @owes(id) == (old self).owes(id) }
+  claim every id: ForecastId {
+    every period: Period? {
+      answers_about(result, id, period) + @owes(state, id, period)
+        == (old self).owes(state, id, period)
+    }
+  }
 
   // **Rightly counted.** Each answer is true of what's saved.
   spec was_following = (old self).follows(state)
@@ -86,6 +94,13 @@ pub fn Subscription.catch_up(edit self, state: State) -> List<Answer> {
       @follows(state) and every answer in answers { answer.is_right(@question, state) }
     }
 
+    invariant every id: ForecastId {
+      every period: Period? {
+        answers_about(answers, id, period) + @owes(state, id, period)
+          == (old self).owes(state, id, period)
+      }
+    }
+
     id = ForecastId(@next_forecast)
     @next_forecast += 1
     announced = state.forecast(id)
@@ -95,11 +110,39 @@ pub fn Subscription.catch_up(edit self, state: State) -> List<Answer> {
     } else if periods.is_empty() {
       answers.push(:outside(id))
     } else {
-      @follow(state, periods.map(it => Tally(@question, id, announced, it)), edit answers)
+      @follow(state, new_tallies(@question, id, announced, periods), edit answers)
     }
   }
 
   answers
+}
+
+fn new_tallies(
+  question: Frozen<Question>,
+  id: ForecastId,
+  announced: Forecast,
+  periods: [Period?],
+) -> List<Tally> {
+  proved require every period in periods {
+    if period is some(it) { Timeline.of_forecast(announced).reaches(it) }
+  }
+
+  claim every tally in result {
+    tally.question == question
+      and tally.forecast == id
+      and tally.has_shape_of(announced)
+      and tally.counted() == 0
+      and every run: Int { tally.outcome_of(run) is :pending }
+  }
+
+  claim every other: ForecastId {
+    every period: Period? {
+      tallies_about(result, other, period)
+        == if other == id { periods.count(it => it == period) } else { 0 }
+    }
+  }
+
+  periods.map(period => Tally(question, id, announced, period))
 }
 
 // Counts runs until they decide or run out. Each tally then goes in `answers` or in `undecided`,
@@ -112,10 +155,12 @@ fn Subscription.follow(
 ) {
   claim @question == old @question and @next_forecast == old @next_forecast
   claim every id: ForecastId {
-    answers_about(answers, id) + @owes(id)
-      == answers_about(old answers, id)
-        + (old self).owes(id)
-        + (old tallies).count(it => it.forecast == id)
+    every period: Period? {
+      answers_about(answers, id, period) + tallies_about(@undecided, id, period)
+        == answers_about(old answers, id, period)
+          + tallies_about(old @undecided, id, period)
+          + tallies_about(old tallies, id, period)
+    }
   }
 
   spec can_follow = (old self).follows(state)
@@ -130,7 +175,42 @@ fn Subscription.follow(
   }
 
   count_new_runs(edit tallies, state)
-  for tally in take tallies {
+  prove every tally in tallies {
+    if can_follow {
+      can_resume(tally, @question, state)
+        and (state.is_cleared(tally.forecast)
+          or tally.verdict() is not none
+          or has_all_runs(tally, state))
+    }
+  } by {
+    if not state.is_cleared(tally.forecast) { next_run_tells_all(tally, state) }
+  }
+
+  spec counted = tallies
+  prove every id: ForecastId {
+    every period: Period? {
+      tallies_about(counted, id, period) == tallies_about(old tallies, id, period)
+    }
+  }
+
+  for done, tally in take tallies {
+    invariant every id: ForecastId {
+      every period: Period? {
+        answers_about(answers, id, period) + tallies_about(@undecided, id, period)
+          == answers_about(old answers, id, period)
+            + tallies_about(old @undecided, id, period)
+            + tallies_about(counted[..done], id, period)
+      }
+    }
+
+    invariant if can_follow and every it in old @undecided { is_waiting(it, state) } {
+      every it in @undecided { is_waiting(it, state) }
+    }
+
+    invariant if can_follow and every answer in old answers { answer.is_right(@question, state) } {
+      every answer in answers { answer.is_right(@question, state) }
+    }
+
     if tally.verdict() is some(verdict) {
       is_partial = verdict is :no and tally.is_partial()
       answers.push(if is_partial { :partial(tally) } else { :verdict(verdict, tally) })
@@ -149,22 +229,49 @@ fn count_new_runs(edit tallies: [Tally], state: State) {
   claim every tally in tallies { not wants_a_saved_run(tally, state) }
 
   for at in 0..tallies.size {
+    invariant every i, tally in tallies { carries_on(tally, (old tallies)[i], state) }
+    invariant every i in 0..at { not wants_a_saved_run(tallies[i], state) }
+
     while tallies[at].verdict() is none {
+      invariant every i, tally in tallies { carries_on(tally, (old tallies)[i], state) }
+      invariant every i in 0..at { not wants_a_saved_run(tallies[i], state) }
+
       first = tallies[at]
       (id, series) =
         state.arrival(first.forecast, first.question.station, first.counted()) else break
       var scan = Scan(first.question.threshold, series.levels, first.timeline)
-      for edit tally in tallies[at..] {
-        if tally.forecast != id.forecast { break }
-        offer_run(edit tally, id, series.arrival, edit scan)
+      for next in at..tallies.size {
+        invariant scan.levels == series.levels
+        invariant every i, tally in tallies { carries_on(tally, (old tallies)[i], state) }
+        invariant every i in 0..at { not wants_a_saved_run(tallies[i], state) }
+
+        if not tallies[next].is_about(id) { break }
+        offer_run(edit tallies[next], state, id, series.arrival, edit scan)
       }
     }
   }
 }
 
 // Counts a run if the tally is undecided, and it's the next one to have arrived.
-fn offer_run(edit tally: Tally, id: SeriesId, arrival: Size, edit scan: Scan) {
-  if tally.counted() == arrival and tally.verdict() is none { tally.count(id, edit scan) }
+fn offer_run(edit tally: Tally, state: State, id: SeriesId, arrival: Size, edit scan: Scan) {
+  proved require tally.is_about(id)
+  proved require state.saved_series(id) is some(saved)
+    and saved.arrival == arrival
+    and saved.levels == scan.levels
+
+  claim carries_on(tally, old tally, state) and scan.has_inputs_of(old scan)
+
+  if tally.counted() != arrival or tally.verdict() is not none { return }
+
+  // The series fits, so `count` won't refuse it, and it's a new run, so the tally moves on.
+  prove if state.is_valid() and can_resume(tally, tally.question, state) {
+    state.saved_forecast(tally.forecast) is some(announced)
+      and tally.has_shape_of(announced)
+      and announced.has_place_for(id, scan.levels)
+      and tally.outcome_of(id.run) is :pending
+  }
+
+  tally.count(id, edit scan)
 }
 
 // ## The terms that the claims use
@@ -176,8 +283,19 @@ spec fn Answer.forecast(self) -> ForecastId {
   }
 }
 
-spec fn answers_about(answers: [Answer], id: ForecastId) -> Int {
-  answers.count(answer => answer.forecast() == id)
+spec fn Answer.period(self) -> Period? {
+  match self {
+    :verdict(_, tally) | :partial(tally) | :expired(tally) => tally.period
+    :uncovered(_) | :outside(_) => none
+  }
+}
+
+spec fn answers_about(answers: [Answer], id: ForecastId, period: Period?) -> Int {
+  answers.count(answer => answer.forecast() == id and answer.period() == period)
+}
+
+spec fn tallies_about(tallies: [Tally], id: ForecastId, period: Period?) -> Int {
+  tallies.count(tally => tally.forecast == id and tally.period == period)
 }
 
 // The tally has counted the first runs to arrive in its own forecast and at its own station, each
@@ -235,7 +353,7 @@ pub spec fn Answer.is_right(self, question: Question, state: State) -> Bool {
     :outside(id) => state.saved_forecast(id) is some(announced)
       and announced.stations.has(question.station)
       and question.periods is some(periods)
-      and every it in periods.list() { not Timeline.of_forecast(announced).reaches(it) }
+      and periods.are_outside(Timeline.of_forecast(announced))
     :uncovered(id) =>
       state.saved_forecast(id) is some(announced) and not announced.stations.has(question.station)
     :expired(tally) => tally.question == question
@@ -276,7 +394,26 @@ pub spec fn Subscription.is_up_to_date(self, state: State) -> Bool {
     and every tally in @undecided { is_waiting(tally, state) }
 }
 
-// How many answers about this forecast are still to come.
-pub spec fn Subscription.owes(self, id: ForecastId) -> Int {
-  @undecided.count(tally => tally.forecast == id) + Int(Int(id) >= @next_forecast)
+// Whether a forecast gets an answer for this period, or with none, as a whole. One that hasn't been
+// announced may still get any.
+pub spec fn is_called_for(
+  question: Question,
+  state: State,
+  id: ForecastId,
+  period: Period?,
+) -> Bool {
+  announced = state.saved_forecast(id) else return true
+  periods = question.periods else return period is none
+  if not announced.stations.has(question.station) { return period is none }
+  timeline = Timeline.of_forecast(announced)
+  match period {
+    some(it) => periods.has(it) and timeline.reaches(it)
+    none => periods.are_outside(timeline)
+  }
+}
+
+// How many answers about this forecast and period are still to come.
+pub spec fn Subscription.owes(self, state: State, id: ForecastId, period: Period?) -> Int {
+  tallies_about(@undecided, id, period)
+    + Int(Int(id) >= @next_forecast and is_called_for(@question, state, id, period))
 }

@@ -26,6 +26,16 @@ pub data Question { station: Station, threshold: Threshold, odds: Odds, periods:
 
 // Returns the period of each tally that a forecast needs, earliest first.
 pub fn Question.periods_in(self, announced: Forecast) -> List<Period?> {
+  claim result.is_empty()
+    == (@periods is some(asked) and asked.are_outside(Timeline.of_forecast(announced)))
+  claim every period: Period? {
+    result.count(it => it == period) == Int(match period {
+      some(it) =>
+        @periods is some(asked) and asked.has(it) and Timeline.of_forecast(announced).reaches(it)
+      none => @periods is none
+    })
+  }
+
   periods = @periods else return [none]
   timeline = Timeline.of_forecast(announced)
   periods.list().filter(it => timeline.reaches(it)).map(it => some(it))
@@ -55,7 +65,7 @@ pub spec fn Tally.has_shape_of(self, announced: Forecast) -> Bool {
   @timeline == Timeline.of_forecast(announced) and @outcomes.size == announced.runs
 }
 
-pub spec fn Tally.is_about(self, id: SeriesId) -> Bool {
+pub fn Tally.is_about(self, id: SeriesId) -> Bool {
   id.forecast == @forecast and id.station == @question.station
 }
 
@@ -100,7 +110,7 @@ pub fn Tally.new(
   of: Forecast,
   period: Period?,
 ) -> Tally {
-  require period is not some(it) or Timeline.of_forecast(of).reaches(it)
+  proved require if period is some(it) { Timeline.of_forecast(of).reaches(it) }
 
   claim result.question == question and result.forecast == id and result.period == period
   claim result.timeline == Timeline.of_forecast(of)

@@ -1,6 +1,6 @@
 // Whether one run exceeds a subscriber's height for their duration.
 import ./forecast { Level, StepMinutes, max_level }
-import ./period { Period, Timeline }
+import ./period { Period, Periods, Timeline, periods_leave_no_gap }
 
 // A height is below the highest level, so that a run can always go above it.
 pub type Height = Int where -max_level <= it < max_level
@@ -36,6 +36,35 @@ pub spec fn Threshold.has_stretch_in(
         and timeline.time_of(first) < asked.end
         and timeline.time_of(last) >= asked.start
     }
+  }
+}
+
+// **No hidden surge.** If the periods cover a forecast, no stretch is lost at their edges, and none
+// is made up.
+pub proof fn periods_hide_no_surge(
+  threshold: Threshold,
+  periods: Periods,
+  levels: [Level],
+  timeline: Timeline,
+) {
+  require levels.size == timeline.points
+  require periods.start <= timeline.start
+  require timeline.time_of(levels.size - 1) < periods.number(periods.count - 1).end
+
+  claim threshold.has_stretch(levels, timeline.step) == any period: Period {
+    periods.has(period)
+      and timeline.reaches(period)
+      and threshold.has_stretch_in(period, levels, timeline)
+  }
+
+  prove every at in 0..levels.size {
+    any period: Period {
+      periods.has(period)
+        and timeline.reaches(period)
+        and period.start <= timeline.time_of(at) < period.end
+    }
+  } by {
+    periods_leave_no_gap(periods, timeline.time_of(at))
   }
 }
 

@@ -37,14 +37,17 @@ spec fn ends_in_yes(
   question: Question,
   state: State,
   forecast: ForecastId,
+  period: Period?,
   complete: [List<Level>],
 ) -> Bool {
   announced = state.saved_forecast(forecast) else return false
-  exceeding = complete.count(levels => question.threshold.has_stretch(levels, announced.step))
+  timeline = Timeline { start: announced.start, step: announced.step, points: announced.points }
+  exceeding = complete.count(levels => question.threshold.has_stretch_in(period, levels, timeline))
   exceeding * question.odds.denominator >= question.odds.numerator * complete.size
 }
 
 // **Never wrong.** However the forecast ends, it's a yes just if enough of its runs have a stretch.
+// A partial answer stands for a no.
 pub proof fn verdict_agrees_with_every_ending(
   question: Question,
   state: State,
@@ -53,11 +56,22 @@ pub proof fn verdict_agrees_with_every_ending(
   complete: [List<Level>],
 ) {
   require Answer.verdict(verdict, tally).is_right(question, state)
+    or (verdict is :no and Answer.partial(tally).is_right(question, state))
   require could_end_as(state, tally.forecast, question.station, complete)
 
-  claim (verdict is :yes) == ends_in_yes(question, state, tally.forecast, complete)
+  claim (verdict is :yes) == ends_in_yes(question, state, tally.forecast, tally.period, complete)
 
   prove tally.fits(complete)
+}
+
+// **No false all-clear.** A no for a period comes from a forecast that has all of its hours, and a
+// partial answer from one that doesn't.
+pub proof fn only_a_spanned_period_gets_no(question: Question, state: State, tally: Tally) {
+  spec lacks_hours = tally.period is some(period)
+    and state.saved_forecast(tally.forecast) is some(announced)
+    and (period.start < announced.start or period.end > announced.end())
+  claim if Answer.verdict(:no, tally).is_right(question, state) { not lacks_hours }
+  claim if Answer.partial(tally).is_right(question, state) { lacks_hours }
 }
 
 // **Never late.** If an up-to-date subscription still owes an answer about a forecast, then its
@@ -66,26 +80,30 @@ pub proof fn silence_means_undecided(
   subscription: Subscription,
   state: State,
   id: ForecastId,
+  period: Period?,
   complete: [List<Level>],
 ) {
-  require subscription.follows(state), subscription.is_up_to_date(state), subscription.owes(id) > 0
+  require subscription.follows(state), subscription.is_up_to_date(state)
+  require subscription.owes(state, id, period) > 0
   require could_end_as(state, id, subscription.question.station, complete)
 
   spec question = subscription.question
   claim not state.has_expired(id)
   claim state.saved_forecast(id)?.stations.has(question.station) == true
   claim if unsaved_stay_at(max_level, state, id, question.station, complete) {
-    ends_in_yes(question, state, id, complete)
+    ends_in_yes(question, state, id, period, complete)
   }
 
   claim if unsaved_stay_at(-max_level, state, id, question.station, complete) {
-    not ends_in_yes(question, state, id, complete)
+    not ends_in_yes(question, state, id, period, complete)
   }
 
-  if subscription.undecided.first_where(it => it.forecast == id) is some(tally) {
+  if subscription.undecided.first_where(it => it.forecast == id and it.period == period)
+      is some(tally) {
     prove has_first_runs(tally, state) and has_all_runs(tally, state)
     prove tally.fits(complete) and tally.verdict() is none
-    prove (tally.final_verdict(complete) is :yes) == ends_in_yes(question, state, id, complete)
+    prove (tally.final_verdict(complete) is :yes)
+      == ends_in_yes(question, state, id, period, complete)
     prove every level: Int {
       if unsaved_stay_at(level, state, id, question.station, complete) {
         tally.unfinished_stay_at(level, complete)
