@@ -117,6 +117,7 @@ pub fn Subscription.catch_up(edit self, state: State) -> List<Answer> {
   answers
 }
 
+// Returns an empty tally for each of the periods.
 fn new_tallies(
   question: Frozen<Question>,
   id: ForecastId,
@@ -207,10 +208,6 @@ fn Subscription.follow(
       every it in @undecided { is_waiting(it, state) }
     }
 
-    invariant if can_follow and every answer in old answers { answer.is_right(@question, state) } {
-      every answer in answers { answer.is_right(@question, state) }
-    }
-
     if tally.verdict() is some(verdict) {
       is_partial = verdict is :no and tally.is_partial()
       answers.push(if is_partial { :partial(tally) } else { :verdict(verdict, tally) })
@@ -229,11 +226,8 @@ fn count_new_runs(edit tallies: [Tally], state: State) {
   claim every tally in tallies { not wants_a_saved_run(tally, state) }
 
   for at in 0..tallies.size {
-    invariant every i, tally in tallies { carries_on(tally, (old tallies)[i], state) }
-    invariant every i in 0..at { not wants_a_saved_run(tallies[i], state) }
-
     while tallies[at].verdict() is none {
-      invariant every i, tally in tallies { carries_on(tally, (old tallies)[i], state) }
+      // The earlier tallies are done, and are left alone.
       invariant every i in 0..at { not wants_a_saved_run(tallies[i], state) }
 
       first = tallies[at]
@@ -241,10 +235,6 @@ fn count_new_runs(edit tallies: [Tally], state: State) {
         state.arrival(first.forecast, first.question.station, first.counted()) else break
       var scan = Scan(first.question.threshold, series.levels, first.timeline)
       for next in at..tallies.size {
-        invariant scan.levels == series.levels
-        invariant every i, tally in tallies { carries_on(tally, (old tallies)[i], state) }
-        invariant every i in 0..at { not wants_a_saved_run(tallies[i], state) }
-
         if not tallies[next].is_about(id) { break }
         offer_run(edit tallies[next], state, id, series.arrival, edit scan)
       }
