@@ -29,6 +29,27 @@ Then ask whether half of the runs keep Hoek van Holland above 300 cm for 20 minu
     OK
     VERDICT dike storm YES exceeding=2 not_exceeding=0 pending=2 needed=2 from=2027-01-08T06:00:00Z until=2027-01-08T06:30:00Z
 
+### Tide by tide
+That verdict is about the whole forecast. To get one for each tide, give a low water as the start of
+`PERIODS`, 745 minutes as their length, and how many you want. This forecast has one run, with a
+reading every three hours:
+
+    echo "FORECAST tides 1 2027-01-09T00:00:00Z 180 10 hoek" >&3
+    echo "LEVELS tides 1 hoek 0 120 240 130 60 220 340 310 90 110" >&3
+    head -2 <&3
+    exec 5<>/dev/tcp/127.0.0.1/7000
+    echo "SUBSCRIBE gate hoek 300 60 50% PERIODS 2027-01-09T00:00:00Z 745 20" >&5
+    head -5 <&5
+
+    OK
+    OUTSIDE gate storm
+    VERDICT gate tides NO exceeding=0 not_exceeding=1 pending=0 needed=1 from=2027-01-09T00:00:00Z until=2027-01-10T03:00:00Z period=2027-01-09T00:00:00Z/2027-01-09T12:25:00Z
+    VERDICT gate tides YES exceeding=1 not_exceeding=0 pending=0 needed=1 from=2027-01-09T00:00:00Z until=2027-01-10T03:00:00Z period=2027-01-09T12:25:00Z/2027-01-10T00:50:00Z
+    PARTIAL gate tides exceeding=0 not_exceeding=1 pending=0 needed=1 from=2027-01-09T00:00:00Z until=2027-01-10T03:00:00Z period=2027-01-10T00:50:00Z/2027-01-10T13:15:00Z
+
+The surge comes with the second tide. The forecast ends during the third, so that gets no all-clear,
+and the other seventeen get no line. The earlier forecast reaches none of them.
+
 ## The protocol
 A command is a line of words. Each gets `OK …` or `ERR reason`, in order, and src/refusal.stet lists
 the reasons. An unknown command or a bad token closes the connection. The broker also closes one
@@ -59,12 +80,13 @@ verdict may rest on it. Sending that line again now gets `ERR missing_level`.
 | Command | Meaning |
 |-|-|
 | `SUBSCRIBE name station height minutes odds` | Will at least `odds` of the runs stay above `height` for `minutes` without a break? Odds are a ratio or a percentage, such as `1/3` or `12.5%`. |
-| `UNSUBSCRIBE name` | Ends that subscription. |
+| `SUBSCRIBE … odds PERIODS start length count` | Asks the same of each of `count` consecutive periods, `length` minutes long, from `start` (RFC 3339). |
+| `UNSUBSCRIBE name` | Ends that subscription, with all of its periods. |
 | `STATUS` | Sends `PENDING name forecast counts` for each verdict that's still to come, and then `OK`. It also shows that the connection is alive. |
 
 A stretch is measured from its first reading above the height to its last, and with 0 minutes one
-reading is enough. A subscription gets exactly one of these lines for each live forecast, and for
-each later one. They can arrive at any time.
+reading is enough. A subscription with no periods gets exactly one of these lines for each live
+forecast, and for each later one. They can arrive at any time.
 
 | Line | Meaning |
 |-|-|
@@ -73,14 +95,32 @@ each later one. They can arrive at any time.
 | `EXPIRED name forecast counts` | There won't be a verdict. Only the latest 16 forecasts are live. |
 
 The counts say how many runs are `exceeding`, `not_exceeding` and `pending`, and how many exceeding
-ones are `needed` for a YES. `from` and `until` are the period that the forecast covers.
+ones are `needed` for a YES. `from` and `until` are the forecast's first and last readings.
 
 Subscriptions end with their connection. Subscribe again, and the live forecasts' verdicts are sent
 again with the same counts, including any that you missed.
 
+### Periods
+A period includes its start and not its end. A stretch is still measured in full, and a run exceeds
+in every period that a long enough stretch overlaps: its first reading is before the period's end,
+and its last is at or after the period's start. Each period has its own counts and its own verdict.
+
+A forecast *reaches* a period if it overlaps it in the same way. It *spans* the period if its first
+reading is at or before the period's start, and its last is at or after the period's end. Each period
+that it reaches gets exactly one VERDICT, PARTIAL or EXPIRED, and the others get no line.
+
+| Line | Meaning |
+|-|-|
+| `PARTIAL name forecast counts` | It's sent in place of NO if the forecast doesn't span the period. It isn't an all-clear. |
+| `OUTSIDE name forecast` | The forecast reaches none of the periods. If it lacks the station, there's just one UNCOVERED instead. |
+
+A period's VERDICT, PARTIAL, EXPIRED and PENDING lines end with `period=START/END`, in UTC. Those
+about one forecast that come together are sent earliest period first.
+
 ### Limits
 - A level is from -2,000 to 2,000, and a height is below 2,000. A step is at most a day, and a
   duration 366 days. A forecast starts on a whole second, in the years 1970 to 2999.
+- Periods start as a forecast does. There are 1 to 100 of them, each from 1 minute to 366 days long.
 - Odds have a denominator of up to a million, or up to four decimals of a percent.
 - A forecast has up to 500 runs, 5,000 points and 1,000 stations, and in all 20,000 LEVELS lines and
   20 million readings. The latest 20 keep their runs, and 20 of the largest take about 900 MB of
@@ -88,7 +128,8 @@ again with the same counts, including any that you missed.
 - There's room for 128 subscribers' connections in each GB of memory, if there are file descriptors
   for them. That goes by STET_MEMORY, or else the machine's memory. Keep the data under half of it.
 - A line has up to 64 KB from a publisher, and 256 bytes from a subscriber.
-- A connection has up to 100 subscriptions. With none, it's closed after a minute's silence.
+- A connection has 100 places for subscriptions, and each period takes one. If they don't all fit,
+  none is taken. With no subscription, a connection is closed after a minute's silence.
 - A subscriber's address may send 5,000 commands at once, and then 100 a second.
 - It may also keep the broker busy for 2 seconds at once, and then for a tenth of the time. Past that
   its connections rest, so their replies and verdicts come later. Well past it, SUBSCRIBE gets
@@ -101,9 +142,11 @@ again with the same counts, including any that you missed.
 - They pass the parser exactly when each is a level from -2,000 to 2,000, and none is -999. None is
   then changed, left out or filled in.
 
-**Proved of a tally,** for all levels, heights, durations and odds:
+**Proved of a tally,** for all levels, heights, durations, odds and periods:
 - A run counts as exceeding exactly when it has an unbroken stretch above the height that lasts for
-  the duration.
+  the duration, and overlaps the period if there is one.
+- If the periods together cover a forecast, a run exceeds in one that's reached exactly when it
+  exceeds with no periods.
 - Counting a run settles that run alone, and counting it again changes nothing.
 - It's never given a run from another forecast or station.
 
@@ -120,13 +163,17 @@ again with the same counts, including any that you missed.
 - A forecast or a series that's refused for what it says leaves the data exactly as it was.
 
 **Proved of a subscription,** whenever it begins and however seldom it looks at that data:
-- It owes one answer for each forecast that's live when it begins, and for each later one. None is
-  dropped or given twice.
+- For each forecast that's live when it begins, and each later one, it owes one answer for each
+  period that's reached. With no such period, or if the station is missing, it owes just one. None is
+  dropped or given twice, and no other is given.
 - A verdict is the one that the complete forecast gives, whatever the unfinished runs turn out to be.
+- A period only gets NO if the forecast spans it. It only gets PARTIAL if the forecast doesn't, and
+  the complete one would give NO.
 - After a look, each undecided tally has counted every saved run of its own forecast and station,
-  and no other. An announced forecast is only left unanswered if it's live, and its unfinished runs
-  could still give both YES and NO.
-- UNCOVERED is only given if the forecast lacks the station, and EXPIRED only if it has expired.
+  and no other. An announced forecast, or a period that it reaches, is only left unanswered if it's
+  live, and its unfinished runs could still decide it either way.
+- UNCOVERED is only given if the forecast lacks the station, OUTSIDE only if it has the station and
+  reaches no period, and EXPIRED only if it has expired.
 - EXPIRED has counted every run that was ever saved, and they don't decide. That doesn't cover a
   subscription that first looks again after four more forecasts have expired.
 - A connection's look covers all of its subscriptions. Its test for waking is true exactly when one
@@ -146,8 +193,8 @@ again with the same counts, including any that you missed.
 - They don't follow a connection's loop from one look to the next. That it keeps its subscriptions,
   and that the store really wakes it when its test becomes true, is only tested.
 - They cover the calls that return, and don't rule out a panic or an endless loop.
-- They use the code's own idea of which forecasts are live, and of how many runs have each outcome.
-  That it's the latest 16, and that the counts are right, is only tested.
+- They use the code's own idea of which forecasts are live, when each reading is, and which periods a
+  forecast reaches. That those are as this page says is only tested.
 
 **Checked at run time too:** a change isn't saved if it adds a series that has a missing reading or
 doesn't fit a live forecast, skips or repeats a number, alters a forecast or a run, or removes one
@@ -155,10 +202,11 @@ that should be kept. The rows that are already in a data folder aren't checked a
 at startup.
 
 **Only tested:** the rest of parsing, passing on what was parsed, which refusal a line gets, that
-only a right token signs in, that each answer becomes one line with the right verdict, names and
-counts, that a verdict's counts are those at the deciding run, the limits (including those on a
-subscriber's work and memory), opening an earlier version's data folder, and surviving crashes,
-power failures and full disks. The tests compare both the subscriptions and the whole server with a
-slow model, on random stories with unlike forecasts, late subscribers, missing stations, missing
-readings and expiry. They also run the server under simulated faults and races, and drive the built
-program with the largest forecasts and the most demanding subscribers.
+only a right token signs in, that each answer becomes one line with the right verdict, names, counts
+and period, that periods are counted and sent in order, that a verdict's counts are those at the
+deciding run, the limits (including those on a subscriber's places, work and memory), opening an
+earlier version's data folder, and surviving crashes, power failures and full disks. The tests
+compare both the subscriptions and the whole server with a slow model, on random stories with unlike
+forecasts, periods, late subscribers, missing stations, missing readings and expiry. They also run
+the server under simulated faults and races, and drive the built program with the largest forecasts
+and the most demanding subscribers.
