@@ -1,7 +1,9 @@
 # Notes
 
 ## Open questions
-None.
+- Is rule 15 about the whole hold-up, or the longest single pause? It's taken as the whole. On the
+  largest forecasts, 100 periods cause one pause of 50 to 80 ms, and 100 plain subscriptions cause a
+  hundred pauses of 15 to 50 ms each, with a turn for others between them.
 
 ## Rules that must always hold
 1. An early verdict is the one that the complete forecast would give me.
