@@ -1,9 +1,7 @@
 # Notes
 
 ## Open questions
-- Is rule 15 about the whole hold-up, or the longest single pause? It's taken as the whole. On the
-  largest forecasts, 100 periods cause one pause of 50 to 80 ms, and 100 plain subscriptions cause a
-  hundred pauses of 15 to 50 ms each, with a turn for others between them.
+None.
 
 ## Rules that must always hold
 1. An early verdict is the one that the complete forecast would give me.
@@ -29,6 +27,7 @@
 14. Each period's answer comes once, as soon as it's certain, and is the one that the complete
     forecast would give.
 15. Asking for 100 periods doesn't hold other people up for longer than 100 plain subscriptions do.
+    That's about the whole hold-up, and not the longest pause.
 
 ## Other rules
 - A stretch is measured from its first reading above the height to its last, so four readings ten

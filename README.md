@@ -117,6 +117,10 @@ that it reaches gets exactly one VERDICT, PARTIAL or EXPIRED, and the others get
 A period's VERDICT, PARTIAL, EXPIRED and PENDING lines end with `period=START/END`, in UTC. Those
 about one forecast that come together are sent earliest period first.
 
+**A forecast's first or last tides can get NO while the water is high.** A stretch ends where the
+forecast does, so high water that began before its first reading, or goes on after its last, may be
+cut short of your duration. That can happen even in a period that the forecast spans.
+
 ### Limits
 - A level is from -2,000 to 2,000, and a height is below 2,000. A step is at most a day, and a
   duration 366 days. A forecast starts on a whole second, in the years 1970 to 2999.
