@@ -1,7 +1,12 @@
 # Notes
 
 ## Open questions
-None.
+- Should FAILED also take out the levels that the run had already sent? The ticket leaves a failed
+  run out of the counts, but for saved levels that clashes with rules 1 and 14, and with SPEC.md. Say
+  that run 1 of 2 is low, so a subscriber at 100% hears NO. If run 1 were then taken out and run 2
+  were high, the complete forecast would say YES, after an all-clear. Any saved series may have
+  decided someone's verdict. So FAILED is accepted, and the run still counts at just the stations
+  where its levels were saved. If a crash makes those levels suspect, publish a new forecast.
 
 ## Rules that must always hold
 1. An early verdict is the one that the complete forecast would give me.
@@ -28,6 +33,9 @@ None.
     forecast would give.
 15. Asking for 100 periods doesn't hold other people up for longer than 100 plain subscriptions do.
     That's about the whole hold-up, and not the longest pause.
+16. Once the broker has confirmed FAILED, nobody waits for that run, even after a crash.
+17. Sending FAILED again changes nobody's counts.
+18. A forecast always has a run that hasn't failed.
 
 ## Other rules
 - A stretch is measured from its first reading above the height to its last, so four readings ten
@@ -45,8 +53,13 @@ None.
   whichever run decided each.
 - A SUBSCRIBE with periods is one command toward its address's limit on commands. Its periods keep
   their places even when they're answered, or no forecast reaches them.
-- A run that never finishes, or is never sent whole, stays pending and is never counted for either
-  side. If the verdict depends on it, the subscriber gets EXPIRED when the forecast expires.
+- A run that never finishes, or is never sent whole, stays pending until FAILED takes it out. If that
+  never comes and the verdict depends on it, the subscriber gets EXPIRED when the forecast expires.
+- The complete forecast at a station is every run but those that failed before sending their levels
+  there. So two stations of one forecast may have different numbers of runs.
+- FAILED is accepted for a run that has sent all of its levels, and changes no counts. `last_run`
+  goes by the runs that haven't failed, whatever levels the failed ones had sent.
+- A failure can't be taken back, since a verdict may rest on it.
 - A saved run can't be corrected, since a verdict may rest on it. Publish a new forecast.
 - A new forecast doesn't replace the last. Each gets its own verdict, and stays live until there are
   16 newer ones. Its age doesn't matter, so a new subscriber may hear about a surge that's over.
@@ -69,5 +82,5 @@ None.
 - A subscriber who stops reading for a minute while lines are waiting is disconnected.
 - A client that closes its sending side, as `nc -N` does, has ended its connection and its
   subscriptions. A blank line is an unknown command, so it ends them too.
-- When memory or the disk is short, LEVELS gets `ERR try_again`. FORECAST may still work, since it's
-  what frees an old forecast's room.
+- When memory or the disk is short, LEVELS and FAILED get `ERR try_again`. FORECAST may still work,
+  since it's what frees an old forecast's room.
