@@ -49,7 +49,7 @@ pub fn Subscription.is_behind(self, state: State) -> Bool {
     prove every tally in @undecided {
       if not state.has_expired(tally.forecast) {
         has_all_runs(tally, state)
-          == not state.has_arrival(tally.forecast, @question.station, tally.counted())
+          == not state.has_arrival(tally.forecast, @question.station, tally.settled())
       }
     } by {
       next_run_tells_all(tally, state)
@@ -58,7 +58,7 @@ pub fn Subscription.is_behind(self, state: State) -> Bool {
 
   state.has_forecast(ForecastId(@next_forecast))
     or @undecided.any(
-      tally => state.has_arrived(tally.forecast, @question.station, tally.counted())
+      tally => state.has_arrived(tally.forecast, @question.station, tally.settled())
     )
 }
 
@@ -132,7 +132,7 @@ fn new_tallies(
     tally.question == question
       and tally.forecast == id
       and tally.has_shape_of(announced)
-      and tally.counted() == 0
+      and tally.settled() == 0
       and every run: Int { tally.outcome_of(run) is :pending }
   }
 
@@ -232,7 +232,7 @@ fn count_new_runs(edit tallies: [Tally], state: State) {
 
       first = tallies[at]
       (id, series) =
-        state.arrival(first.forecast, first.question.station, first.counted()) else break
+        state.arrival(first.forecast, first.question.station, first.settled()) else break
       var scan = Scan(first.question.threshold, series.levels, first.timeline)
       for next in at..tallies.size {
         if not tallies[next].is_about(id) { break }
@@ -251,7 +251,7 @@ fn offer_run(edit tally: Tally, state: State, id: SeriesId, arrival: Size, edit 
 
   claim carries_on(tally, old tally, state) and scan.has_inputs_of(old scan)
 
-  if tally.counted() != arrival or tally.verdict() is not none { return }
+  if tally.settled() != arrival or tally.verdict() is not none { return }
 
   // The series fits, so `count` won't refuse it, and it's a new run, so the tally moves on.
   prove if state.is_valid() and can_resume(tally, tally.question, state) {
@@ -294,12 +294,12 @@ spec fn has_first_runs(tally: Tally, state: State) -> Bool {
   state.saved_forecast(tally.forecast) is some(announced)
     and tally.has_shape_of(announced)
     and announced.stations.has(tally.question.station)
-    and every arrival in 0..tally.counted() {
+    and every arrival in 0..tally.settled() {
       state.has_arrival(tally.forecast, tally.question.station, arrival)
     }
     and every id: SeriesId {
       if tally.is_about(id) {
-        if state.saved_series(id) is some(series) and series.arrival < tally.counted() {
+        if state.saved_series(id) is some(series) and series.arrival < tally.settled() {
           tally.outcome_of(id.run) == tally.outcome_for(series.levels)
         } else {
           tally.outcome_of(id.run) is :pending
@@ -327,7 +327,7 @@ spec fn carries_on(tally: Tally, earlier: Tally, state: State) -> Bool {
 
 spec fn wants_a_saved_run(tally: Tally, state: State) -> Bool {
   tally.verdict() is none
-    and state.has_arrival(tally.forecast, tally.question.station, tally.counted())
+    and state.has_arrival(tally.forecast, tally.question.station, tally.settled())
 }
 
 pub spec fn Answer.is_right(self, question: Question, state: State) -> Bool {

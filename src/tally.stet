@@ -42,7 +42,7 @@ pub fn Question.periods_in(self, announced: Forecast) -> List<Period?> {
 }
 
 pub type Verdict = yes | no
-pub type Outcome = pending | exceeding | not_exceeding
+pub type Outcome = pending | exceeding | not_exceeding | left_out
 
 pub type Tally {
   // It's shared, since a connection may have 1,600 tallies.
@@ -55,10 +55,13 @@ pub type Tally {
   // These are kept, since each period asks for them after each run.
   exceeding: Size = 0,
   not_exceeding: Size = 0,
+  left_out: Size = 0,
 } where 1 <= outcomes.size <= max_runs
   claim @exceeding == @outcomes.count(it => it == :exceeding)
   claim @not_exceeding == @outcomes.count(it => it == :not_exceeding)
-  claim @outcomes.size - @exceeding - @not_exceeding == @outcomes.count(it => it == :pending)
+  claim @left_out == @outcomes.count(it => it == :left_out)
+  claim @outcomes.size - @exceeding - @not_exceeding - @left_out
+    == @outcomes.count(it => it == :pending)
   claim if @period is some(it) { @timeline.reaches(it) }
 
 pub spec fn Tally.has_shape_of(self, announced: Forecast) -> Bool {
@@ -115,7 +118,7 @@ pub fn Tally.new(
   claim result.question == question and result.forecast == id and result.period == period
   claim result.timeline == Timeline.of_forecast(of)
   claim result.outcomes.size == of.runs and result.runs_that_are(:pending) == of.runs
-  claim result.counted() == 0 and every run: Int { result.outcome_of(run) is :pending }
+  claim result.settled() == 0 and every run: Int { result.outcome_of(run) is :pending }
 
   outcomes = List.filled(of.runs, Outcome.pending)
   Tally { question, forecast: id, timeline: Timeline.of_forecast(of), period, outcomes }
@@ -145,7 +148,7 @@ pub fn Tally.count(edit self, id: SeriesId, edit scan: Scan) {
     @outcomes[at] == (old @outcomes)[at]
   }
 
-  claim @counted() == (old self).counted() + Int((old @outcomes)[at] is :pending)
+  claim @settled() == (old self).settled() + Int((old @outcomes)[at] is :pending)
   claim scan.has_inputs_of(old scan)
 
   // So a tally that's given a forecast's own runs, in any order, goes on fitting that forecast.
@@ -163,26 +166,47 @@ pub fn Tally.count(edit self, id: SeriesId, edit scan: Scan) {
   }
 }
 
+// Takes out a failed run. One that's already counted stays, since a verdict may rest on it.
+pub fn Tally.leave_out(edit self, id: SeriesId) {
+  require id.run <= @outcomes.size
+  proved require @is_about(id)
+
+  spec at = id.run - 1
+  claim identical(self, Tally { ..old self, outcomes: @outcomes, left_out: @left_out })
+  claim if (old @outcomes)[at] is :pending {
+    @outcomes == (old @outcomes).with_item_at(at, :left_out) and @left_out == old @left_out + 1
+  } else {
+    identical(self, old self)
+  }
+
+  if @outcomes[id.run - 1] is not :pending { return }
+  @outcomes[id.run - 1] = :left_out
+  @left_out += 1
+}
+
 pub fn Tally.runs_that_are(self, outcome: Outcome) -> Size {
   claim result == @outcomes.count(it => it == outcome)
 
   match outcome {
-    :pending => @outcomes.size - @counted()
+    :pending => @outcomes.size - @settled()
     :exceeding => @exceeding
     :not_exceeding => @not_exceeding
+    :left_out => @left_out
   }
 }
 
-pub fn Tally.counted(self) -> Size { @exceeding + @not_exceeding }
+pub fn Tally.settled(self) -> Size { @exceeding + @not_exceeding + @left_out }
+
+fn Tally.remaining(self) -> Size { @outcomes.size - @left_out }
 
 // The fewest exceeding runs that make the verdict a yes.
 pub fn Tally.needed(self) -> Int {
   claim every runs: Int {
     (runs >= result)
-      == (runs * @question.odds.denominator >= @question.odds.numerator * @outcomes.size)
+      == (runs * @question.odds.denominator >= @question.odds.numerator * @remaining())
   }
 
-  (@question.odds.numerator * @outcomes.size).ceil_div(@question.odds.denominator)
+  (@question.odds.numerator * @remaining()).ceil_div(@question.odds.denominator)
 }
 
 // Returns none while the unfinished runs could still decide it either way.

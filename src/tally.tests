@@ -22,6 +22,11 @@ fn Tally.verdict_after(edit self, run: forecast.RunNumber, levels: [Level]) -> V
   @verdict()
 }
 
+fn Tally.verdict_without(edit self, run: forecast.RunNumber) -> Verdict? {
+  @leave_out(SeriesId { forecast: ForecastId(0), station: "hoek", run })
+  @verdict()
+}
+
 const half = Odds { numerator: 1, denominator: 2 }
 
 test "exactly the fraction is enough, and part of a run is rounded up" {
@@ -47,7 +52,7 @@ test "no comes with the run that puts the fraction out of reach" {
 test "a run that's given twice counts once" {
   var tally = tally_of(4, half)
   for levels in [high, high, low] { expect tally.verdict_after(1, levels) is none }
-  expect Outcome.all.map(outcome => tally.runs_that_are(outcome)) == [3, 1, 0]
+  expect Outcome.all.map(outcome => tally.runs_that_are(outcome)) == [3, 1, 0, 0]
 }
 
 test "a forecast that's shorter than the duration needs no runs" {
@@ -62,4 +67,32 @@ test "a period counts only the stretches that overlap it" {
     expect tally.verdict() is none
     expect tally.verdict_after(1, low) == verdict
   }
+}
+
+test "the fraction is of the runs that remain, however often one is left out" {
+  var tally = tally_of(50, half)
+  for (run, needed) in [(50, 25), (50, 25), (7, 24)] {
+    expect tally.verdict_without(run) is none
+    expect tally.needed() == needed
+  }
+
+  expect Outcome.all.map(outcome => tally.runs_that_are(outcome)) == [48, 0, 0, 2]
+}
+
+test "leaving a run out can decide either way" {
+  for (odds, verdict) in [
+    (half, Verdict.yes),
+    (Odds { numerator: 2, denominator: 3 }, Verdict.no),
+  ] {
+    var tally = tally_of(3, odds)
+    expect tally.verdict_after(1, high) is none
+    expect tally.verdict_after(2, low) is none
+    expect tally.verdict_without(3) == verdict
+  }
+}
+
+test "a run that has been counted isn't left out" {
+  var tally = tally_of(2, half)
+  expect tally.verdict_after(1, high) == :yes
+  expect tally.verdict_without(1) == :yes
 }

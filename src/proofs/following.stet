@@ -23,7 +23,7 @@ proof fn first_runs_stay_first(tally: Tally, earlier: State, later: State) {
   prove every id: SeriesId {
     if tally.is_about(id)
         and later.saved_series(id) is some(series)
-        and series.arrival < tally.counted() {
+        and series.arrival < tally.settled() {
       earlier.has_arrival(id.forecast, id.station, series.arrival)
         and earlier.saved_series(id) is not none
     }
@@ -35,20 +35,20 @@ proof fn next_run_tells_all(tally: Tally, state: State) {
   require state.is_valid(), has_first_runs(tally, state)
 
   claim has_all_runs(tally, state)
-    == not state.has_arrival(tally.forecast, tally.question.station, tally.counted())
+    == not state.has_arrival(tally.forecast, tally.question.station, tally.settled())
 
   prove every id: SeriesId {
     if tally.is_about(id)
         and state.saved_series(id) is some(series)
-        and series.arrival >= tally.counted() {
-      state.has_arrival(id.forecast, id.station, tally.counted())
+        and series.arrival >= tally.settled() {
+      state.has_arrival(id.forecast, id.station, tally.settled())
     }
   } by {
     arrived_in_order(
       state,
       id.forecast,
       id.station,
-      tally.counted(),
+      tally.settled(),
       state.saved_series(id)?.arrival else 0,
     )
   }
