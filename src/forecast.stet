@@ -47,8 +47,8 @@ pub fn Forecast.end(self) -> Moment { @start + 1m * @step * (@points - 1) }
 pub data SeriesId { forecast: ForecastId, station: Station, run: RunNumber }
 pub SeriesId is Ordered
 
-pub spec fn Forecast.has_place_for(self, id: SeriesId, levels: [Level]) -> Bool {
-  id.run <= @runs and @stations.has(id.station) and levels.size == @points
+pub spec fn Forecast.has_place_for(self, id: SeriesId, levels: List<Level>?) -> Bool {
+  id.run <= @runs and @stations.has(id.station) and (levels is none or levels?.size == @points)
 }
 
 fn is_name(text: Str) -> Bool {

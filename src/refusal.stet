@@ -17,7 +17,8 @@ pub type Refusal =
   | expired          // The forecast is no longer one of the latest.
   | unknown_station  // The forecast doesn't list it.
   | too_large        // The forecast has too many stations, series or readings.
-  | conflict         // Something else has already been published as that forecast or series.
+  | conflict         // Something else has been published in its place, or its run has failed.
+  | last_run         // All of the forecast's other runs have failed.
   | try_again        // It couldn't be saved, or may not have been.
   | bad_height
   | bad_duration

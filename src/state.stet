@@ -22,7 +22,10 @@ ForecastIndexes is store.Indexes<ForecastId, Forecast> {
 }
 
 // `arrival` counts the series that came before this one, in its forecast and at its station.
-pub data Series { arrival: Size, levels: List<Level> }
+//
+// When a run fails, each station that's still waiting for it gets a series with no levels. So a
+// failure has its place among the arrivals, and subscriptions follow both in the same way.
+pub data Series { arrival: Size, levels: List<Level>? }
 
 data SeriesIndexes { arrival: store.Index<(ForecastId, Station, Size)> }
 
@@ -35,6 +38,7 @@ SeriesIndexes is store.Indexes<SeriesId, Series> {
 pub type State {
   forecasts: store.Table<ForecastId, Forecast, store.InMemory, ForecastIndexes> = store.Table(),
   series: store.Table<SeriesId, Series, store.InMemory, SeriesIndexes> = store.Table(),
+  failures: store.Table<ForecastId, List<RunNumber>> = store.Table(),
 }
 
 pub State is store.Tables
@@ -65,18 +69,31 @@ pub State is saved_state.Stored {
       after.forecasts.get(id.forecast) is some(forecast)
         and id.run <= forecast.runs
         and forecast.stations.has(id.station)
-        and series.levels.size == forecast.points
+        and match series.levels {
+          some(levels) => levels.size == forecast.points
+          none => after.has_failed(id.forecast, id.run)
+        }
     })
 
     tx.guard_rule("a series fits its forecast", series_fit)
 
     // This is only about new series. One that an earlier version saved may have the mark.
     series_are_whole = after.series.all_changes(before.series, (_, _, later) => {
-      series = later else return true
-      not series.levels.has(missing_mark)
+      levels = later?.levels else return true
+      not levels.has(missing_mark)
     })
 
     tx.guard_rule("a new series has no missing reading", series_are_whole)
+
+    failures_are_fixed = after.failures.all_changes(before.failures, (id, earlier, later) => {
+      runs = later else return after.is_cleared(id)
+      not after.has_expired(id) and (earlier else []).all(run => runs.has(run))
+    })
+
+    tx.guard_rule(
+      "a failure joins a live forecast, and stays until that's cleared",
+      failures_are_fixed,
+    )
 
     // A subscription would wait for good at a gap in either numbering.
     forecasts_have_no_gap = after.forecasts.all_changes(
@@ -220,6 +237,10 @@ fn State.first_kept(self) -> Size { max(@forecasts.size() - kept_forecasts, 0) }
 
 pub fn State.is_cleared(self, id: ForecastId) -> Bool { Int(id) < @first_kept() }
 
+fn State.failed_runs(self, id: ForecastId) -> List<RunNumber> { @failures.get(id) else [] }
+
+pub fn State.has_failed(self, id: ForecastId, run: RunNumber) -> Bool { @failed_runs(id).has(run) }
+
 pub fn State.has_arrived(self, forecast: ForecastId, station: Station, arrival: Size) -> Bool {
   claim result == @has_arrival(forecast, station, arrival)
 
@@ -269,7 +290,9 @@ pub fn State.announce(edit self, forecast: Forecast) -> Receipt {
   }
 
   @forecasts.insert(ForecastId(@forecasts.size()), forecast)
-  @remove_series_of(ForecastId(@first_kept() - 1))  // At first there's no such forecast.
+  cleared = ForecastId(@first_kept() - 1)  // At first there's no such forecast.
+  @remove_series_of(cleared)
+  @failures.remove(cleared)
   :saved
 }
 
@@ -324,19 +347,47 @@ pub fn State.add_series(
     }
   }
 
-  (forecast_id, forecast) = @forecasts.find(it => it.name, name) else fail Refusal.unknown_forecast
-  if @has_expired(forecast_id) { fail Refusal.expired }
-  if run > forecast.runs { fail Refusal.bad_run }
+  (forecast_id, forecast) = @live_forecast_with(name, run)
   if not forecast.stations.has(station) { fail Refusal.unknown_station }
   if levels.size != forecast.points { fail Refusal.wrong_count }
 
   id = SeriesId { forecast: forecast_id, station, run }
   if @series.get(id) is some(earlier) {
-    if earlier.levels != levels { fail Refusal.conflict }
+    if earlier.levels != levels { fail Refusal.conflict }  // They're none if the run has failed.
     return :repeat
   }
 
-  arrival = @next_arrival(forecast_id, station, forecast.runs)
+  @append_series(id, levels, forecast.runs)
+  :saved
+}
+
+// Takes a run out at each station that's still waiting for it. Levels that it has already sent
+// stay, since a verdict may rest on them.
+pub fn State.fail_run(edit self, name: Name, run: RunNumber) -> Receipt {
+  (forecast_id, forecast) = @live_forecast_with(name, run)
+  if @has_failed(forecast_id, run) { return :repeat }
+  failed = @failed_runs(forecast_id) + [run]
+  if failed.size == forecast.runs { fail Refusal.last_run }
+
+  @failures.put(forecast_id, failed)
+  for station in forecast.stations {
+    id = SeriesId { forecast: forecast_id, station, run }
+    if not @series.has(id) { @append_series(id, none, forecast.runs) }
+  }
+
+  :saved
+}
+
+fn State.live_forecast_with(self, name: Name, run: RunNumber) -> (ForecastId, Forecast) {
+  (id, forecast) = @forecasts.find(it => it.name, name) else fail Refusal.unknown_forecast
+  if @has_expired(id) { fail Refusal.expired }
+  if run > forecast.runs { fail Refusal.bad_run }
+  (id, forecast)
+}
+
+// Saves a series as the latest to arrive at its station.
+fn State.append_series(edit self, id: SeriesId, take levels: List<Level>?, runs: RunCount) {
+  arrival = @next_arrival(id.forecast, id.station, runs)
   @series.insert(id, Series { arrival, levels })
   prove every other: SeriesId {
     every number: Size {
@@ -345,8 +396,6 @@ pub fn State.add_series(
       }
     }
   }
-
-  :saved
 }
 
 // Returns the first unused arrival number. It's a binary search, since a proof can't follow a count

@@ -52,7 +52,7 @@ fn broken_by_series(
   station: Station,
   run: RunNumber,
   arrival: Size,
-  levels: List<Level>,
+  levels: List<Level>?,
 ) -> Text? {
   id = SeriesId { forecast: ForecastId(forecast), station, run }
   broken_by(state => state.series.insert(id, Series { arrival, levels }))
@@ -66,6 +66,7 @@ test broken_by_series {
   0, "hoek", 3, 1, [300]      => "a series fits its forecast"
   0, "hoek", 2, 1, []         => "a series fits its forecast"
   0, "hoek", 2, 1, [300, 300] => "a series fits its forecast"
+  0, "hoek", 2, 1, none       => "a series fits its forecast"
   0, "hoek", 2, 1, [-999]     => "a new series has no missing reading"
   0, "hoek", 2, 2, [300]      => "a station's arrivals are numbered without a gap"
   0, "hoek-2", 2, 1, [300]    => "a station's arrivals are numbered without a gap"
@@ -105,4 +106,45 @@ test "an expired forecast gets no more series, though it still has its own" {
   })
 
   expect broken == "a series joins a live forecast, and stays until that's cleared"
+}
+
+test "a failure can be added while its forecast is live, but not taken back" {
+  var before = State.new()
+  for number in 0..=16 { _ = before.announce(forecast_named("f{number}")) }
+  expect before.fail_run("f1", 2) is :saved
+
+  var after = copy before, tx = saved_state.fake_tx("", Moment.epoch())
+  match each(0..3) {
+    0 => after.failures.put(ForecastId(0), [1])
+    1 => after.failures.put(ForecastId(1), [1])
+    else => after.failures.remove(ForecastId(1))
+  }
+
+  saved_state.run_rules(before, after, edit tx)
+  expect tx.broken_rule.map(rule => "{rule.text()}")
+    == "a failure joins a live forecast, and stays until that's cleared"
+  expect is_allowed(state => { _ = state.fail_run("storm", 1) })
+}
+
+test "a failure is the next arrival at each station that lacks the run" {
+  var state = State.new()
+  _ = state.announce(Forecast { ..forecast_named("storm"), runs: 3 })
+  _ = state.add_series("storm", 1, "hoek", [300])
+  for run in [3, 1, 3] { _ = state.fail_run("storm", run) }
+  expect state.series.all().to_list().map(((id, it)) => (id.station, id.run, it)) == [
+    ("hoek", 1, Series { arrival: 0, levels: [300] }),
+    ("hoek", 3, Series { arrival: 1, levels: none }),
+    ("hoek-2", 1, Series { arrival: 1, levels: none }),
+    ("hoek-2", 3, Series { arrival: 0, levels: none }),
+  ]
+}
+
+test "a forecast's failures are removed with its series" {
+  var state = State.new()
+  for number in 0..=20 {
+    _ = state.announce(forecast_named("f{number}"))
+    _ = state.fail_run("f{number}", 1)
+    expect state.series.size() == 2 * min(number + 1, 20)
+    expect state.has_failed(ForecastId(0), 1) == (number < 20)
+  }
 }

@@ -233,7 +233,11 @@ fn count_new_runs(edit tallies: [Tally], state: State) {
       first = tallies[at]
       (id, series) =
         state.arrival(first.forecast, first.question.station, first.settled()) else break
-      var scan = Scan(first.question.threshold, series.levels, first.timeline)
+      var scan: Scan? = match series.levels {
+        some(levels) => Scan(first.question.threshold, levels, first.timeline)
+        none => none
+      }
+
       for next in at..tallies.size {
         if not tallies[next].is_about(id) { break }
         offer_run(edit tallies[next], state, id, series.arrival, edit scan)
@@ -242,14 +246,16 @@ fn count_new_runs(edit tallies: [Tally], state: State) {
   }
 }
 
-// Counts a run if the tally is undecided, and it's the next one to have arrived.
-fn offer_run(edit tally: Tally, state: State, id: SeriesId, arrival: Size, edit scan: Scan) {
+// Counts a run if the tally is undecided, and it's the next one to have arrived. A run that failed
+// has nothing to scan, and is left out.
+fn offer_run(edit tally: Tally, state: State, id: SeriesId, arrival: Size, edit scan: Scan?) {
   proved require tally.is_about(id)
   proved require state.saved_series(id) is some(saved)
     and saved.arrival == arrival
-    and saved.levels == scan.levels
+    and saved.levels == scan?.levels
 
-  claim carries_on(tally, old tally, state) and scan.has_inputs_of(old scan)
+  claim carries_on(tally, old tally, state)
+  claim if old scan is some(earlier) { scan?.has_inputs_of(earlier) == true } else { scan is none }
 
   if tally.settled() != arrival or tally.verdict() is not none { return }
 
@@ -257,11 +263,11 @@ fn offer_run(edit tally: Tally, state: State, id: SeriesId, arrival: Size, edit 
   prove if state.is_valid() and can_resume(tally, tally.question, state) {
     state.saved_forecast(tally.forecast) is some(announced)
       and tally.has_shape_of(announced)
-      and announced.has_place_for(id, scan.levels)
+      and announced.has_place_for(id, state.saved_series(id)?.levels)
       and tally.outcome_of(id.run) is :pending
   }
 
-  tally.count(id, edit scan)
+  if edit scan is some(levels) { tally.count(id, edit levels) } else { tally.leave_out(id) }
 }
 
 // ## The terms that the claims use

@@ -175,3 +175,18 @@ test "a slow subscription still gets its verdict, until the forecast's runs are 
     expect answers[0] is :expired(tally) and tally.forecast == ForecastId(0)
   }
 }
+
+test "a failure wakes a subscription, and one that begins later gets the same counts" {
+  var saved = State.new()
+  var early = Subscription(any_flood_at("hoek"), saved)
+  saved.announce_shape(0, four_runs)
+  _ = saved.fail_run("f0", 2)
+  for run in [1, 3] { _ = saved.add_series("f0", run, "hoek", [0, 0, 0, 0]) }
+  expect early.look(saved) is [Report { kind: :pending, .. }]
+
+  _ = saved.fail_run("f0", 4)
+  var late = Subscription(any_flood_at("hoek"), saved)
+  counts = Counts { exceeding: 0, not_exceeding: 2, pending: 0, needed: 1 }
+  all_clear = Report { forecast: 0, kind: :no, counts }
+  expect early.look(saved) == [all_clear] and late.look(saved) == [all_clear]
+}

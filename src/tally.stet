@@ -79,8 +79,9 @@ pub spec fn Tally.is_exceeded_by(self, levels: [Level]) -> Bool {
   @question.threshold.has_stretch_in(@period, levels, @timeline)
 }
 
-// How a run with these levels should be counted.
-pub spec fn Tally.outcome_for(self, levels: [Level]) -> Outcome {
+// How a run with these levels should be counted. It has none if it failed before sending them.
+pub spec fn Tally.outcome_for(self, sent: List<Level>?) -> Outcome {
+  levels = sent else return :left_out
   if @is_exceeded_by(levels) { :exceeding } else { :not_exceeding }
 }
 
