@@ -16,6 +16,7 @@ pub type Request = subscribe(name: Name, question: Question) | unsubscribe(name:
 pub type Publication =
   | forecast(Forecast)
   | levels(forecast: Name, run: RunNumber, station: Station, levels: WholeSeries)
+  | failed(forecast: Name, run: RunNumber)
 
 // Returns the token from a publisher's first line, or none if that isn't an AUTH.
 pub fn parse_token(line: [u8]) -> Str? {
@@ -34,7 +35,8 @@ pub fn parse_publication(line: [u8]) -> Publication {
       parse_station(station),
       parse_series(words[4..]),
     )
-    ["FORECAST" | "LEVELS", ..] => fail Refusal.bad_arguments
+    ["FAILED", name, run] => :failed(parse_name(name), parse_run(run) else fail Refusal.bad_run)
+    ["FORECAST" | "LEVELS" | "FAILED", ..] => fail Refusal.bad_arguments
     else => fail Refusal.unknown_command
   }
 }

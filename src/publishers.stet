@@ -62,6 +62,7 @@ fn publish(line: [u8]) -> Receipt {
       state.announce(forecast)
     }
     :levels(name, run, station, levels) => state.add_series(name, run, station, levels)
+    :failed(name, run) => state.fail_run(name, run)
   }) catch error.Error(failure) {
     Log.line("can't save what was published: {failure}")
     fail Refusal.try_again
