@@ -751,6 +751,7 @@ fn take_step(edit slow: Model, step: Step) {
       slow.announce(shape)
     }
     :deliver(sent) => expect send("unit", sent.line()) == slow.deliver(sent)
+    :fail_run(sent) => expect send("unit", sent.line()) == slow.fail_run(sent)
     :subscribe(ask) => {
       number = slow.subscribers.size
       ending =

@@ -8,6 +8,7 @@ const stations: List<Text> = ["delfzijl", "hoek", "hoek-2"]
 // end is in seconds, from a moment that the test chooses.
 pub data Shape { runs: Int, start: Int = 0, step: Int, points: Int, stations: List<Text> }
 pub data Delivery { forecast: Int, station: Text, run: Int, levels: List<Int> }
+pub data Failure { forecast: Int, run: Int }
 pub data Ask { station: Text, height: Int, minutes: Int, fifths: Int, tides: Tides? = none }
 pub data Tides { start: Int, minutes: Int, count: Int }
 pub data Tide { start: Int, end: Int }
@@ -18,19 +19,29 @@ pub fn Delivery.line(self) -> Text {
   "LEVELS f{@forecast} {@run} {@station} {@levels.map(level => "{level}").join(" ")}"
 }
 
-pub type Step = announce(Shape) | deliver(Delivery) | subscribe(Ask) | look(subscriber: Int)
+pub fn Failure.line(self) -> Text { "FAILED f{@forecast} {@run}" }
+
+pub type Step =
+  | announce(Shape)
+  | deliver(Delivery)
+  | fail_run(Failure)
+  | subscribe(Ask)
+  | look(subscriber: Int)
+
+// A line that got `OK saved`.
+type Line = levels(Delivery) | failed(Failure)
 
 // What a subscriber is told about one forecast, or about one tide in it.
 pub type Kind = yes | no | partial | uncovered | outside | expired | pending
 pub data Counts { exceeding: Int, not_exceeding: Int, pending: Int, needed: Int }
 pub data Report { forecast: Int, kind: Kind, counts: Counts?, tide: Tide? = none }
 
-// `unanswered` says how many runs of each such forecast there were at the subscriber's last look.
+// `unanswered` says how many lines of each such forecast there were at the subscriber's last look.
 data Listener { ask: Ask, unanswered: Map<Int, Int>, heard: List<Report> = [] }
 
 pub type Model {
   pub readonly forecasts: List<Shape> = [],
-  saved: List<Delivery> = [],
+  saved: List<Line> = [],
   pub readonly subscribers: List<Listener> = [],
 }
 
@@ -56,18 +67,39 @@ pub fn Model.deliver(edit self, sent: Delivery) -> Text {
   if sent.run > shape.runs { return "ERR bad_run" }
   if not shape.stations.has(sent.station) { return "ERR unknown_station" }
   if sent.levels.size != shape.points { return "ERR wrong_count" }
-  for earlier in @runs_at(sent.forecast, sent.station) {
-    if earlier.run == sent.run {
+  for line in @lines_for(sent.forecast, sent.station) {
+    if line is :levels(earlier) and earlier.run == sent.run {
       return if earlier == sent { "OK repeat" } else { "ERR conflict" }
     }
   }
 
-  @saved.push(sent)
+  if @has_failed(sent.forecast, sent.run) { return "ERR conflict" }
+  @saved.push(:levels(sent))
   "OK saved"
 }
 
-fn Model.runs_at(self, forecast: Int, station: Str) -> List<Delivery> {
-  @saved.filter(it => it.forecast == forecast and it.station == station)
+// Returns the publisher's reply.
+pub fn Model.fail_run(edit self, sent: Failure) -> Text {
+  shape = @forecasts.get(sent.forecast) else return "ERR unknown_forecast"
+  if not @is_live(sent.forecast) { return "ERR expired" }
+  if sent.run > shape.runs { return "ERR bad_run" }
+  if @has_failed(sent.forecast, sent.run) { return "OK repeat" }
+  remaining =
+    List.filled_by(shape.runs, at => at + 1).filter(run => not @has_failed(sent.forecast, run))
+  if remaining == [sent.run] { return "ERR last_run" }
+  @saved.push(:failed(sent))
+  "OK saved"
+}
+
+fn Model.has_failed(self, forecast: Int, run: Int) -> Bool {
+  @saved.has(:failed(Failure { forecast, run }))
+}
+
+fn Model.lines_for(self, forecast: Int, station: Str) -> List<Line> {
+  @saved.filter(line => match line {
+    :levels(it) => it.forecast == forecast and it.station == station
+    :failed(it) => it.forecast == forecast
+  })
 }
 
 pub fn Model.subscribe(edit self, ask: Ask) {
@@ -84,11 +116,11 @@ pub fn Model.look(edit self, subscriber: Int) -> List<Report> {
   ask = @subscribers[subscriber].ask
   var answers = List<Report>(), pending = List<Report>(), unanswered = Map<Int, Int>()
   for forecast, seen in @subscribers[subscriber].unanswered {
-    var runs = @runs_at(forecast, ask.station)
-    if not @keeps_runs_of(forecast) { runs.truncate(seen) }
-    for report in @reports(ask, forecast, runs) {
+    var lines = @lines_for(forecast, ask.station)
+    if not @keeps_runs_of(forecast) { lines.truncate(seen) }
+    for report in @reports(ask, forecast, lines) {
       if report.kind is :pending {
-        unanswered[forecast] = runs.size
+        unanswered[forecast] = lines.size
         pending.push(report)
       } else if not @subscribers[subscriber].heard.has(report) {
         answers.push(report)
@@ -101,18 +133,18 @@ pub fn Model.look(edit self, subscriber: Int) -> List<Report> {
   answers + pending
 }
 
-fn Model.reports(self, ask: Ask, forecast: Int, runs: [Delivery]) -> List<Report> {
+fn Model.reports(self, ask: Ask, forecast: Int, lines: [Line]) -> List<Report> {
   shape = @forecasts[forecast]
   if not shape.stations.has(ask.station) {
     return [Report { forecast, kind: :uncovered, counts: none }]
   }
 
-  tides = ask.tides else return [@report(ask, none, forecast, runs)]
+  tides = ask.tides else return [@report(ask, none, forecast, lines)]
   var reports = List<Report>(), start = tides.start
   for _ in 0..tides.count {
     end = start + tides.minutes * 60
     if shape.start < end and shape.time_of(shape.points - 1) >= start {
-      reports.push(@report(ask, Tide { start, end }, forecast, runs))
+      reports.push(@report(ask, Tide { start, end }, forecast, lines))
     }
 
     start = end
@@ -121,44 +153,51 @@ fn Model.reports(self, ask: Ask, forecast: Int, runs: [Delivery]) -> List<Report
   if reports.is_empty() { [Report { forecast, kind: :outside, counts: none }] } else { reports }
 }
 
-fn Model.report(self, ask: Ask, tide: Tide?, forecast: Int, runs: [Delivery]) -> Report {
+fn Model.report(self, ask: Ask, tide: Tide?, forecast: Int, lines: [Line]) -> Report {
   shape = @forecasts[forecast]
   lacks_hours =
     tide is some(it) and (it.start < shape.start or it.end > shape.time_of(shape.points - 1))
-  for size in 0..=runs.size {
-    if endings(ask, tide, shape, runs[..size]).keys() is [kind] {
+  for size in 0..=lines.size {
+    if endings(ask, tide, shape, lines[..size]).keys() is [kind] {
       said: Kind = if kind is :no and lacks_hours { :partial } else { kind }
-      return Report { forecast, kind: said, counts: counts(ask, tide, shape, runs[..size]), tide }
+      return Report { forecast, kind: said, counts: counts(ask, tide, shape, lines[..size]), tide }
     }
   }
 
   kind: Kind = if @is_live(forecast) { :pending } else { :expired }
-  Report { forecast, kind, counts: counts(ask, tide, shape, runs), tide }
+  Report { forecast, kind, counts: counts(ask, tide, shape, lines), tide }
 }
 
 // Returns the verdicts that a forecast could still end with, by trying every way to finish it.
-fn endings(ask: Ask, tide: Tide?, shape: Shape, runs: [Delivery]) -> Set<Kind> {
-  so_far = counts(ask, tide, shape, runs)
+fn endings(ask: Ask, tide: Tide?, shape: Shape, lines: [Line]) -> Set<Kind> {
+  so_far = counts(ask, tide, shape, lines)
   can_exceed = exceeds(ask, tide, shape, List.filled(shape.points, ask.height + 1))
   var verdicts = Set<Kind>()
-  for flooding in 0..=so_far.pending {
-    total = so_far.exceeding + if can_exceed { flooding } else { 0 }
-    verdicts.add(if total * 5 >= ask.fifths * shape.runs { :yes } else { :no })
+  for finishing in 0..=so_far.pending {
+    runs = so_far.exceeding + so_far.not_exceeding + finishing
+    if runs == 0 { continue }  // They can't all fail.
+    for flooding in 0..=finishing {
+      total = so_far.exceeding + if can_exceed { flooding } else { 0 }
+      verdicts.add(if total * 5 >= ask.fifths * runs { :yes } else { :no })
+    }
   }
 
   verdicts
 }
 
-fn counts(ask: Ask, tide: Tide?, shape: Shape, runs: [Delivery]) -> Counts {
+fn counts(ask: Ask, tide: Tide?, shape: Shape, lines: [Line]) -> Counts {
+  var runs = List<Delivery>(), remaining = shape.runs
+  for line in lines {
+    match line {
+      :levels(sent) => runs.push(sent)
+      :failed(sent) => if runs.all(it => it.run != sent.run) { remaining -= 1 }
+    }
+  }
+
   exceeding = runs.count(run => exceeds(ask, tide, shape, run.levels))
   var needed = 0
-  while needed * 5 < ask.fifths * shape.runs { needed += 1 }
-  Counts {
-    exceeding,
-    not_exceeding: runs.size - exceeding,
-    pending: shape.runs - runs.size,
-    needed,
-  }
+  while needed * 5 < ask.fifths * remaining { needed += 1 }
+  Counts { exceeding, not_exceeding: runs.size - exceeding, pending: remaining - runs.size, needed }
 }
 
 fn exceeds(ask: Ask, tide: Tide?, shape: Shape, levels: [Int]) -> Bool {
@@ -180,7 +219,7 @@ fn exceeds(ask: Ask, tide: Tide?, shape: Shape, levels: [Int]) -> Bool {
 pub fn story(seed: u64, events: Int) -> List<Step> {
   var rng = random.new(seed), steps = List<Step>(), shapes = List<Shape>(), subscribers = 0
   for _ in 0..events {
-    match rng.below(20) {
+    match rng.below(23) {
       0..=1 => {
         // A burst leaves the earlier forecasts about to expire, expired or without their runs.
         for _ in 0..if rng.below(5) == 0 { 13 + rng.below(9) } else { 1 } {
@@ -194,6 +233,7 @@ pub fn story(seed: u64, events: Int) -> List<Step> {
         steps.push(:subscribe(draw_ask(edit rng)))
       }
       4..=7 => if subscribers > 0 { steps.push(:look(rng.below(subscribers))) }
+      8..=10 => if shapes.size > 0 { steps.push(:fail_run(draw_failure(edit rng, shapes))) }
       else => if shapes.size > 0 { steps.push(:deliver(draw_delivery(edit rng, shapes))) }
     }
   }
@@ -264,4 +304,10 @@ fn draw_delivery(edit rng: random.Rng, shapes: [Shape]) -> Delivery {
   }
 
   sent
+}
+
+// Its run may have sent none, some or all of its levels.
+fn draw_failure(edit rng: random.Rng, shapes: [Shape]) -> Failure {
+  like = draw_delivery(edit rng, shapes)
+  Failure { forecast: like.forecast, run: like.run }
 }

@@ -1,6 +1,6 @@
 // Compares subscriptions, and the State that they read, with the slow model.
 import ./forecast { Forecast, Station }
-import ./model { Ask, Counts, Delivery, Kind, Model, Report, Shape, Step, Tide }
+import ./model { Ask, Counts, Kind, Model, Report, Shape, Step, Tide }
 import ./period { Periods }
 import ./protocol
 import ./tally { Odds }
@@ -36,11 +36,13 @@ fn State.announce_shape(edit self, number: Int, shape: Shape) {
   expect receipt is :saved
 }
 
-fn State.deliver(edit self, sent: Delivery) -> Text {
+fn State.reply_to(edit self, line: Str) -> Text {
   receipt = {
-    :levels(name, run, station, levels) =
-      protocol.parse_publication(sent.line()) else panic("a delivery is a LEVELS line")
-    @add_series(name, run, station, levels)
+    match protocol.parse_publication(line) {
+      :forecast(announced) => @announce(announced)
+      :levels(name, run, station, levels) => @add_series(name, run, station, levels)
+      :failed(name, run) => @fail_run(name, run)
+    }
   } catch refusal {
     return "ERR {refusal.name}"
   }
@@ -85,7 +87,7 @@ fn Subscription.look(edit self, state: State) -> List<Report> {
 }
 
 // `is_late` says that the subscriber came after the forecast was announced.
-data Situation { kind: Kind, is_late: Bool, has_periods: Bool, has_runs: Bool }
+data Situation { kind: Kind, is_late: Bool, has_periods: Bool, has_runs: Bool, has_lost_runs: Bool }
 
 // Takes each step in both, and returns the situations that came up.
 fn compare_with_model(steps: [Step]) -> Set<Situation> {
@@ -97,7 +99,8 @@ fn compare_with_model(steps: [Step]) -> Set<Situation> {
         state.announce_shape(slow.forecasts.size, shape)
         slow.announce(shape)
       }
-      :deliver(sent) => expect state.deliver(sent) == slow.deliver(sent)
+      :deliver(sent) => expect state.reply_to(sent.line()) == slow.deliver(sent)
+      :fail_run(sent) => expect state.reply_to(sent.line()) == slow.fail_run(sent)
       :subscribe(ask) => {
         subscriptions.push(Subscription(question_of(ask), state))
         forecasts_at_start.push(slow.forecasts.size)
@@ -111,6 +114,8 @@ fn compare_with_model(steps: [Step]) -> Set<Situation> {
           is_late: report.forecast < forecasts_at_start[subscriber],
           has_periods: subscriptions[subscriber].question.periods is not none,
           has_runs: report.counts is some(counts) and counts.exceeding + counts.not_exceeding > 0,
+          has_lost_runs: report.counts is some(it)
+            and it.exceeding + it.not_exceeding + it.pending < slow.forecasts[report.forecast].runs,
         }))
       }
     }
@@ -126,7 +131,7 @@ test "whenever it looks, a subscription has heard just what the model has decide
   _ = compare_with_model(model.story(seed, events))
 }
 
-test "the stories reach every kind of answer, early and late, with periods and without" {
+test "the stories reach every kind of answer, early and late, with periods, failures or neither" {
   var reached = Set<Situation>()
   for seed in 0..40 {
     reached.add_all(compare_with_model(model.story(u64(seed), 100)))
@@ -136,10 +141,12 @@ test "the stories reach every kind of answer, early and late, with periods and w
     for is_late in [false, true] {
       for has_periods in [false, true] {
         is_possible = has_periods or kind is not :partial | :outside
-        expect reached.has(Situation { kind, is_late, has_periods, has_runs: true })
-          == (is_possible and kind is not :uncovered | :outside)
-        expect reached.has(Situation { kind, is_late, has_periods, has_runs: false })
-          == (is_possible and kind is not :yes)
+        plain = Situation { kind, is_late, has_periods, has_runs: false, has_lost_runs: false }
+        expect reached.has(plain) == (is_possible and kind is not :yes)
+        for has_lost_runs in [false, true] {
+          expect reached.has(Situation { ..plain, has_runs: true, has_lost_runs })
+            == (is_possible and kind is not :uncovered | :outside)
+        }
       }
     }
   }
