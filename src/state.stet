@@ -113,6 +113,7 @@ pub State is saved_state.Stored {
     if not tx.skips_proof {
       proved require if before.is_valid() { after.is_valid() and after.continues(before) }
       proved require if before.is_valid() { forecasts_are_fixed and forecasts_have_no_gap }
+      proved require if before.is_valid() { failures_are_fixed }
       proved require if before.is_valid() {
         series_are_fixed and series_fit and series_are_whole and arrivals_have_no_gap
       }
@@ -143,7 +144,13 @@ pub spec fn State.has_arrival(self, forecast: ForecastId, station: Station, arri
 
 // What subscriptions rely on. A new State has it, and every change keeps it.
 pub spec fn State.is_valid(self) -> Bool {
-  @forecasts_have_no_gap() and @series_fit() and @arrivals_differ() and @arrivals_have_no_gap()
+  @forecasts_have_no_gap()
+    and @series_fit()
+    and @arrivals_differ()
+    and @arrivals_have_no_gap()
+    and @failures_fit()
+    and @failures_reach_every_station()
+    and @a_run_remains()
 }
 
 spec fn State.forecasts_have_no_gap(self) -> Bool {
@@ -158,6 +165,7 @@ spec fn State.series_fit(self) -> Bool {
       @saved_forecast(id.forecast) is some(forecast)
         and not @is_cleared(id.forecast)
         and forecast.has_place_for(id, series.levels)
+        and (series.levels is not none or @has_failed(id.forecast, id.run))
     }
   }
 }
@@ -184,7 +192,31 @@ spec fn State.arrivals_have_no_gap(self) -> Bool {
   }
 }
 
-// Whether this still has all that `earlier` had, apart from the series of cleared forecasts.
+spec fn State.failures_fit(self) -> Bool {
+  every id: ForecastId {
+    @failures.row(id) is none or (@saved_forecast(id) is not none and not @is_cleared(id))
+  }
+}
+
+spec fn State.failures_reach_every_station(self) -> Bool {
+  every id: SeriesId {
+    if @has_failed(id.forecast, id.run)
+        and @saved_forecast(id.forecast) is some(forecast)
+        and forecast.stations.has(id.station) {
+      @saved_series(id) is not none
+    }
+  }
+}
+
+spec fn State.a_run_remains(self) -> Bool {
+  every id: ForecastId {
+    if @saved_forecast(id) is some(forecast) {
+      any run in 1..=forecast.runs { not @has_failed(id, run) }
+    }
+  }
+}
+
+// Whether this still has all that `earlier` had, apart from the runs of cleared forecasts.
 pub spec fn State.continues(self, earlier: State) -> Bool {
   @forecasts.size() >= earlier.forecasts.size()
     and every id: ForecastId {
@@ -194,6 +226,11 @@ pub spec fn State.continues(self, earlier: State) -> Bool {
       earlier.saved_series(id) is none
         or @is_cleared(id.forecast)
         or @saved_series(id) == earlier.saved_series(id)
+    }
+    and every id: ForecastId {
+      every run: RunNumber {
+        if earlier.has_failed(id, run) { @is_cleared(id) or @has_failed(id, run) }
+      }
     }
 }
 
@@ -327,6 +364,7 @@ pub fn State.add_series(
 ) -> Receipt {
   claim if (old self).is_valid() { @is_valid() and @continues(old self) }
   claim if fails { identical(self, old self) }
+  claim identical(@failures, old @failures)
 
   // A series is accepted just if it fits a live forecast and contradicts nothing. It's then there
   // as it was sent, and no other series is touched.
@@ -364,18 +402,76 @@ pub fn State.add_series(
 // Takes a run out at each station that's still waiting for it. Levels that it has already sent
 // stay, since a verdict may rest on them.
 pub fn State.fail_run(edit self, name: Name, run: RunNumber) -> Receipt {
+  claim if (old self).is_valid() { @is_valid() and @continues(old self) }
+  claim if fails or result is :repeat { identical(self, old self) }
+
+  // A run of a live forecast can fail just if another remains, and no other run fails with it.
+  claim every id: ForecastId {
+    if @saved_forecast(id) is some(named) and named.name == name {
+      another_remains = any other in 1..=named.runs {
+        other != run and not (old self).has_failed(id, other)
+      }
+
+      is_repeat = (old self).has_failed(id, run)
+      if run <= named.runs and not @has_expired(id) and (is_repeat or another_remains) {
+        succeeds and (result is :repeat) == is_repeat and every other: RunNumber {
+          @has_failed(id, other) == (other == run or (old self).has_failed(id, other))
+        }
+      } else {
+        fails
+      }
+    } else {
+      @failed_runs(id) == (old self).failed_runs(id)
+    }
+  }
+
+  // It makes up no levels, and takes none away.
+  claim every id: SeriesId {
+    @saved_series(id)?.levels == (old self).saved_series(id)?.levels
+  }
+
   (forecast_id, forecast) = @live_forecast_with(name, run)
   if @has_failed(forecast_id, run) { return :repeat }
   failed = @failed_runs(forecast_id) + [run]
-  if failed.size == forecast.runs { fail Refusal.last_run }
+  if every other in 1..=forecast.runs { failed.has(other) } { fail Refusal.last_run }
 
   @failures.put(forecast_id, failed)
-  for station in forecast.stations {
+  @add_empty_series(forecast_id, forecast, run)
+  :saved
+}
+
+fn State.add_empty_series(edit self, forecast_id: ForecastId, forecast: Forecast, run: RunNumber) {
+  claim identical(self, State { ..old self, series: @series })
+  claim if (old self).arrivals_differ() { @arrivals_differ() }
+  claim if (old self).arrivals_have_no_gap() { @arrivals_have_no_gap() }
+  claim @has_filled_in(old self, forecast_id, forecast.stations, run)
+
+  for done, station in forecast.stations {
+    invariant @has_filled_in(old self, forecast_id, forecast.stations[..done], run)
+
     id = SeriesId { forecast: forecast_id, station, run }
     if not @series.has(id) { @append_series(id, none, forecast.runs) }
   }
+}
 
-  :saved
+// Its series are those of `earlier`, and one with no levels wherever these stations lacked the run.
+spec fn State.has_filled_in(
+  self,
+  earlier: State,
+  forecast: ForecastId,
+  stations: [Station],
+  run: RunNumber,
+) -> Bool {
+  every id: SeriesId {
+    if id.forecast == forecast
+        and id.run == run
+        and stations.has(id.station)
+        and earlier.saved_series(id) is none {
+      @saved_series(id) is some(series) and series.levels is none
+    } else {
+      @saved_series(id) == earlier.saved_series(id)
+    }
+  }
 }
 
 fn State.live_forecast_with(self, name: Name, run: RunNumber) -> (ForecastId, Forecast) {
@@ -387,6 +483,14 @@ fn State.live_forecast_with(self, name: Name, run: RunNumber) -> (ForecastId, Fo
 
 // Saves a series as the latest to arrive at its station.
 fn State.append_series(edit self, id: SeriesId, take levels: List<Level>?, runs: RunCount) {
+  proved require @saved_series(id) is none
+
+  claim identical(self, State { ..old self, series: @series })
+  claim @series.differs_only_at(old @series, id)
+  claim @saved_series(id) is some(series) and series.levels == old levels
+  claim if (old self).arrivals_differ() { @arrivals_differ() }
+  claim if (old self).arrivals_have_no_gap() { @arrivals_have_no_gap() }
+
   arrival = @next_arrival(id.forecast, id.station, runs)
   @series.insert(id, Series { arrival, levels })
   prove every other: SeriesId {

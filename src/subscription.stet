@@ -295,7 +295,7 @@ spec fn tallies_about(tallies: [Tally], id: ForecastId, period: Period?) -> Int 
 }
 
 // The tally has counted the first runs to arrive in its own forecast and at its own station, each
-// by its saved levels, and has counted nothing else.
+// by its saved levels, or has left them out if they have none. It has settled nothing else.
 spec fn has_first_runs(tally: Tally, state: State) -> Bool {
   state.saved_forecast(tally.forecast) is some(announced)
     and tally.has_shape_of(announced)

@@ -1,8 +1,9 @@
 // Counts one forecast's runs for one subscriber's question, or for one of its periods, and decides
 // it as early as it can.
 //
-// In the claims, `complete` is the complete forecast: each run's levels at the question's station.
-// They're proved for every one, so they hold whatever the unfinished runs turn out to be.
+// In the claims, `complete` is the complete forecast: each run's levels at the question's station,
+// or none if it failed before sending them. They're proved for every one, so they hold whatever the
+// unfinished runs turn out to be, and whichever of them fail.
 import ./forecast { Forecast, ForecastId, Level, SeriesId, Station, max_level, max_runs }
 import ./period { Period, Periods, Timeline }
 import ./threshold { Scan, Threshold }
@@ -12,6 +13,10 @@ const max_denominator = 1_000_000
 // The fraction of a forecast's runs that have to exceed the threshold.
 pub data Odds { numerator: Int, denominator: Int }
   where 1 <= numerator <= denominator <= max_denominator
+
+spec fn Odds.are_met_by(self, exceeding: Int, runs: Int) -> Bool {
+  exceeding * @denominator >= @numerator * runs
+}
 
 pub fn Odds.ratio(numerator: Int, denominator: Int) -> Odds? {
   if 1 <= numerator <= denominator <= max_denominator {
@@ -86,24 +91,26 @@ pub spec fn Tally.outcome_for(self, sent: List<Level>?) -> Outcome {
 }
 
 // The verdict of a complete forecast.
-pub spec fn Tally.final_verdict(self, complete: [List<Level>]) -> Verdict {
-  exceeding = complete.count(levels => @is_exceeded_by(levels))
-  odds = @question.odds
-  if exceeding * odds.denominator >= odds.numerator * complete.size { :yes } else { :no }
+pub spec fn Tally.final_verdict(self, complete: [List<Level>?]) -> Verdict {
+  exceeding = complete.count(levels => @outcome_for(levels) is :exceeding)
+  remaining = complete.count(levels => levels is not none)
+  if @question.odds.are_met_by(exceeding, remaining) { :yes } else { :no }
 }
 
 // Whether the runs that have been counted so far could be part of this complete forecast.
-pub spec fn Tally.fits(self, complete: [List<Level>]) -> Bool {
-  complete.size == @outcomes.size and every at, levels in complete {
-    levels.size == @timeline.points
-      and (@outcomes[at] is :pending or (@outcomes[at] is :exceeding) == @is_exceeded_by(levels))
-  }
+pub spec fn Tally.fits(self, complete: [List<Level>?]) -> Bool {
+  complete.size == @outcomes.size
+    and complete.any(levels => levels is not none)
+    and every at, levels in complete {
+      (levels is none or levels?.size == @timeline.points)
+        and (@outcomes[at] is :pending or @outcomes[at] == @outcome_for(levels))
+    }
 }
 
-pub spec fn Tally.unfinished_stay_at(self, level: Int, complete: [List<Level>]) -> Bool {
+pub spec fn Tally.unfinished_stay_at(self, level: Int, complete: [List<Level>?]) -> Bool {
   every at, outcome in @outcomes {
     if outcome is :pending and at < complete.size {
-      every it in complete[at] { it == level }
+      complete[at] is some(levels) and every it in levels { it == level }
     }
   }
 }
@@ -144,7 +151,7 @@ pub fn Tally.count(edit self, id: SeriesId, edit scan: Scan) {
 
   claim @outcomes == (old @outcomes).with_item_at(at, @outcomes[at])
   claim if (old @outcomes)[at] is :pending {
-    @outcomes[at] == @outcome_for(scan.levels)
+    @outcomes[at] == if @is_exceeded_by(scan.levels) { :exceeding } else { :not_exceeding }
   } else {
     @outcomes[at] == (old @outcomes)[at]
   }
@@ -153,7 +160,7 @@ pub fn Tally.count(edit self, id: SeriesId, edit scan: Scan) {
   claim scan.has_inputs_of(old scan)
 
   // So a tally that's given a forecast's own runs, in any order, goes on fitting that forecast.
-  claim every complete: [List<Level>] {
+  claim every complete: [List<Level>?] {
     if (old self).fits(complete) and complete[at] == scan.levels { @fits(complete) }
   }
 
@@ -203,8 +210,7 @@ fn Tally.remaining(self) -> Size { @outcomes.size - @left_out }
 // The fewest exceeding runs that make the verdict a yes.
 pub fn Tally.needed(self) -> Int {
   claim every runs: Int {
-    (runs >= result)
-      == (runs * @question.odds.denominator >= @question.odds.numerator * @remaining())
+    (runs >= result) == @question.odds.are_met_by(runs, @remaining())
   }
 
   (@question.odds.numerator * @remaining()).ceil_div(@question.odds.denominator)
@@ -213,28 +219,28 @@ pub fn Tally.needed(self) -> Int {
 // Returns none while the unfinished runs could still decide it either way.
 pub fn Tally.verdict(self) -> Verdict? {
   // **Never wrong.** A verdict is the one that the complete forecast gives.
-  claim every complete: [List<Level>] {
+  claim every complete: [List<Level>?] {
     if @fits(complete) and result is some(verdict) { verdict == @final_verdict(complete) }
   } by {
-    if @fits(complete) { counts_bound_the_total(self, complete, complete.size) }
+    if @fits(complete) { counts_bound_the_verdict(self, complete) }
   }
 
   // **Never late.** With no verdict, the unfinished runs could still give a yes by all being as
   // high as can be, and a no by all being as low.
-  claim every complete: [List<Level>] {
+  claim every complete: [List<Level>?] {
     if result is none and @fits(complete) and @unfinished_stay_at(max_level, complete) {
       @final_verdict(complete) is :yes
     }
   } by {
-    if @fits(complete) { counts_bound_the_total(self, complete, complete.size) }
+    if @fits(complete) { counts_bound_the_verdict(self, complete) }
   }
 
-  claim every complete: [List<Level>] {
+  claim every complete: [List<Level>?] {
     if result is none and @fits(complete) and @unfinished_stay_at(-max_level, complete) {
       @final_verdict(complete) is :no
     }
   } by {
-    if @fits(complete) { counts_bound_the_total(self, complete, complete.size) }
+    if @fits(complete) { counts_bound_the_verdict(self, complete) }
   }
 
   claim if @runs_that_are(:pending) == 0 { result is not none }
@@ -250,26 +256,75 @@ pub fn Tally.verdict(self) -> Verdict? {
 // Whether the forecast lacks some of the period's hours, and so can't give an all-clear for it.
 pub fn Tally.is_partial(self) -> Bool { @period is some(it) and not @timeline.spans(it) }
 
+// What the counts so far say about the verdict in the end.
+proof fn counts_bound_the_verdict(tally: Tally, complete: [List<Level>?]) {
+  require tally.fits(complete)
+
+  spec odds = tally.question.odds
+  spec is_yes = tally.final_verdict(complete) is :yes
+  spec runs = tally.remaining()
+  spec most = runs - tally.not_exceeding
+  spec is_long_enough =
+    (tally.timeline.points - 1) * tally.timeline.step >= tally.question.threshold.minutes
+  claim if odds.are_met_by(tally.exceeding, runs) { is_yes }
+  claim if is_yes { is_long_enough and odds.are_met_by(most, runs) }
+  claim if is_long_enough and tally.unfinished_stay_at(max_level, complete) {
+    is_yes == odds.are_met_by(most, runs)
+  }
+
+  claim if tally.unfinished_stay_at(-max_level, complete) {
+    is_yes == odds.are_met_by(tally.exceeding, runs)
+  }
+
+  spec total = complete.count(levels => tally.outcome_for(levels) is :exceeding)
+  spec remaining = complete.count(levels => levels is not none)
+  counts_bound_the_total(tally, complete, complete.size)
+  prove 0 < remaining <= runs and tally.exceeding <= total <= most - (runs - remaining)
+  failures_overturn_nothing(odds, tally.exceeding, most, runs, total, remaining)
+}
+
+// A pending run that fails can't raise what's needed, and lowers it by no more than the one run
+// that it could have added.
+proof fn failures_overturn_nothing(
+  odds: Odds,
+  least: Int,
+  most: Int,
+  runs: Int,
+  total: Int,
+  remaining: Int,
+) {
+  require 0 < remaining <= runs, least <= total <= most - (runs - remaining)
+
+  claim if odds.are_met_by(least, runs) { odds.are_met_by(total, remaining) }
+  claim if odds.are_met_by(total, remaining) { total > 0 and odds.are_met_by(most, runs) }
+
+  prove odds.numerator * (runs - remaining) <= odds.denominator * (runs - remaining)
+}
+
 // Relates the counts to the runs that exceed in the end, among the first `size` runs.
-proof fn counts_bound_the_total(tally: Tally, complete: [List<Level>], size: Int) {
+proof fn counts_bound_the_total(tally: Tally, complete: [List<Level>?], size: Int) {
   require tally.fits(complete), 0 <= size <= complete.size
 
   spec threshold = tally.question.threshold
-  spec total = complete[..size].count(levels => tally.is_exceeded_by(levels))
+  spec total = complete[..size].count(levels => tally.outcome_for(levels) is :exceeding)
+  spec remaining = complete[..size].count(levels => levels is not none)
+  spec yet_to_fail = size - tally.outcomes[..size].count(it => it == :left_out) - remaining
   spec exceeding = tally.outcomes[..size].count(it => it == :exceeding)
   spec pending = tally.outcomes[..size].count(it => it == :pending)
   spec is_long_enough = (tally.timeline.points - 1) * tally.timeline.step >= threshold.minutes
-  claim exceeding <= total <= exceeding + pending
+  claim yet_to_fail >= 0 and exceeding <= total <= exceeding + pending - yet_to_fail
   claim if not is_long_enough { total == 0 }
   claim if is_long_enough and tally.unfinished_stay_at(max_level, complete) {
-    total == exceeding + pending
+    total == exceeding + pending and yet_to_fail == 0
   }
 
-  claim if tally.unfinished_stay_at(-max_level, complete) { total == exceeding }
+  claim if tally.unfinished_stay_at(-max_level, complete) {
+    total == exceeding and yet_to_fail == 0
+  }
 
   if size > 0 {
     counts_bound_the_total(tally, complete, size - 1)
-    extremes(tally, complete[size - 1])
+    if complete[size - 1] is some(levels) { extremes(tally, levels) }
   }
 }
 

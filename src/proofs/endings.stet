@@ -1,5 +1,6 @@
 // What a subscription's claims mean for a subscriber, in terms of the saved runs and the complete
-// forecast alone. `complete` has each run's levels at the subscriber's station.
+// forecast alone. `complete` has each run's levels at the subscriber's station, or none if it
+// failed before sending them.
 part of subscription
 
 // Whether a forecast could end with these levels at a station, given the runs that are saved.
@@ -7,12 +8,13 @@ pub spec fn could_end_as(
   state: State,
   forecast: ForecastId,
   station: Station,
-  complete: [List<Level>],
+  complete: [List<Level>?],
 ) -> Bool {
   state.saved_forecast(forecast) is some(announced)
     and complete.size == announced.runs
+    and complete.any(levels => levels is not none)
     and every at, levels in complete {
-      levels.size == announced.points
+      (levels is none or levels?.size == announced.points)
         and if state.saved_series(SeriesId { forecast, station, run: at + 1 }) is some(series) {
           levels == series.levels
         }
@@ -24,11 +26,11 @@ spec fn unsaved_stay_at(
   state: State,
   forecast: ForecastId,
   station: Station,
-  complete: [List<Level>],
+  complete: [List<Level>?],
 ) -> Bool {
   every run: RunNumber {
     if run <= complete.size and state.saved_series(SeriesId { forecast, station, run }) is none {
-      every it in complete[run - 1] { it == level }
+      complete[run - 1] is some(levels) and every it in levels { it == level }
     }
   }
 }
@@ -38,22 +40,32 @@ spec fn ends_in_yes(
   state: State,
   forecast: ForecastId,
   period: Period?,
-  complete: [List<Level>],
+  complete: [List<Level>?],
 ) -> Bool {
   announced = state.saved_forecast(forecast) else return false
   timeline = Timeline { start: announced.start, step: announced.step, points: announced.points }
-  exceeding = complete.count(levels => question.threshold.has_stretch_in(period, levels, timeline))
-  exceeding * question.odds.denominator >= question.odds.numerator * complete.size
+  exceeding = complete.count(
+    sent => sent is some(levels) and question.threshold.has_stretch_in(period, levels, timeline)
+  )
+  remaining = complete.count(levels => levels is not none)
+  exceeding * question.odds.denominator >= question.odds.numerator * remaining
 }
 
-// **Never wrong.** However the forecast ends, it's a yes just if enough of its runs have a stretch.
-// A partial answer stands for a no.
+proof fn tally_ends_as_its_forecast(tally: Tally, state: State, complete: [List<Level>?]) {
+  require state.saved_forecast(tally.forecast) is some(announced) and tally.has_shape_of(announced)
+
+  claim (tally.final_verdict(complete) is :yes)
+    == ends_in_yes(tally.question, state, tally.forecast, tally.period, complete)
+}
+
+// **Never wrong.** However the forecast ends, it's a yes just if enough of its remaining runs have
+// a stretch. A partial answer stands for a no.
 pub proof fn verdict_agrees_with_every_ending(
   question: Question,
   state: State,
   verdict: Verdict,
   tally: Tally,
-  complete: [List<Level>],
+  complete: [List<Level>?],
 ) {
   require Answer.verdict(verdict, tally).is_right(question, state)
     or (verdict is :no and Answer.partial(tally).is_right(question, state))
@@ -62,6 +74,8 @@ pub proof fn verdict_agrees_with_every_ending(
   claim (verdict is :yes) == ends_in_yes(question, state, tally.forecast, tally.period, complete)
 
   prove tally.fits(complete)
+
+  tally_ends_as_its_forecast(tally, state, complete)
 }
 
 // **No false all-clear.** A no for a period comes from a forecast that has all of its hours, and a
@@ -81,7 +95,7 @@ pub proof fn silence_means_undecided(
   state: State,
   id: ForecastId,
   period: Period?,
-  complete: [List<Level>],
+  complete: [List<Level>?],
 ) {
   require subscription.follows(state), subscription.is_up_to_date(state)
   require subscription.owes(state, id, period) > 0
@@ -102,8 +116,7 @@ pub proof fn silence_means_undecided(
       is some(tally) {
     prove has_first_runs(tally, state) and has_all_runs(tally, state)
     prove tally.fits(complete) and tally.verdict() is none
-    prove (tally.final_verdict(complete) is :yes)
-      == ends_in_yes(question, state, id, period, complete)
+    tally_ends_as_its_forecast(tally, state, complete)
     prove every level: Int {
       if unsaved_stay_at(level, state, id, question.station, complete) {
         tally.unfinished_stay_at(level, complete)
@@ -129,5 +142,28 @@ pub proof fn expiry_hides_no_verdict(
   claim tally.question == question and tally.verdict() is none
   claim if earlier.saved_series(id) is some(series) {
     tally.outcome_of(run) == tally.outcome_for(series.levels)
+  }
+}
+
+// **Nobody waits for a failed run,** at any station, however much is published afterward.
+pub proof fn nobody_waits_for_a_failed_run(
+  subscription: Subscription,
+  earlier: State,
+  state: State,
+  id: ForecastId,
+  run: RunNumber,
+) {
+  require earlier.has_failed(id, run), state.continues(earlier)
+  require subscription.follows(state), subscription.is_up_to_date(state)
+
+  claim every tally in subscription.undecided {
+    if tally.forecast == id { tally.outcome_of(run) is not :pending }
+  }
+
+  spec series = SeriesId { forecast: id, station: subscription.question.station, run }
+  prove every tally in subscription.undecided {
+    if tally.forecast == id {
+      tally.is_about(series) and state.saved_series(series) is not none
+    }
   }
 }
