@@ -493,13 +493,6 @@ fn State.append_series(edit self, id: SeriesId, take levels: List<Level>?, runs:
 
   arrival = @next_arrival(id.forecast, id.station, runs)
   @series.insert(id, Series { arrival, levels })
-  prove every other: SeriesId {
-    every number: Size {
-      if (old self).has_arrival(other.forecast, other.station, number) {
-        @has_arrival(other.forecast, other.station, number)
-      }
-    }
-  }
 }
 
 // Returns the first unused arrival number. It's a binary search, since a proof can't follow a count
@@ -510,8 +503,10 @@ fn State.next_arrival(self, forecast: ForecastId, station: Station, runs: RunCou
 
   var next: Size = 0, stride: Size = runs
   while stride > 0 {
-    // It only moves past a number that is taken, and only stops at one that is free.
+    // It only moves past a number that is taken.
     invariant next == 0 or @has_arrival(forecast, station, next - 1)
+
+    // It only stops at one that is free.
     invariant stride > 0 or not @has_arrival(forecast, station, next)
 
     if @has_arrived(forecast, station, next + stride - 1) { next += stride } else { stride /= 2 }

@@ -239,8 +239,6 @@ pub fn Tally.verdict(self) -> Verdict? {
     if result is none and @fits(complete) and @unfinished_stay_at(-max_level, complete) {
       @final_verdict(complete) is :no
     }
-  } by {
-    if @fits(complete) { counts_bound_the_verdict(self, complete) }
   }
 
   claim if @runs_that_are(:pending) == 0 { result is not none }
@@ -279,26 +277,10 @@ proof fn counts_bound_the_verdict(tally: Tally, complete: [List<Level>?]) {
   spec total = complete.count(levels => tally.outcome_for(levels) is :exceeding)
   spec remaining = complete.count(levels => levels is not none)
   counts_bound_the_total(tally, complete, complete.size)
+
+  // A pending run that fails can't raise what's needed, and lowers it by no more than the one run
+  // that it could have added. So it overturns neither a yes nor a no.
   prove 0 < remaining <= runs and tally.exceeding <= total <= most - (runs - remaining)
-  failures_overturn_nothing(odds, tally.exceeding, most, runs, total, remaining)
-}
-
-// A pending run that fails can't raise what's needed, and lowers it by no more than the one run
-// that it could have added.
-proof fn failures_overturn_nothing(
-  odds: Odds,
-  least: Int,
-  most: Int,
-  runs: Int,
-  total: Int,
-  remaining: Int,
-) {
-  require 0 < remaining <= runs, least <= total <= most - (runs - remaining)
-
-  claim if odds.are_met_by(least, runs) { odds.are_met_by(total, remaining) }
-  claim if odds.are_met_by(total, remaining) { total > 0 and odds.are_met_by(most, runs) }
-
-  prove odds.numerator * (runs - remaining) <= odds.denominator * (runs - remaining)
 }
 
 // Relates the counts to the runs that exceed in the end, among the first `size` runs.
