@@ -64,6 +64,7 @@ Levels and heights are whole centimeters above one datum, such as NAP. A name or
 | `AUTH token` | This comes first. PUBLISHER_TOKENS has `name:token` pairs, with commas between them. |
 | `FORECAST name runs start step points station…` | Announces a forecast. Each run will have `points` readings at each station, `step` minutes apart, from `start` (RFC 3339). |
 | `LEVELS forecast run station level…` | All of one run's readings at one station. Runs are numbered from 1, and may come in any order. |
+| `FAILED forecast run` | The run has crashed, so nobody should wait for it. |
 
 `OK saved` means that it's on disk. After `ERR try_again` or no reply, send the line again: it gets
 `OK repeat` if it was saved the first time. A line that contradicts a saved one gets `ERR conflict`.
@@ -75,6 +76,21 @@ that would get `ERR bad_level`, the first of them decides. No other value is a m
 
 An earlier version took -999 for low water. A run that it saved stays, and counts as it did, since a
 verdict may rest on it. Sending that line again now gets `ERR missing_level`.
+
+### Failed runs
+FAILED takes a run out of its forecast. It's left out of the counts, and `needed` is worked out from
+the runs that remain: half of 50 is 25, and half of 48 is 24. Any answer that this decides is sent at
+once. The other runs keep their numbers, and the original FORECAST line is still a repeat.
+
+**Levels that the run had already sent still count,** at just those stations. A verdict may rest on
+them, and could turn out wrong if they were taken out. Sending such a line again gets `OK repeat`. A
+new LEVELS line for the run gets `ERR conflict`, unless another refusal applies.
+
+FAILED gets `bad_arguments`, `bad_name`, `bad_run`, `unknown_forecast` and `expired` as LEVELS does.
+After those, it gets `ERR last_run` if all of the forecast's other runs have failed.
+
+Data folders from earlier versions still open. But once a folder holds a failure, an earlier version
+refuses to start on it.
 
 ### Subscribers
 | Command | Meaning |
@@ -90,7 +106,7 @@ forecast, and for each later one. They can arrive at any time.
 
 | Line | Meaning |
 |-|-|
-| `VERDICT name forecast YES counts`, or `NO` | It's decided, and the counts are those at the run that decided it. |
+| `VERDICT name forecast YES counts`, or `NO` | It's decided, and the counts are those at the LEVELS or FAILED line that decided it. |
 | `UNCOVERED name forecast` | The forecast doesn't have that station. Check its spelling. |
 | `EXPIRED name forecast counts` | There won't be a verdict. Only the latest 16 forecasts are live. |
 
@@ -151,7 +167,9 @@ cut short of your duration. That can happen even in a period that the forecast s
   the duration, and overlaps the period if there is one.
 - If the periods together cover a forecast, a run exceeds in one that's reached exactly when it
   exceeds with no periods.
-- Counting a run settles that run alone, and counting it again changes nothing.
+- Counting a run, or leaving it out, settles that run alone. Doing either to a settled run changes
+  nothing.
+- `needed` is the fewest runs that meet the odds, among those that haven't been left out.
 - It's never given a run from another forecast or station.
 
 **Proved of the saved data,** for every change, starting from an empty store:
@@ -164,24 +182,31 @@ cut short of your duration. That can happen even in a period that the forecast s
 - A forecast with a new name is accepted. So is a whole series that fits a live forecast and
   contradicts nothing. Each is stored just as it was passed in, though a full disk can still fail the
   save.
-- A forecast or a series that's refused for what it says leaves the data exactly as it was.
+- A run of a live forecast can fail exactly when another hasn't, so one always remains. No other run
+  fails with it, and no saved levels change. It then stays failed for as long as runs are kept.
+- A forecast, a series or a failure that's refused for what it says leaves the data exactly as it
+  was. So does a failure that's repeated.
 
 **Proved of a subscription,** whenever it begins and however seldom it looks at that data:
 - For each forecast that's live when it begins, and each later one, it owes one answer for each
   period that's reached. With no such period, or if the station is missing, it owes just one. None is
   dropped or given twice, and no other is given.
-- A verdict is the one that the complete forecast gives, whatever the unfinished runs turn out to be.
+- A verdict is the one that the complete forecast gives, whatever the unfinished runs turn out to be,
+  and whichever of them fail. At each station, the complete forecast has every run but those that
+  failed before sending their levels there.
 - A period only gets NO if the forecast spans it. It only gets PARTIAL if the forecast doesn't, and
   the complete one would give NO.
 - After a look, each undecided tally has counted every saved run of its own forecast and station,
   and no other. An announced forecast, or a period that it reaches, is only left unanswered if it's
   live, and its unfinished runs could still decide it either way.
+- After a look, no undecided tally has a failed run as pending.
 - UNCOVERED is only given if the forecast lacks the station, OUTSIDE only if it has the station and
   reaches no period, and EXPIRED only if it has expired.
 - EXPIRED has counted every run that was ever saved, and they don't decide. That doesn't cover a
   subscription that first looks again after four more forecasts have expired.
 - A connection's look covers all of its subscriptions. Its test for waking is true exactly when one
-  of them has a forecast that it hasn't seen, or an undecided one with a run that it hasn't counted.
+  of them has a forecast that it hasn't seen, or an undecided one with a run that it has yet to count
+  or leave out.
 
 **Proved of the connections:**
 - Only a publisher's connection calls the store's `change`, and only once the library has accepted a
@@ -202,15 +227,16 @@ cut short of your duration. That can happen even in a period that the forecast s
 
 **Checked at run time too:** a change isn't saved if it adds a series that has a missing reading or
 doesn't fit a live forecast, skips or repeats a number, alters a forecast or a run, or removes one
-that should be kept. The rows that are already in a data folder aren't checked against these rules
-at startup.
+that should be kept. Nor is one that leaves out a run that hasn't failed, adds a failure to an
+expired forecast, or takes one back. The rows that are already in a data folder aren't checked
+against these rules at startup.
 
 **Only tested:** the rest of parsing, passing on what was parsed, which refusal a line gets, that
 only a right token signs in, that each answer becomes one line with the right verdict, names, counts
 and period, that periods are counted and sent in order, that a verdict's counts are those at the
-deciding run, the limits (including those on a subscriber's places, work and memory), opening an
+deciding line, the limits (including those on a subscriber's places, work and memory), opening an
 earlier version's data folder, and surviving crashes, power failures and full disks. The tests
 compare both the subscriptions and the whole server with a slow model, on random stories with unlike
-forecasts, periods, late subscribers, missing stations, missing readings and expiry. They also run
-the server under simulated faults and races, and drive the built program with the largest forecasts
-and the most demanding subscribers.
+forecasts, periods, late subscribers, missing stations, missing readings, failed runs and expiry. They
+also run the server under simulated faults and races, and drive the built program with the largest
+forecasts and the most demanding subscribers.
