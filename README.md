@@ -162,81 +162,89 @@ cut short of your duration. That can happen even in a period that the forecast s
 - They pass the parser exactly when each is a level from -2,000 to 2,000, and none is -999. None is
   then changed, left out or filled in.
 
-**Proved of a tally,** for all levels, heights, durations, odds and periods:
+**Proved of the counts,** for all levels, heights, durations, odds and periods:
 - A run counts as exceeding exactly when it has an unbroken stretch above the height that lasts for
   the duration, and overlaps the period if there is one.
-- If the periods together cover a forecast, a run exceeds in one that's reached exactly when it
-  exceeds with no periods.
-- Counting a run, or leaving it out, settles that run alone. Doing either to a settled run changes
-  nothing.
+- If the periods together cover a forecast, they hide no surge and make none up. A run exceeds in one
+  of them exactly when it would with no periods.
+- Each run is counted or left out just once, and that changes how no other run is counted.
 - `needed` is the fewest runs that meet the odds, among those that haven't been left out.
-- It's never given a run from another forecast or station.
+- A run from another forecast or station is never counted.
 
 **Proved of the saved data,** for every change, starting from an empty store:
-- Each series fits its forecast, by its run number, its station and its count of readings, and was
-  added while that was live.
-- No series is added that has -999 anywhere in it. That also holds if older ones have it.
-- Forecasts, and the arrivals at each of their stations, are numbered with no gap or repeat.
-- No change alters or removes a forecast, or a run of one that's live or among the last four to
-  expire.
-- A forecast with a new name is accepted. So is a whole series that fits a live forecast and
-  contradicts nothing. Each is stored just as it was passed in, though a full disk can still fail the
-  save.
-- A run of a live forecast can fail exactly when another hasn't, so one always remains. No other run
-  fails with it, and no saved levels change. It then stays failed for as long as runs are kept.
-- A forecast, a series or a failure that's refused for what it says leaves the data exactly as it
-  was. So does a failure that's repeated.
+- Saved levels fit their forecast, by their run number, station and count of readings, and were added
+  while it was live.
+- No levels are added that have -999 among them. That also holds if older ones have it.
+- Forecasts, and the runs that arrive at each station, are numbered with no gap or repeat.
+- A forecast is never altered or removed. Its levels and failures stay unchanged while it's live, or
+  among the last four to expire.
+- A forecast with a new name is accepted. So are levels that fit a live forecast and contradict
+  nothing. Each is stored just as it was passed in.
+- A run of a live forecast can be marked as failed, unless it's the only one left. That marks no other
+  run, and changes no saved levels.
+- A line that's refused for what it says leaves the data exactly as it was. So does a repeated FAILED.
 
-**Proved of a subscription,** whenever it begins and however seldom it looks at that data:
+**Proved of a subscription.** It takes in whatever has been saved since last time, which is called a
+*look*. These hold whenever it begins, and however seldom it looks:
 - For each forecast that's live when it begins, and each later one, it owes one answer for each
   period that's reached. With no such period, or if the station is missing, it owes just one. None is
   dropped or given twice, and no other is given.
 - A verdict is the one that the complete forecast gives, whatever the unfinished runs turn out to be,
-  and whichever of them fail. At each station, the complete forecast has every run but those that
-  failed before sending their levels there.
+  and whichever of them fail. A failed run is still part of that forecast at any station where it had
+  already sent its levels.
 - A period only gets NO if the forecast spans it. It only gets PARTIAL if the forecast doesn't, and
   the complete one would give NO.
-- After a look, each undecided tally has counted every saved run of its own forecast and station,
-  and no other. An announced forecast, or a period that it reaches, is only left unanswered if it's
-  live, and its unfinished runs could still decide it either way.
-- After a look, no undecided tally has a failed run as pending.
+- After a look, an answer is only pending if its forecast is live, and the unfinished runs could still
+  decide it either way. Its counts have every run that's saved for its forecast and station, and no
+  failed run is pending.
 - UNCOVERED is only given if the forecast lacks the station, OUTSIDE only if it has the station and
   reaches no period, and EXPIRED only if it has expired.
-- EXPIRED has counted every run that was ever saved, and they don't decide. That doesn't cover a
-  subscription that first looks again after four more forecasts have expired.
-- A connection's look covers all of its subscriptions. Its test for waking is true exactly when one
-  of them has a forecast that it hasn't seen, or an undecided one with a run that it has yet to count
-  or leave out.
+- EXPIRED means that all of the saved runs together didn't decide. There's one exception: a
+  subscription that doesn't look until four more forecasts have expired may get it in place of a
+  verdict.
 
 **Proved of the connections:**
-- Only a publisher's connection calls the store's `change`, and only once the library has accepted a
-  token from it. A subscriber's can only read.
-- A line that the parser refuses never reaches the store, and publishing one only succeeds if the
-  store has confirmed its change.
-- A subscriber's connection sends the lines from its latest look before it waits for more, or rests.
-  The reply to STATUS begins with the lines from its own look.
+- Only a publisher's connection can change the data, and only once the library has accepted a token
+  from it. A subscriber's can only read.
+- A line that the parser refuses never reaches the store, and a line only counts as published once
+  the store has confirmed it.
+- A subscriber's connection looks for all of its subscriptions together. Its test for waking is true
+  exactly when there's a new forecast, or a pending answer has a run to count or leave out.
+- It hands its latest look's lines to the library to be sent, before it waits for more or rests. The
+  reply to STATUS begins with the lines from its own look.
 
 **Where the proofs stop:**
+- They don't say how soon an answer comes. The limit on one address's work isn't proved, and
+  REVIEWS.md shows one address holding up everyone's verdicts for two minutes.
+- They stop short of what a client receives. It's only tested that each reply goes out, that a
+  publisher only gets OK for a line that was published, and that each answer becomes one line with
+  the right verdict, names, counts and period.
 - They take the libraries' word: that the store's tables and indexes work, that each look gets the
-  same state as the last or a later one, and that a restart gives back what was saved.
-- They don't follow a connection's loop from one look to the next. That it keeps its subscriptions,
-  and that the store really wakes it when its test becomes true, is only tested.
+  same state as the last or a later one, and that a restart gives back what was saved. REVIEWS.md
+  shows that a data folder that's cut short or replaced can lose confirmed runs.
+- A line that they call accepted can still get `ERR try_again`, as when memory or the disk is short.
+- They don't follow a connection from one look to the next. That it keeps its subscriptions, and is
+  really woken, is only tested.
 - They cover the calls that return, and don't rule out a panic or an endless loop.
 - They use the code's own idea of which forecasts are live, when each reading is, and which periods a
   forecast reaches. That those are as this page says is only tested.
 
-**Checked at run time too:** a change isn't saved if it adds a series that has a missing reading or
-doesn't fit a live forecast, skips or repeats a number, alters a forecast or a run, or removes one
-that should be kept. Nor is one that leaves out a run that hasn't failed, adds a failure to an
-expired forecast, or takes one back. The rows that are already in a data folder aren't checked
-against these rules at startup.
+**Checked at run time too.** A change isn't saved if it would:
+- add levels that have a missing reading, or don't fit a live forecast
+- skip or repeat a number
+- alter a forecast or a run, or remove one that should be kept
+- leave out a run that hasn't failed, add a failure to an expired forecast, or take one back
 
-**Only tested:** the rest of parsing, passing on what was parsed, which refusal a line gets, that
-only a right token signs in, that each answer becomes one line with the right verdict, names, counts
-and period, that periods are counted and sent in order, that a verdict's counts are those at the
-deciding line, the limits (including those on a subscriber's places, work and memory), opening an
-earlier version's data folder, and surviving crashes, power failures and full disks. The tests
-compare both the subscriptions and the whole server with a slow model, on random stories with unlike
-forecasts, periods, late subscribers, missing stations, missing readings, failed runs and expiry. They
-also run the server under simulated faults and races, and drive the built program with the largest
-forecasts and the most demanding subscribers.
+What's already in a data folder isn't checked against these rules at startup.
+
+**Also only tested:**
+- the rest of parsing, passing on what was parsed, and which refusal a line gets
+- that only a right token signs in
+- that periods are counted and sent in order, and a verdict's counts are those at the deciding line
+- the limits, including those on a subscriber's places, work and memory
+- opening an earlier version's data folder, and surviving crashes, power failures and full disks
+
+The tests compare both the subscriptions and the whole server with a slow model, on random stories
+with unlike forecasts, periods, late subscribers, missing stations, missing readings, failed runs and
+expiry. They also run the server under simulated faults and races, and drive the built program with
+the largest forecasts and with demanding subscribers.
