@@ -936,6 +936,21 @@ test "an address that floods the broker is slowed down, but still gets its verdi
   })
 }
 
+test "a flood of commands that take no work to answer is paced, and each gets its reply" {
+  set_time_limit(120s)
+  with_server(() => {
+    // Reading a command and writing its reply take about 50 µs on the built broker. So 40,000 use
+    // up the burst, and the next 10,000 are a tenth of five seconds.
+    began = Clock.monotonic()
+    batch = "STATUS now\n".repeat(10_000)
+    for _ in 0..5 {
+      expect send("ann", batch.trim_end()).count("ERR bad_arguments") == 10_000
+    }
+
+    expect 4.9s < Clock.monotonic() - began < 5.5s
+  })
+}
+
 test "connections that overwork the broker together are paced, and each gets every verdict" {
   set_time_limit(120s)
   with_server(() => {
@@ -944,11 +959,11 @@ test "connections that overwork the broker together are paced, and each gets eve
     for name in names { expect send(name, subscriptions).count("OK") == 100 }
     for number in 0..16 { publish(storm.replace("storm", "f{number}")) }
 
-    // These come to over 2.4 s of work, and what's beyond the first 2 s takes ten times as long.
+    // These come to over 2.5 s of work, and what's beyond the first 2 s takes ten times as long.
     began = Clock.monotonic()
     replies = tasks.map(names, name => send(name, "STATUS now\n".repeat(1_500).trim_end()))
     expect replies.all(reply => reply == "ERR bad_arguments\n".repeat(1_500).trim_end())
-    expect 4s < Clock.monotonic() - began < 5s
+    expect 5s < Clock.monotonic() - began < 6s
 
     for run in 1..=2 { publish("LEVELS f7 {run} hoek {high}") }
     verdicts = List.filled_by(100, i => "VERDICT d{i} f7 YES {counts(2, 0, 2)}").join("\n")

@@ -14,6 +14,9 @@ const max_rest_per_work = 50_000
 // Reading, sending and watching may wait, so they aren't measured. This stands in for them.
 fn unmeasured_work(watched: Size) -> Duration { 10us + 1us * watched / 2 }
 
+// A command adds its own read and write, which cost far more than answering a simple one does.
+const work_per_command = 40us
+
 pub shared port Pace = Ledger { charge, is_swamped }
 default Pace = Ledger {}
 
@@ -55,6 +58,8 @@ pub fn Meter.measure<T, E>(edit self, work: nonblocking fn() -> T fails E) -> T 
   @work += Clock.monotonic() - began
   value
 }
+
+pub fn Meter.count_command(edit self) { @work += work_per_command }
 
 // Charges the connection's address, and waits if that has had more than its share. `watched` is how
 // many verdicts the connection is waiting for.

@@ -69,6 +69,7 @@ pub fn handle_connection(edit connection: listener.Connection) {
 
     connection.mark_idle()
     line = connection.read_line_or(max_line_size, news.key, () => news.is_due()) else continue
+    meter.count_command()
     reply = meter.measure(() => subscriber.respond(line, connection.source())) catch refusal {
       if refusal is :unknown_command { return connection.send(replies.refusal(refusal)) }
       replies.refusal(refusal)
