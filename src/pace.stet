@@ -11,6 +11,9 @@ const time_per_work = 10
 // A connection that does little has a short rest, even behind the same address as a busy one.
 const max_rest_per_work = 50_000
 
+// A sleep costs more than a simple command does. So a shorter rest stays owed until it has grown.
+const min_rest = 20ms
+
 // Reading, sending and watching may wait, so they aren't measured. This stands in for them.
 fn unmeasured_work(watched: Size) -> Duration { 10us + 1us * watched / 2 }
 
@@ -66,6 +69,7 @@ pub fn Meter.count_command(edit self) { @work += work_per_command }
 pub fn Meter.rest(edit self, edit connection: listener.Connection, watched: Size) {
   work = replace(edit @work, 0s) + unmeasured_work(watched)
   var rest = Pace.charge(connection.source(), work, Clock.monotonic())
+  if rest < min_rest { return }
   while rest > 0s and not listener.is_draining() {
     connection.flush()
     connection.mark_idle()

@@ -31,6 +31,17 @@ def cheap_commands(_unit):
     return flood(Client(SUBSCRIBER_PORT), "STATUS now")
 
 
+def cheap_commands_one_at_a_time(_unit):
+    client = Client(SUBSCRIBER_PORT)
+
+    def keep_asking():
+        while client.ask("STATUS now"):
+            pass
+
+    in_background(keep_asking)
+    return []
+
+
 def refused_commands(_unit):
     return flood(busiest_subscriber(), "UNSUBSCRIBE nothing")
 
@@ -84,6 +95,7 @@ skip_without_cpu_times()
 check(only_listening)
 check(malformed_commands)
 check(cheap_commands)
+check(cheap_commands_one_at_a_time)
 check(refused_commands)
 check(long_replies)
 check(rereading_runs)
