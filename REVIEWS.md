@@ -63,6 +63,12 @@ old name. Afterward, stop the broker with SIGTERM or SIGKILL, and start it with 
 same low runs gave NO. Nothing was logged. The window is narrow: in two other tries, a second line
 that came 0.1 s later was refused.
 
+### Found by the gate, and fixed: cheap commands took nearly half of the core
+One connection that kept sending `STATUS now` filled the core for 4 to 10 s, and then kept 40 to 50% of
+it. README.md allows 2 s, and then a tenth. That made test/hog.py fail on this review's first
+submission, so it was fixed, though a review otherwise changes no code. The same flood now fills the
+core for about a second, and settles at 6 to 11%. Bugs 1 to 3 weren't worked on.
+
 ### For the owner to decide
 README.md or NOTES.md names each of these gaps. Each was tried, and could hurt a user.
 1. **Should a failed run's saved levels still give an all-clear?** Of two runs, run 1 sends `0 0 0 0`
