@@ -103,3 +103,84 @@ FAILED doesn't take them out.
   took at most 55 ms on nearly full forecasts of 1,000 stations. Short memory gave `ERR try_again`.
 
 A full disk and a power failure weren't tried.
+
+## 2027-01-08, second review, at 3f0049d
+This looked where the first review didn't, and found two more bugs on the built broker. No verdict or
+count was wrong, and no confirmed line was lost. Bugs 1 to 3 weren't tried again.
+
+### Bug 4: after a restart, the same data may no longer fit in memory
+**Input.**
+1. Start with STET_MEMORY=2G. Announce `FORECAST f0 50 2027-01-08T06:00:00Z 10 1025 s0 … s389`, and
+   publish all of its runs, with every level 100. Do the same for f1 to f19.
+2. Announce `FORECAST storm 50 2027-01-08T06:00:00Z 10 1025 hoek`, and publish run 1 with every
+   level 400. Every line so far gets `OK saved`, and the log doesn't warn that half of memory is used.
+3. Stop the broker with SIGTERM or SIGKILL, and start it with the same memory and DATA_THERE=1.
+4. With `SUBSCRIBE dike hoek 300 0 2/50` waiting, publish run 2 with every level 400.
+
+**Right answer.** `OK saved`, and dike hears YES. The forecasts are within README.md's limits, and the
+data was just under half of the memory, as it asks. It says that 20 of the largest take about 900 MB.
+
+**What it did.** The process took 1.0 GB before the restart, and **1.6 GB** after it. Run 2 got
+`ERR try_again` on all 13 tries in two minutes, and **dike stayed pending**. Restarting again
+didn't help. It took more memory, or one more announcement to clear an old forecast.
+
+- **A little past half, the restarted broker answers nobody.** With STET_MEMORY=1G, 2,161 points and 120
+  stations, it ran at about 600 MB, warned of its memory, and refused nothing. After a clean restart
+  it held 967 MB. It listened on both ports and didn't exit, but neither AUTH nor SUBSCRIBE got a
+  reply in 15 s. So no announcement could free room. It worked again with STET_MEMORY=4G.
+- **The growth depends on the points.** The process grew by about 70% with 2,161 points, which is 15
+  days at ten minutes. It grew by 50% with 577, and by 25% with 5,000. One forecast of 1,000 points
+  grew by only 5%.
+
+### Bug 5: an address that subscribes and hangs up escapes the limit on its work
+**Input.**
+1. Announce `FORECAST f0 500 2027-01-08T06:00:00Z 10 5000 hoek other`, and the same as f1 to f15.
+   Publish all of their runs at hoek, with every level 0, and let the broker go idle.
+2. From one address, 30 times a second for a minute: connect, send `SUBSCRIBE s hoek 300 0 1/500`, and
+   close without reading. That needs no token, and only one open connection at a time.
+3. Once a second, connect from a new address, and send `SUBSCRIBE a other 300 0 50%`.
+
+**Right answer.** The first address is held to about a tenth of the time, and the others get `OK`. That's
+README.md's limit, and NOTES.md's rule 9. The address stays within its limit on commands.
+
+**What it did.** The core was **busy for the whole minute**, and **39 of the 58 other managers got
+`BYE full`** (36 in a second try). At 90 a second, 55 of them did. As a control, the same 30 a second
+with the connections left open took 19% of the core, and all 58 got `OK`.
+
+- Those who were already connected were slowed. Publishing 40 runs, and hearing the YES that each
+  decided, took 10 s in place of 0.1 s.
+- With 1,000 connections that each subscribed and closed at once, a waiting manager's YES was 15 s
+  late. Left open, they made it 4 s late.
+- Unlike bug 1, it needs nothing to be published meanwhile. It does need large forecasts. At 90 a
+  second, 200 runs of 1,441 points took 85% of the core, and 50 runs took 32%, with nobody turned away.
+
+### For the owner to decide
+README.md or NOTES.md names these gaps too. Each was tried, and can give a false all-clear.
+
+6. **Should a NO allow for the water between readings?** With hourly readings of `299 400 400 299 0`
+   from 06:00, a subscriber at 300 cm for 120 minutes hears NO. A line through the readings is above
+   300 cm for nearly three hours. With 0 minutes, the period from 06:30 to 07:00 also gets NO, though
+   the water is at 400 cm as it ends.
+7. **Is -999 the only mark that the unit's models use?** Ten-minute readings of `400 400 -1000 400 400`
+   are saved, and give NO for 300 cm and 20 minutes.
+
+Rule 11 says that refused commands count toward an address's limits. Malformed ones don't count toward
+its limit on commands: after 12,000 of them, it still had all 5,000. No harm was seen from that.
+
+### What else was tried, and was right
+- 60 stops by SIGKILL, SIGTERM or SIGINT while four publishers raced LEVELS and FAILED, 19 of them
+  during a rewrite of the log. All 106,000 confirmed lines that were sent again got `OK repeat`, and
+  1,125 verdicts never changed their counts.
+- A write that fails partway, by a limit on the file's size. The line got `ERR try_again`, wasn't
+  counted, and was saved once there was room. A restart kept everything.
+- Going from a build of 62512fd to this one and back, with and without failures, after kills and clean
+  stops. The old build refuses a folder with a failure, and this one still opens it afterward.
+- 1,500 forecasts in a row, with one subscriber listening. It heard 1,500 verdicts, and neither memory
+  nor the folder kept growing.
+- Runs a second apart, with 45 connections of 100 subscriptions at one address. The YES came at once.
+- Strangers who fill both ports, with only 1,024 file descriptors. The unit still signed in and
+  published.
+- 20,000 lines sent at once before a half close, lines at and past both length limits, odd lists of
+  tokens, impossible dates, and levels with decimals, hex or Unicode digits and spaces.
+
+A disk that's really full, a power failure and IPv6 still weren't tried.
