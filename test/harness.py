@@ -9,12 +9,17 @@ PUBLISHER_PORT = SUBSCRIBER_PORT + 1
 TOKEN = secrets.token_hex(16)
 START = "2027-01-08T06:00:00Z"
 STEP = 10
+NEW_ADDRESSES = (f"127.0.{high}.{low}" for high in range(1, 255) for low in range(1, 255))
 
 
 class Client:
-    def __init__(self, port):
-        self.socket = socket.create_connection(("127.0.0.1", port), timeout=60)
+    def __init__(self, port, address="127.0.0.1"):
+        self.socket = socket.create_connection(("127.0.0.1", port), 60, (address, 0))
         self.file = self.socket.makefile("r")
+
+    def close(self):
+        self.file.close()
+        self.socket.close()
 
     def read(self):
         return self.file.readline().rstrip("\n")

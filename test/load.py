@@ -43,6 +43,33 @@ def publish_long_runs():
             expect(unit.read(), "OK saved")
 
 
+def announce_long_forecasts(unit):
+    for number in range(16):
+        announce(unit, f"f{number}", 500, 5000, ["hoek", "other"])
+
+
+def publish_all(lines, connections=4):
+    """Each connection has one line on its way at a time."""
+    units = [sign_in() for _ in range(connections)]
+    while batch := list(zip(units, lines)):
+        for unit, line in batch:
+            unit.send(line)
+        for unit, _ in batch:
+            expect(unit.read(), "OK saved")
+
+
+def fill_long_forecasts(levels=" 0" * 5000):
+    publish_all(f"LEVELS f{number} {run} hoek{levels}" for number in range(16) for run in range(1, 501))
+
+
+@contextlib.contextmanager
+def within(seconds, what):
+    began = time.monotonic()
+    yield
+    took = time.monotonic() - began
+    assert took <= seconds, f"{what} took {took:.1f} s"
+
+
 def cpu_seconds(broker):
     with open(f"/proc/{broker.pid}/stat") as file:
         user, system = file.read().rpartition(")")[2].split()[11:13]
