@@ -20,7 +20,7 @@ fn unmeasured_work(watched: Size) -> Duration { 10us + 1us * watched / 2 }
 // A command adds its own read and write, which cost far more than answering a simple one does.
 const work_per_command = 40us
 
-pub shared port Pace = Ledger { charge, is_swamped }
+pub shared port Pace = Ledger { charge, rest_after, is_swamped }
 default Pace = Ledger {}
 
 // `paid_at` says when enough time will have passed to make up for an address's work.
@@ -29,16 +29,18 @@ pub type Ledger {
   next_sweep: MonotonicTime = MonotonicTime.distant_past(),
 }
 
-// Returns how long the connection that did this work has to rest.
-pub fn Ledger.charge(edit self, source: u64, work: Duration, now: MonotonicTime) -> Duration {
+pub fn Ledger.charge(edit self, source: u64, work: Duration, now: MonotonicTime) {
   if now >= @next_sweep {
     @paid_at.retain((_, time) => time > now)
     @next_sweep = now + 10s
   }
 
-  paid_at = max(@paid_at.get(source) else now, now) + work * time_per_work
-  @paid_at[source] = paid_at
-  overdue = max(paid_at - now - burst * time_per_work, 0s)
+  @paid_at[source] = max(@paid_at.get(source) else now, now) + work * time_per_work
+}
+
+// Returns how long a connection has to rest, once its address has been charged for this work.
+pub fn Ledger.rest_after(self, source: u64, work: Duration, now: MonotonicTime) -> Duration {
+  overdue = max((@paid_at.get(source) else now) - now - burst * time_per_work, 0s)
   min(overdue, work * max_rest_per_work)
 }
 
@@ -48,27 +50,33 @@ pub fn Ledger.is_swamped(self, source: u64, now: MonotonicTime) -> Bool {
   @paid_at.get(source) is some(time) and time - now > burst * time_per_work * 2
 }
 
-// Adds up one connection's work since it was last charged.
-pub type Meter { work: Duration = 0s }
+// Charges one connection's work to its address. That's done at once, since at any wait the
+// connection may end, or be held up for a minute. `work` is what it has done since its last rest.
+pub type Meter { source: u64, work: Duration = 0s }
 
-pub fn Meter.new() -> Meter { Meter {} }
+pub fn Meter.new(source: u64) -> Meter { Meter { source } }
+
+fn Meter.charge(edit self, work: Duration) {
+  Pace.charge(@source, work, Clock.monotonic())
+  @work += work
+}
 
 // The work mustn't wait, or it would be charged for what other tasks did meanwhile. It isn't
 // charged if it fails, so it should refuse before it does much.
 pub fn Meter.measure<T, E>(edit self, work: nonblocking fn() -> T fails E) -> T fails E {
   began = Clock.monotonic()
   value = work()
-  @work += Clock.monotonic() - began
+  @charge(Clock.monotonic() - began)
   value
 }
 
-pub fn Meter.count_command(edit self) { @work += work_per_command }
+pub fn Meter.count_command(edit self) { @charge(work_per_command) }
 
-// Charges the connection's address, and waits if that has had more than its share. `watched` is how
-// many verdicts the connection is waiting for.
+// Waits if the connection's address has had more than its share. `watched` is how many verdicts the
+// connection is waiting for.
 pub fn Meter.rest(edit self, edit connection: listener.Connection, watched: Size) {
-  work = replace(edit @work, 0s) + unmeasured_work(watched)
-  var rest = Pace.charge(connection.source(), work, Clock.monotonic())
+  @charge(unmeasured_work(watched))
+  var rest = Pace.rest_after(@source, replace(edit @work, 0s), Clock.monotonic())
   if rest < min_rest { return }
   while rest > 0s and not listener.is_draining() {
     connection.flush()

@@ -23,6 +23,7 @@ pub const options: listener.Options = listener.Options {
   memory_per_connection: 2 << 20,  // The tallies can take 1.1 MB, and a reply is made beside them.
   read_timeout: 30s,
   shutdown_timeout: 4s,
+  accept_queue_timeout: forever,  // Otherwise one address's hang-ups get everyone turned away.
 }
 
 type Subscriber { subscriptions: Map<Name, Subscription> = Map() }
@@ -51,7 +52,7 @@ pub fn handle_connection(edit connection: listener.Connection) {
       and sent == lines.bytes
   }
 
-  var subscriber = Subscriber {}, meter = Meter()
+  var subscriber = Subscriber {}, meter = Meter(connection.source())
   loop {
     connection.send(meter.measure(() => subscriber.catch_up(database.state())))
     meter.rest(edit connection, subscriber.undecided_count())
