@@ -5,8 +5,9 @@ import shutil
 import sys
 import threading
 import time
+from concurrent.futures import ThreadPoolExecutor
 
-from harness import announce, expect, sign_in, start_broker
+from harness import NEW_ADDRESSES, SUBSCRIBER_PORT, Client, announce, expect, sign_in, start_broker
 
 
 def in_background(work):
@@ -17,18 +18,61 @@ def in_background(work):
     threading.Thread(target=until_the_broker_has_gone, daemon=True).start()
 
 
+def keep_reading(client):
+    def discard_replies():
+        while client.socket.recv(1 << 20):
+            pass
+
+    in_background(discard_replies)
+
+
 def flood(client, *lines):
     def send():
         while True:
             client.send(*lines * 100)
 
-    def discard_replies():
-        while client.socket.recv(1 << 20):
-            pass
-
     in_background(send)
-    in_background(discard_replies)
+    keep_reading(client)
     return []
+
+
+def heavy_connection(threshold=lambda _number: "300 0"):
+    """Its 100 subscriptions each have to read every run at hoek."""
+    client = Client(SUBSCRIBER_PORT)
+    for number in range(100):
+        expect(client.ask(f"SUBSCRIBE s{number} hoek {threshold(number)} 1/500"), "OK")
+    return client
+
+
+def waiting_manager():
+    manager = Client(SUBSCRIBER_PORT, next(NEW_ADDRESSES))
+    expect(manager.ask("SUBSCRIBE v other 300 0 1/500"), "OK")
+    return manager
+
+
+def expect_prompt_verdict(unit, manager, forecast):
+    with within(5, "another manager's verdict"):
+        expect(unit.ask(f"LEVELS {forecast} 1 other{' 400' * 5000}"), "OK saved")
+        expect(manager.read_counts(), f"VERDICT v {forecast} YES exceeding=1 not_exceeding=0 pending=499 needed=1")
+
+
+@contextlib.contextmanager
+def prompt_status_throughout():
+    """Another address keeps sending STATUS, and mustn't wait more than five seconds for any."""
+    client, done = Client(SUBSCRIBER_PORT, next(NEW_ADDRESSES)), threading.Event()
+
+    def keep_asking():
+        while not done.wait(0.1):
+            with within(5, "another manager's STATUS"):
+                expect(client.ask("STATUS"), "OK")
+
+    with ThreadPoolExecutor() as pool:
+        asking = pool.submit(keep_asking)
+        try:
+            yield
+        finally:
+            done.set()
+        asking.result()
 
 
 def publish_long_runs():
