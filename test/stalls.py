@@ -1,0 +1,63 @@
+#!/usr/bin/env python3
+"""Checks that however one address piles up work, nobody else waits more than five seconds.
+
+It's also held to its share of the broker while it works through the pile.
+"""
+import time
+
+from harness import START, SUBSCRIBER_PORT, Client, sign_in
+from load import (announce_long_forecasts, expect_prompt_verdict, fill_long_forecasts, heavy_connection,
+                  keep_reading, new_broker, prompt_status_throughout, share_of_core,
+                  skip_without_cpu_times, waiting_manager)
+
+READ_EVERY_RUN = "SUBSCRIBE dike hoek 300 0 1/500"
+
+
+def falling_behind():
+    for _ in range(10):
+        keep_reading(heavy_connection())
+    fill_long_forecasts()
+
+
+def not_reading_until_the_end():
+    crowd = [heavy_connection() for _ in range(3)]
+    for client in crowd:
+        client.send(*["STATUS"] * 50)
+    time.sleep(1)
+    fill_long_forecasts()
+    for client in crowd:
+        keep_reading(client)
+
+
+def many_connections_with_periods():
+    for _ in range(300):
+        client = Client(SUBSCRIBER_PORT)
+        client.send(f"{READ_EVERY_RUN} PERIODS {START} 499 100")
+        keep_reading(client)
+    fill_long_forecasts()
+
+
+def subscribing_all_at_once():
+    fill_long_forecasts()
+    crowd = [Client(SUBSCRIBER_PORT) for _ in range(300)]
+    for client in crowd:
+        client.send(READ_EVERY_RUN)
+        keep_reading(client)
+
+
+def check(pile_up_work):
+    print(pile_up_work.__name__, flush=True)
+    with new_broker() as broker, prompt_status_throughout():
+        unit = sign_in()
+        announce_long_forecasts(unit)
+        manager = waiting_manager()
+        pile_up_work()
+        expect_prompt_verdict(unit, manager, "f15")
+        assert any(share_of_core(broker) < 1 / 3 for _ in range(8)), "it kept the broker busy"
+
+
+skip_without_cpu_times()
+check(not_reading_until_the_end)
+check(falling_behind)
+check(many_connections_with_periods)
+check(subscribing_all_at_once)
