@@ -19,9 +19,8 @@
 7. Only the forecasting unit can publish.
 8. Every saved series fits its forecast, and forecasts and each station's arrivals are numbered with
    no gap. Subscriptions rely on both, and would wait at a gap without saying so.
-9. No one subscriber's address can keep the broker busy, however its connections end. A subscriber
-   who's let in has the memory that they need.
-   The occasional stall that's among README.md's limits is allowed.
+9. No one subscriber's address can hold up my verdict for more than five seconds, or keep the broker
+   busy, however its connections end. A subscriber who's let in has the memory that they need.
 10. A missing reading is never accepted as a water level, wherever in the line it stands. One that an
     earlier version confirmed stays, by rule 6.
 11. A line that's refused for what it says changes nobody's counts, and doesn't stop me from sending
@@ -71,7 +70,8 @@
   address, so about ten addresses together can keep the broker busy, and a few can take nearly all
   of its connections.
 - No subscriber's address is without limits. A very busy one hears late, so that it can't keep
-  everyone else late.
+  everyone else late. Its connections wait in one line, so a light one waits for a heavy neighbor.
+  That wait counts as being held up, if forecasts are removed meanwhile.
 - A data folder is trusted if it passes the store's own check for damage. Its rows aren't checked at
   startup, since one bad row would then stop every verdict.
 - Names are case-sensitive, and so are commands.

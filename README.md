@@ -151,11 +151,17 @@ cut short of your duration. That can happen even in a period that the forecast s
 - A connection has 100 places for subscriptions, and each period takes one. If they don't all fit,
   none is taken. With no subscription, a connection is closed after a minute's silence.
 - A subscriber's address may send 5,000 commands at once, and then 100 a second.
-- It may also keep the broker busy for 2 seconds at once, and then for a tenth of the time. Past that
-  its connections rest, so their replies and verdicts come later. Well past it, SUBSCRIBE gets
-  `ERR slow_down`. All subscribers behind one proxy share these limits.
-- With the largest forecasts, one address can still cause an occasional stall of a few seconds, which
-  holds up everyone's replies and verdicts.
+- It may also keep the broker busy for 2 seconds at once, and then for a tenth of the time, however
+  its connections end. Past that they rest, so their replies and verdicts come later. Once it's 3
+  seconds ahead of its tenth, all of its counting waits, and SUBSCRIBE gets `ERR slow_down`. So one
+  address holds others up for five seconds at most.
+- A busy address gets the same answers in the same order, but they may be very late. A hundred
+  subscriptions that each read 16 of the longest forecasts take about a minute at that pace, and an
+  address's connections take turns. All subscribers behind one proxy share these limits.
+- Two things can take an address past its tenth. If an old forecast's runs are removed while one of
+  its connections is counting, that count finishes early to free their memory. Others still get their
+  turns, and the address makes up for it afterward. And the cost of accepting or refusing a
+  connection isn't counted, so leave floods of thousands a second to a firewall.
 
 ## What's proved, checked and tested
 **Proved of a LEVELS line's readings,** once the line has been split into words:
@@ -214,8 +220,7 @@ cut short of your duration. That can happen even in a period that the forecast s
   reply to STATUS begins with the lines from its own look.
 
 **Where the proofs stop:**
-- They don't say how soon an answer comes. The limit on one address's work isn't proved, and
-  REVIEWS.md shows one address holding up everyone's verdicts for two minutes.
+- They don't say how soon an answer comes. The limit on one address's work is only tested.
 - They stop short of what a client receives. It's only tested that each reply goes out, that a
   publisher only gets OK for a line that was published, and that each answer becomes one line with
   the right verdict, names, counts and period.

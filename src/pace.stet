@@ -1,12 +1,24 @@
 // Shares the broker's one core among subscribers' addresses, so that none of them can hold up the
 // publishers or the others. It goes by measured time, since what a look costs depends on how many
 // verdicts a connection is waiting for, and how many runs it has to read.
+//
+// A connection rests after its work, if its address has used up its burst. That alone would let
+// each of many connections do a whole look first. So an address's looks also take turns, which are
+// cut into slices, and stop while the address is swamped.
+import semaphore { Semaphore }
 import tasks
 import server/listener
 
 // An address may cause this much work at once, and then a tenth of the time that passes.
 const burst = 2s
 const time_per_work = 10
+
+// An address that's this far ahead of its share is swamped. Others may have to wait about this
+// long.
+const max_lead = 3s
+
+// A turn lets others run once it has worked for this long.
+const time_slice = 10ms
 
 // A connection that does little has a short rest, even behind the same address as a busy one.
 const max_rest_per_work = 50_000
@@ -17,15 +29,16 @@ const min_rest = 20ms
 // Reading, sending and watching may wait, so they aren't measured. This stands in for them.
 fn unmeasured_work(watched: Size) -> Duration { 10us + 1us * watched / 2 }
 
-// A command adds its own read and write, which cost far more than answering a simple one does.
+// A command adds its own read and write, which cost far more than all of its answer but a look.
 const work_per_command = 40us
 
-pub shared port Pace = Ledger { charge, rest_after, is_swamped }
+pub shared port Pace = Ledger { charge, rest_after, is_swamped, queue }
 default Pace = Ledger {}
 
 // `paid_at` says when enough time will have passed to make up for an address's work.
 pub type Ledger {
   paid_at: Map<u64, MonotonicTime> = Map(),
+  turns: Map<u64, Semaphore> = Map(),
   next_sweep: MonotonicTime = MonotonicTime.distant_past(),
 }
 
@@ -44,10 +57,16 @@ pub fn Ledger.rest_after(self, source: u64, work: Duration, now: MonotonicTime) 
   min(overdue, work * max_rest_per_work)
 }
 
-// Whether the address is a second burst past its share. Rests only follow work, so that can happen
-// if many of its connections act at once.
 pub fn Ledger.is_swamped(self, source: u64, now: MonotonicTime) -> Bool {
-  @paid_at.get(source) is some(time) and time - now > burst * time_per_work * 2
+  @paid_at.get(source) is some(time) and time - now > max_lead * time_per_work
+}
+
+// Passes a request to the address's semaphore, which is only kept while it's in use.
+pub fn Ledger.queue(edit self, source: u64, request: semaphore.Request) -> semaphore.Response {
+  edit turns = @turns.get_or_insert_by(source, () => Semaphore(1))
+  response = turns.handle(request)
+  if turns.is_idle() { @turns.swap_remove(source) }
+  response
 }
 
 // Charges one connection's work to its address. That's done at once, since at any wait the
@@ -61,13 +80,23 @@ fn Meter.charge(edit self, work: Duration) {
   @work += work
 }
 
-// The work mustn't wait, or it would be charged for what other tasks did meanwhile. It isn't
-// charged if it fails, so it should refuse before it does much.
-pub fn Meter.measure<T, E>(edit self, work: nonblocking fn() -> T fails E) -> T fails E {
-  began = Clock.monotonic()
-  value = work()
-  @charge(Clock.monotonic() - began)
-  value
+// Runs `work` once the address's earlier turns are over, and it isn't swamped. The work should only
+// wait in `Turn.give_way`, or it's charged for what other tasks did meanwhile.
+pub fn Meter.take_turn(edit self, work: fn(edit Turn) -> Text fails listener.EndReason) -> Text {
+  source = @source
+  semaphore.with_permit_from(
+    request => Pace.queue(source, request),
+    () => {
+      wait_while_swamped(source, () => true)
+      var turn = Turn { meter: self, slice_began: Clock.monotonic() }
+      lines = work(edit turn)
+      self = turn.meter
+      @charge(Clock.monotonic() - turn.slice_began)
+      lines
+    },
+  ) catch tasks.CancelReason(_) {
+    fail listener.EndReason.draining
+  }
 }
 
 pub fn Meter.count_command(edit self) { @charge(work_per_command) }
@@ -84,7 +113,31 @@ pub fn Meter.rest(edit self, edit connection: listener.Connection, watched: Size
 
     // A shutdown doesn't end a sleep.
     step = min(rest, 1s)
-    if tasks.sleep(step) is not :woke { fail listener.EndReason.draining }
+    sleep(step)
     rest -= step
   }
+}
+
+pub type Turn { meter: Meter, slice_began: MonotonicTime }
+
+// Call this between short steps. If the slice is over, it lets others run, and then waits for as
+// long as the address is swamped and `can_wait` is true.
+pub fn Turn.give_way(edit self, can_wait: fn() -> Bool) {
+  work = Clock.monotonic() - @slice_began
+  if work < time_slice { return }
+  @meter.charge(work)
+  sleep(0s)
+  wait_while_swamped(@meter.source, can_wait)
+  @slice_began = Clock.monotonic()
+}
+
+fn wait_while_swamped(source: u64, can_wait: fn() -> Bool) {
+  while Pace.is_swamped(source, Clock.monotonic()) and can_wait() {
+    if listener.is_draining() { fail listener.EndReason.draining }
+    sleep(time_slice * time_per_work)
+  }
+}
+
+fn sleep(time: Duration) {
+  if tasks.sleep(time) is not :woke { fail listener.EndReason.draining }
 }

@@ -270,7 +270,7 @@ pub fn State.first_live(self) -> Size { max(@forecasts.size() - live_forecasts, 
 pub fn State.has_expired(self, id: ForecastId) -> Bool { Int(id) < @first_live() }
 
 // Returns the number of the oldest forecast that still has its runs.
-fn State.first_kept(self) -> Size { max(@forecasts.size() - kept_forecasts, 0) }
+pub fn State.first_kept(self) -> Size { max(@forecasts.size() - kept_forecasts, 0) }
 
 pub fn State.is_cleared(self, id: ForecastId) -> Bool { Int(id) < @first_kept() }
 

@@ -28,6 +28,9 @@ pub const options: listener.Options = listener.Options {
 
 type Subscriber { subscriptions: Map<Name, Subscription> = Map() }
 
+// Lets other connections run, if it's time to. It fails if the broker stops meanwhile.
+type GiveWay = fn() fails listener.EndReason
+
 spec fn Subscriber.follows(self, state: State) -> Bool {
   every _, subscription in @subscriptions { subscription.follows(state) }
 }
@@ -54,7 +57,12 @@ pub fn handle_connection(edit connection: listener.Connection) {
 
   var subscriber = Subscriber {}, meter = Meter(connection.source())
   loop {
-    connection.send(meter.measure(() => subscriber.catch_up(database.state())))
+    answers = subscriber.look(
+      edit connection,
+      edit meter,
+      (it, state, give_way) => it.catch_up(state, give_way),
+    )
+    connection.send(answers)
     meter.rest(edit connection, subscriber.undecided_count())
     news = database.watch(state => subscriber.is_behind(state)) catch failure {
       Log.line("can't watch for new runs: {failure}")
@@ -71,7 +79,7 @@ pub fn handle_connection(edit connection: listener.Connection) {
     connection.mark_idle()
     line = connection.read_line_or(max_line_size, news.key, () => news.is_due()) else continue
     meter.count_command()
-    reply = meter.measure(() => subscriber.respond(line, connection.source())) catch refusal {
+    reply = subscriber.respond(line, edit connection, edit meter) catch Refusal(refusal) {
       if refusal is :unknown_command { return connection.send(replies.refusal(refusal)) }
       replies.refusal(refusal)
     }
@@ -97,14 +105,40 @@ fn Subscriber.is_behind(self, state: State) -> Bool {
   @subscriptions.any((_, subscription) => subscription.is_behind(state))
 }
 
-// Returns a line for each new answer.
-fn Subscriber.catch_up(edit self, state: State) -> Text {
+// Runs `work` on the latest State, in a turn of the connection's address.
+fn Subscriber.look(
+  edit self,
+  edit connection: listener.Connection,
+  edit meter: Meter,
+  work: fn(edit Subscriber, State, GiveWay) -> Text fails listener.EndReason,
+) -> Text {
+  // There's nothing to count, and a swamped address's newcomers should be refused without a wait.
+  if @subscriptions.is_empty() {
+    return work(edit self, database.state(), () => {})
+  }
+
+  connection.flush()
+  connection.mark_idle()
+  meter.take_turn(turn => {
+    // A look keeps to one State, so its waits change neither its answers nor their order. But once
+    // that State holds runs that have been cleared, it hurries to give back their memory.
+    state = database.state()
+    work(edit self, state, () => {
+      turn.give_way(() => database.state().first_kept() == state.first_kept())
+    })
+  })
+}
+
+// Returns a line for each new answer. One subscription may read 50 million levels, so it gives way
+// before each.
+fn Subscriber.catch_up(edit self, state: State, give_way: GiveWay) -> Text {
   // No subscription is skipped or dropped.
-  claim if (old self).follows(state) { @follows(state) and @is_up_to_date(state) }
+  claim if succeeds and (old self).follows(state) { @follows(state) and @is_up_to_date(state) }
   claim every name: Name { @subscriptions.has(name) == (old @subscriptions).has(name) }
 
   var lines = ""
   for name, edit subscription in @subscriptions {
+    give_way()
     for answer in subscription.catch_up(state) { lines.add(replies.answer(state, name, answer)) }
   }
 
@@ -112,12 +146,15 @@ fn Subscriber.catch_up(edit self, state: State) -> Text {
 }
 
 // Returns any new answers, a line for each verdict that's still to come, and then OK.
-fn Subscriber.status(edit self, state: State) -> Text {
+fn Subscriber.status(edit self, state: State, give_way: GiveWay) -> Text {
   // An answer that's found here is no longer owed, so it has to be in the reply.
-  claim last Subscriber.catch_up returned answers and result.starts_with(answers)
+  claim if succeeds {
+    last Subscriber.catch_up returned answers and result.starts_with(answers)
+  }
+
   claim Subscriber.catch_up.calls.size == 1
 
-  var lines = @catch_up(state)
+  var lines = @catch_up(state, give_way)
   for name, subscription in @subscriptions {
     for tally in subscription.undecided { lines.add(replies.pending(state, name, tally)) }
   }
@@ -126,7 +163,13 @@ fn Subscriber.status(edit self, state: State) -> Text {
   lines
 }
 
-fn Subscriber.respond(edit self, line: [u8], source: u64) -> Text {
+fn Subscriber.respond(
+  edit self,
+  line: [u8],
+  edit connection: listener.Connection,
+  edit meter: Meter,
+) -> Text {
+  source = connection.source()
   request = protocol.parse_request(line)
   if not rate.spend(commands_per_address, "{source}", 1) { fail Refusal.slow_down }
   match request {
@@ -145,6 +188,7 @@ fn Subscriber.respond(edit self, line: [u8], source: u64) -> Text {
       @subscriptions.retain((other, _) => other != name)
       "OK\n"
     }
-    :status => @status(database.state())
+    :status =>
+      @look(edit connection, edit meter, (it, state, give_way) => it.status(state, give_way))
   }
 }

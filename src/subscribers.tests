@@ -34,7 +34,7 @@ test "the busiest possible connection fits in the memory that the listener allow
       subscriber.subscriptions[longest_name(number)] = Subscription(question, saved)
     }
 
-    subscriber.status(saved).count("PENDING")
+    subscriber.status(saved, () => {}).count("PENDING")
   })
 
   expect lines == max_subscriptions * live_forecasts

@@ -127,8 +127,8 @@ def share_of_core(broker):
 
 
 @contextlib.contextmanager
-def new_broker():
-    broker = start_broker()
+def new_broker(**settings):
+    broker = start_broker(**settings)
     try:
         yield broker
     finally:
