@@ -19,8 +19,9 @@
 7. Only the forecasting unit can publish.
 8. Every saved series fits its forecast, and forecasts and each station's arrivals are numbered with
    no gap. Subscriptions rely on both, and would wait at a gap without saying so.
-9. No one subscriber's address can hold up my verdict for more than five seconds, or keep the broker
-   busy, however its connections end. A subscriber who's let in has the memory that they need.
+9. No one subscriber's address can lock me out, hold up my verdict for more than five seconds, or keep
+   the broker busy, however its connections end. A subscriber who's let in has the memory that they
+   need, and isn't thrown out for a newcomer.
 10. A missing reading is never accepted as a water level, wherever in the line it stands. One that an
     earlier version confirmed stays, by rule 6.
 11. A line that's refused for what it says changes nobody's counts, and doesn't stop me from sending

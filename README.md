@@ -147,6 +147,10 @@ cut short of your duration. That can happen even in a period that the forecast s
   memory.
 - There's room for 128 subscribers' connections in each GB of memory, if there are file descriptors
   for them. That goes by STET_MEMORY, or else the machine's memory. Keep the data under half of it.
+- One address may have three quarters of those connections, rounded down, which is 96 in each GB. That
+  holds for a local or private address too. Its further connections get `BYE full`, though if dozens
+  are refused within a second, some are just reset. Nobody who has subscribed is thrown out for a
+  newcomer. The last eighth of the room is kept for addresses that have fewer than eight connections.
 - A line has up to 64 KB from a publisher, and 256 bytes from a subscriber.
 - A connection has 100 places for subscriptions, and each period takes one. If they don't all fit,
   none is taken. With no subscription, a connection is closed after a minute's silence.

@@ -11,6 +11,7 @@ import server/listener
 import server/saved_state
 import ./publishers
 import ./replies
+import ./seats
 import ./state { database }
 import ./subscribers
 
@@ -40,7 +41,7 @@ fn serve_subscribers(address: net.Address) {
   has_listened = listener.serve(
     address.host,
     address.port,
-    subscribers.options,
+    seats.with_limits(subscribers.options),
     port => Console.line("subscribers on {address.line_with_port(port)}"),
     connection => subscribers.handle_connection(edit connection),
     replies.send_goodbye,

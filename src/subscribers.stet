@@ -8,6 +8,7 @@ import ./pace { Meter, Pace }
 import ./protocol
 import ./refusal { Refusal }
 import ./replies
+import ./seats
 import ./state { database, State }
 import ./subscription { Subscription }
 import ./tally { Question }
@@ -55,6 +56,7 @@ pub fn handle_connection(edit connection: listener.Connection) {
       and sent == lines.bytes
   }
 
+  _seat = seats.find(connection.source(), options) else fail listener.EndReason.full
   var subscriber = Subscriber {}, meter = Meter(connection.source())
   loop {
     answers = subscriber.look(
@@ -181,6 +183,7 @@ fn Subscriber.respond(
 
       if Pace.is_swamped(source, Clock.monotonic()) { fail Refusal.slow_down }
       @subscriptions[name] = Subscription(question, database.state())
+      connection.evict_when_full = :never
       "OK\n"
     }
     :unsubscribe(name) => {
