@@ -106,6 +106,17 @@ def fill_long_forecasts(levels=" 0" * 5000):
     publish_all(f"LEVELS f{number} {run} hoek{levels}" for number in range(16) for run in range(1, 501))
 
 
+def publish_forecast(name, runs, station_count, levels):
+    stations, series = [f"s{number}" for number in range(station_count)], " ".join(map(str, levels))
+    announce(sign_in(), name, runs, len(levels), stations)
+    publish_all((f"LEVELS {name} {run} {station} {series}" for run in range(1, runs + 1) for station in stations), 16)
+
+
+def megabytes(broker):
+    with open(f"/proc/{broker.pid}/status") as file:
+        return next(int(line.split()[1]) >> 10 for line in file if line.startswith("VmRSS"))
+
+
 @contextlib.contextmanager
 def within(seconds, what):
     began = time.monotonic()
