@@ -37,6 +37,7 @@
 16. Once the broker has confirmed FAILED, nobody waits for that run, even after a crash.
 17. Sending FAILED again changes nobody's counts.
 18. A forecast always has a run that hasn't failed.
+19. Data that fitted in memory before a restart still fits after it.
 
 ## Other rules
 - A stretch is measured from its first reading above the height to its last, so four readings ten

@@ -50,6 +50,10 @@ reading every three hours:
 The surge comes with the second tide. The forecast ends during the third, so that gets no all-clear,
 and the other seventeen get no line. The earlier forecast reaches none of them.
 
+### The data folder
+Data folders from earlier versions still open. But once this version has opened one, an earlier version
+refuses to start on it, so keep a copy if you may want to go back.
+
 ## The protocol
 A command is a line of words. Each gets `OK …` or `ERR reason`, in order, and src/refusal.stet lists
 the reasons. An unknown command or a bad token closes the connection. The broker also closes one
@@ -88,9 +92,6 @@ new LEVELS line for the run gets `ERR conflict`, unless another refusal applies.
 
 FAILED gets `bad_arguments`, `bad_name`, `bad_run`, `unknown_forecast` and `expired` as LEVELS does.
 After those, it gets `ERR last_run` if all of the forecast's other runs have failed.
-
-Data folders from earlier versions still open. But once a folder holds a failure, an earlier version
-refuses to start on it.
 
 ### Subscribers
 | Command | Meaning |
@@ -143,8 +144,8 @@ cut short of your duration. That can happen even in a period that the forecast s
 - Periods start as a forecast does. There are 1 to 100 of them, each from 1 minute to 366 days long.
 - Odds have a denominator of up to a million, or up to four decimals of a percent.
 - A forecast has up to 500 runs, 5,000 points and 1,000 stations, and in all 20,000 LEVELS lines and
-  20 million readings. The latest 20 keep their runs, and 20 of the largest take about 900 MB of
-  memory.
+  20 million readings. The latest 20 keep their runs, and 20 of the largest take about 900 MB to 1.1
+  GB of memory, depending on their shape. They take about the same after a restart.
 - There's room for 128 subscribers' connections in each GB of memory, if there are file descriptors
   for them. That goes by STET_MEMORY, or else the machine's memory. Keep the data under half of it.
 - One address may have three quarters of those connections, rounded down, which is 96 in each GB. That

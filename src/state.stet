@@ -27,6 +27,21 @@ ForecastIndexes is store.Indexes<ForecastId, Forecast> {
 // failure has its place among the arrivals, and subscriptions follow both in the same way.
 pub data Series { arrival: Size, levels: List<Level>? }
 
+// The store's reader leaves up to half of a list's memory unused. So a series is read by way of
+// this record, which is saved in the same way, and then gives that memory back.
+pub data SavedSeries { arrival: Size, levels: List<Level>? }
+
+pub Series is StandIn {
+  is_lossless = true
+
+  fn stand_in(self) -> SavedSeries { SavedSeries { arrival: @arrival, levels: @levels } }
+
+  fn from_stand_in(take saved: SavedSeries) -> Series? {
+    if edit saved.levels is some(levels) { levels.shrink_to_fit() }
+    Series { arrival: saved.arrival, levels: saved.levels }
+  }
+}
+
 data SeriesIndexes { arrival: store.Index<(ForecastId, Station, Size)> }
 
 SeriesIndexes is store.Indexes<SeriesId, Series> {
