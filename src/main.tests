@@ -695,6 +695,54 @@ test "whatever fails, nobody waits for a run once FAILED is confirmed, and a ret
   })
 }
 
+// ## An unfinished end of the data
+
+const missing_runs = "confirmed runs may be missing"
+
+const two_high_runs: List<Text> = [
+  "FORECAST storm 4 2027-01-08T06:00:00Z 10 4 hoek",
+  "LEVELS storm 1 hoek 310 320 330 340",
+  "LEVELS storm 2 hoek 310 320 330 340",
+]
+
+// Kills the broker once it has saved those lines. Returns the path and the bytes of its journal.
+fn journal_after_kill() -> (Text, List<u8>) {
+  for line in two_high_runs { publish(line) }
+  wait(2s)
+  scenarios.kill()
+  path = "data/state.1"
+  (path, scenarios.read_file_bytes(path) else panic("a new store writes to this one"))
+}
+
+fn last_hoek(journal: [u8]) -> Int {
+  for at in reverse 0..journal.size {
+    if journal[at..].starts_with("hoek") { return at }
+  }
+
+  panic("the journal has runs at hoek")
+}
+
+fn start_warns() -> Bool {
+  before = scenarios.checkpoint()
+  start(["DATA_THERE=1"])
+  sign_in("unit")
+  before.was_logged(missing_runs)
+}
+
+test "a start that drops a confirmed run warns of it, and the run can be sent again" {
+  with_server(() => {
+    is_cut = each(true, false)
+    (path, journal) = journal_after_kill()
+    expect not scenarios.Checkpoint {}.was_logged(missing_runs)
+    if is_cut { scenarios.write_file(path, journal[..last_hoek(journal)]) }
+
+    expect start_warns() == is_cut
+    expect two_high_runs.map(line => send("unit", line))
+      == ["OK repeat", "OK repeat", if is_cut { "OK saved" } else { "OK repeat" }]
+    expect send("ann", dike) == "OK\nVERDICT dike storm YES {counts(2, 0, 2)}"
+  })
+}
+
 // ## Against the model
 
 // The model's subscribers take turns between these connections.
