@@ -743,6 +743,38 @@ test "a start that drops a confirmed run warns of it, and the run can be sent ag
   })
 }
 
+type Aftermath = nothing | zeros | zeros_then_junk | full_disk
+
+test "wherever the last run is cut off, a start warns, even on a full disk" {
+  set_time_limit(120s)
+  with_server(() => {
+    (path, journal) = journal_after_kill()
+    var kept = copy journal[..last_hoek(journal) + each(-25, -10, 0, 10, 20)]
+    aftermath = each(Aftermath.all)
+    if aftermath is :zeros | :zeros_then_junk { kept.grow_to(journal.size, 0) }
+    if aftermath is :zeros_then_junk { kept.extend("junk\n") }
+    scenarios.write_file(path, kept)
+    if aftermath is :full_disk { set_disk_fault(:full) }
+    expect start_warns()
+  })
+}
+
+test "whatever fails while a start drops a run, there's a warning before anyone is served" {
+  set_time_limit(120s)
+  with_server(() => {
+    (path, journal) = journal_after_kill()
+    scenarios.write_file(path, journal[..last_hoek(journal)])
+    before = scenarios.checkpoint()
+    simulate(() => start(["DATA_THERE=1"]))
+
+    power_loss()
+    _ = start_warns()
+
+    // A power failure can undo the cut itself, and then nothing was dropped.
+    expect before.was_logged(missing_runs) or send("unit", two_high_runs[2]) == "OK repeat"
+  })
+}
+
 // ## Against the model
 
 // The model's subscribers take turns between these connections.
