@@ -38,6 +38,7 @@
 17. Sending FAILED again changes nobody's counts.
 18. A forecast always has a run that hasn't failed.
 19. Data that fitted in memory before a restart still fits after it.
+20. A start that drops an unfinished end of the data always warns of it.
 
 ## Other rules
 - A stretch is measured from its first reading above the height to its last, so four readings ten
@@ -76,6 +77,7 @@
   That wait counts as being held up, if forecasts are removed meanwhile.
 - A data folder is trusted if it passes the store's own check for damage. Its rows aren't checked at
   startup, since one bad row would then stop every verdict.
+- Only the start that drops an unfinished end warns of it. An end that the disk can't read counts too.
 - Names are case-sensitive, and so are commands.
 - `missing_level` ranks where `bad_level` does: after a malformed name, run or station, and before
   any refusal that depends on what's saved, such as `unknown_forecast`, `wrong_count` or `conflict`.

@@ -51,6 +51,14 @@ The surge comes with the second tide. The forecast ends during the third, so tha
 and the other seventeen get no line. The earlier forecast reaches none of them.
 
 ### The data folder
+A power failure or a damaged folder can leave the data with an unfinished end, and the broker can't
+tell which it was. It drops that end, starts, and logs `confirmed runs may be missing`. The unit should
+then send its live forecasts again, and each line that was kept gets `OK repeat`. Damage that the store
+can be sure of stops the start instead.
+
+**Other losses can go unnoticed,** as when the folder is replaced while it's in use, or the data is cut
+exactly between two lines. So stop the broker before copying, moving or replacing its folder.
+
 Data folders from earlier versions still open. But once this version has opened one, an earlier version
 refuses to start on it, so keep a copy if you may want to go back.
 
@@ -230,8 +238,8 @@ cut short of your duration. That can happen even in a period that the forecast s
   publisher only gets OK for a line that was published, and that each answer becomes one line with
   the right verdict, names, counts and period.
 - They take the libraries' word: that the store's tables and indexes work, that each look gets the
-  same state as the last or a later one, and that a restart gives back what was saved. REVIEWS.md
-  shows that a data folder that's cut short or replaced can lose confirmed runs.
+  same state as the last or a later one, and that a restart gives back what was saved. A data
+  folder that's cut short or replaced can lose confirmed runs.
 - A line that they call accepted can still get `ERR try_again`, as when memory or the disk is short.
 - They don't follow a connection from one look to the next. That it keeps its subscriptions, and is
   really woken, is only tested.
@@ -253,6 +261,7 @@ What's already in a data folder isn't checked against these rules at startup.
 - that periods are counted and sent in order, and a verdict's counts are those at the deciding line
 - the limits, including those on a subscriber's places, work and memory
 - opening an earlier version's data folder, and surviving crashes, power failures and full disks
+- the warning of missing runs, and the memory that a restart takes
 
 The tests compare both the subscriptions and the whole server with a slow model, on random stories
 with unlike forecasts, periods, late subscribers, missing stations, missing readings, failed runs and

@@ -9,6 +9,7 @@ import tasks
 import server/config
 import server/listener
 import server/saved_state
+import ./data_folder
 import ./publishers
 import ./replies
 import ./seats
@@ -54,7 +55,7 @@ fn main() {
   options = cli.read<Options>("surge-odds")
   tokens = config.tokens_from_env("PUBLISHER_TOKENS")
   data: Path = options.data?.path() else "data"
-  with saved_state.Store = database.open_in(data) {
+  with saved_state.Store = data_folder.open(data) {
     database.upkeep().run(() => {
       _ = tasks.all(
         () => serve_publishers(options.publishers, tokens),
