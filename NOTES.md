@@ -1,12 +1,7 @@
 # Notes
 
 ## Open questions
-- Should FAILED also take out the levels that the run had already sent? The ticket leaves a failed
-  run out of the counts, but for saved levels that clashes with rules 1 and 14, and with SPEC.md. Say
-  that run 1 of 2 is low, so a subscriber at 100% hears NO. If run 1 were then taken out and run 2
-  were high, the complete forecast would say YES, after an all-clear. Any saved series may have
-  decided someone's verdict. So FAILED is accepted, and the run still counts at just the stations
-  where its levels were saved. If a crash makes those levels suspect, publish a new forecast.
+None.
 
 ## Rules that must always hold
 1. An early verdict is the one that the complete forecast would give me.
@@ -26,7 +21,8 @@
     earlier version confirmed stays, by rule 6.
 11. A line that's refused for what it says changes nobody's counts, and doesn't stop me from sending
     the right one. I may have to reconnect, if it was an unknown command or a bad token. A
-    subscriber's refused commands still count toward their address's limits, by rule 9.
+    subscriber's refused commands still count toward their address's limits, by rule 9. A malformed one
+    counts toward its work, but not its 5,000 commands.
 12. Periods never hide a surge. A run that exceeds for a plain subscription exceeds in every period
     that its stretch overlaps, and in no period that no such stretch overlaps.
 13. I never get NO for a period that the forecast doesn't span.
@@ -62,6 +58,7 @@
   there. So two stations of one forecast may have different numbers of runs.
 - FAILED is accepted for a run that has sent all of its levels, and changes no counts. `last_run`
   goes by the runs that haven't failed, whatever levels the failed ones had sent.
+- A verdict doesn't mention failed runs, so it may rest on very few.
 - A failure can't be taken back, since a verdict may rest on it.
 - A saved run can't be corrected, since a verdict may rest on it. Publish a new forecast.
 - A new forecast doesn't replace the last. Each gets its own verdict, and stays live until there are
@@ -70,8 +67,8 @@
   from before the deciding run until they're removed, which is at least five announcements, gets
   EXPIRED in place of its verdict.
 - Subscribers need no token, so anyone who can reach the port may subscribe. The limits are for each
-  address, so about ten addresses together can keep the broker busy, and a few can take nearly all
-  of its connections.
+  address, so about ten addresses together can keep the broker busy, and a few can take all of its
+  connections.
 - No subscriber's address is without limits. A very busy one hears late, so that it can't keep
   everyone else late. Its connections wait in one line, so a light one waits for a heavy neighbor.
   That wait counts as being held up, if forecasts are removed meanwhile.

@@ -99,7 +99,8 @@ them, and could turn out wrong if they were taken out. Sending such a line again
 new LEVELS line for the run gets `ERR conflict`, unless another refusal applies.
 
 FAILED gets `bad_arguments`, `bad_name`, `bad_run`, `unknown_forecast` and `expired` as LEVELS does.
-After those, it gets `ERR last_run` if all of the forecast's other runs have failed.
+After those, it gets `ERR last_run` if all of the forecast's other runs have failed. If every run
+crashes, publish a new forecast.
 
 ### Subscribers
 | Command | Meaning |
@@ -121,6 +122,12 @@ forecast, and for each later one. They can arrive at any time.
 
 The counts say how many runs are `exceeding`, `not_exceeding` and `pending`, and how many exceeding
 ones are `needed` for a YES. `from` and `until` are the forecast's first and last readings.
+
+**For every subscriber, a NO only speaks of the forecast's readings.**
+- A forecast that's shorter than your duration gives NO, however high its water is. Check `from` and
+  `until`.
+- Nothing is assumed between readings. The water may peak between two low ones, and a real stretch can
+  be up to two steps longer than the one that's measured.
 
 Subscriptions end with their connection. Subscribe again, and the live forecasts' verdicts are sent
 again with the same counts, including any that you missed.
@@ -163,7 +170,8 @@ cut short of your duration. That can happen even in a period that the forecast s
 - A line has up to 64 KB from a publisher, and 256 bytes from a subscriber.
 - A connection has 100 places for subscriptions, and each period takes one. If they don't all fit,
   none is taken. With no subscription, a connection is closed after a minute's silence.
-- A subscriber's address may send 5,000 commands at once, and then 100 a second.
+- A subscriber's address may send 5,000 commands at once, and then 100 a second. A malformed command
+  isn't counted among those, but does count toward the address's work.
 - It may also keep the broker busy for 2 seconds at once, and then for a tenth of the time, however
   its connections end. Past that they rest, so their replies and verdicts come later. Once it's 3
   seconds ahead of its tenth, all of its counting waits, and SUBSCRIBE gets `ERR slow_down`. So one

@@ -1,4 +1,6 @@
 # Reviews
+Bugs 1, 2, 4 and 5 below have been fixed, and so has question 5. Bug 3 is now among README.md's limits.
+The owner has settled the other questions, with no change in behavior.
 
 ## 2027-01-08, at ed29f1f
 There's one serious bug and two lesser ones, all seen on the built broker. With an untouched data

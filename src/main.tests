@@ -1016,6 +1016,12 @@ test "an address that floods the broker is slowed down, but still gets its verdi
   })
 }
 
+test "malformed commands don't use up an address's 5,000" {
+  with_server(() => {
+    expect send("ann", "STATUS now\n".repeat(5_200) + "STATUS").ends_with("bad_arguments\nOK")
+  })
+}
+
 test "a flood of commands that take no work to answer is paced, and each gets its reply" {
   set_time_limit(120s)
   with_server(() => {
