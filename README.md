@@ -59,8 +59,8 @@ can be sure of stops the start instead.
 **Other losses can go unnoticed,** as when the folder is replaced while it's in use, or the data is cut
 exactly between two lines. So stop the broker before copying, moving or replacing its folder.
 
-Data folders from earlier versions still open. But once this version has opened one, an earlier version
-refuses to start on it, so keep a copy if you may want to go back.
+Data folders from earlier versions still open. But once this version has saved a run in one, an earlier
+version refuses to start on it, so keep a copy if you may want to go back.
 
 ## The protocol
 A command is a line of words. Each gets `OK …` or `ERR reason`, in order, and src/refusal.stet lists
@@ -176,13 +176,14 @@ cut short of your duration. That can happen even in a period that the forecast s
   its connections end. Past that they rest, so their replies and verdicts come later. Once it's 3
   seconds ahead of its tenth, all of its counting waits, and SUBSCRIBE gets `ERR slow_down`. So one
   address holds others up for five seconds at most.
-- A busy address gets the same answers in the same order, but they may be very late. A hundred
-  subscriptions that each read 16 of the longest forecasts take about a minute at that pace, and an
-  address's connections take turns. All subscribers behind one proxy share these limits.
+- A busy address gets each answer once, with the usual counts and order, but it may be very late. A
+  hundred subscriptions that each read 16 of the longest forecasts can take over a minute at that
+  pace, and an address's connections take turns. One whose turn only comes after a forecast's runs
+  are removed gets EXPIRED for it. All subscribers behind one proxy share these limits.
 - Two things can take an address past its tenth. If an old forecast's runs are removed while one of
   its connections is counting, that count finishes early to free their memory. Others still get their
   turns, and the address makes up for it afterward. And the cost of accepting or refusing a
-  connection isn't counted, so leave floods of thousands a second to a firewall.
+  connection isn't counted, so leave floods of hundreds a second to a firewall.
 
 ## What's proved, checked and tested
 **Proved of a LEVELS line's readings,** once the line has been split into words:
@@ -251,7 +252,8 @@ cut short of your duration. That can happen even in a period that the forecast s
 - A line that they call accepted can still get `ERR try_again`, as when memory or the disk is short.
 - They don't follow a connection from one look to the next. That it keeps its subscriptions, and is
   really woken, is only tested.
-- They cover the calls that return, and don't rule out a panic or an endless loop.
+- They cover the calls that return, and don't rule out a panic or an endless loop. A shutdown may end
+  a look partway, and its lines are then never sent.
 - They use the code's own idea of which forecasts are live, when each reading is, and which periods a
   forecast reaches. That those are as this page says is only tested.
 

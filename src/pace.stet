@@ -13,8 +13,7 @@ import server/listener
 const burst = 2s
 const time_per_work = 10
 
-// An address that's this far ahead of its share is swamped. Others may have to wait about this
-// long.
+// An address that's this far ahead of its share is swamped. Others may wait about this long.
 const max_lead = 3s
 
 // A turn lets others run once it has worked for this long.
@@ -29,7 +28,7 @@ const min_rest = 20ms
 // Reading, sending and watching may wait, so they aren't measured. This stands in for them.
 fn unmeasured_work(watched: Size) -> Duration { 10us + 1us * watched / 2 }
 
-// A command adds its own read and write, which cost far more than all of its answer but a look.
+// A command adds its own read and write. Answering it costs far less, unless that takes a look.
 const work_per_command = 40us
 
 pub shared port Pace = Ledger { charge, rest_after, is_swamped, queue }

@@ -1,8 +1,7 @@
 // Limits how many of the subscribers' connections one address can have.
 import server/listener
 
-// The publishers' listener gets the other half of what fits. With under two, nobody could be let
-// in.
+// The publishers' listener gets the other half of what fits. Below two, a share would round to 0.
 fn capacity(options: listener.Options) -> Int { max(options.effective_max_connections() / 2, 2) }
 
 // Returns none if the address already has three quarters of the seats.
@@ -33,7 +32,6 @@ pub fn Room.enter(edit self, source: u64, limit: Int) -> Seat? {
 }
 
 pub fn Room.leave(edit self, source: u64) {
-  edit taken = @taken.get(source) else return  // A cleanup that's interrupted runs again.
-  taken -= 1
-  if taken == 0 { @taken.swap_remove(source) }
+  @taken[source] -= 1
+  if @taken[source] == 0 { @taken.swap_remove(source) }
 }
