@@ -3,7 +3,7 @@
 import itertools
 import time
 
-from harness import START, SUBSCRIBER_PORT, Client, expect
+from harness import NEW_ADDRESSES, START, SUBSCRIBER_PORT, Client, expect
 from load import flood, new_broker, publish_long_runs, share_of_core, skip_without_cpu_times
 
 PERIODS = f"PERIODS {START} 499 100"
@@ -11,7 +11,7 @@ PERIODS = f"PERIODS {START} 499 100"
 
 def first_look(request):
     """Returns how long a new subscriber waited for their lines, and those lines."""
-    client = Client(SUBSCRIBER_PORT)
+    client = Client(SUBSCRIBER_PORT, next(NEW_ADDRESSES))  # It mustn't rest for earlier looks.
     began = time.monotonic()
     client.send(request, "STATUS")
     expect(client.read(), "OK")
