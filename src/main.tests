@@ -44,11 +44,28 @@ fn receive(connection: Str) -> Text {
 
 fn publish(line: Str) { expect send("unit", line) == "OK saved" }
 
-// The end of a line about `dike`, in a forecast like `storm`.
-fn counts(exceeding: Int, not_exceeding: Int, pending: Int) -> Text {
-  "exceeding={exceeding} not_exceeding={not_exceeding} pending={pending} needed=2"
-    + " from=2027-01-08T06:00:00Z until=2027-01-08T06:30:00Z"
+fn utc(time: Str) -> Text { "2027-01-08T{time}:00Z" }
+
+// Writes out expected lines, about a forecast whose readings are from 06:00 to `until`. An ending
+// such as "(2 0 1 2)" stands for the runs that are exceeding, not exceeding, pending and needed. A
+// period may follow it, as in "(2 0 1 2) 06:00/06:30".
+fn in_full(lines: Str, until: Str = "06:30") -> Text {
+  lines.lines()
+    .map(line => {
+      (head, ending) = line.cut('(')
+      words = (ending else return copy line).words().map(word => word.trim_suffix(")"))
+      plain = "{head}exceeding={words[0]} not_exceeding={words[1]} pending={words[2]}"
+        + " needed={words[3]} from={utc("06:00")} until={utc(until)}"
+      times = words.get(4) else return plain
+      "{plain} period={times.split('/').map(time => utc(time)).join("/")}"
+    })
+    .join("\n")
 }
+
+expect in_full("VERDICT dike storm YES (2 1 0 2) 06:30/07:00", until: "07:30")
+  == "VERDICT dike storm YES exceeding=2 not_exceeding=1 pending=0 needed=2"
+    + " from=2027-01-08T06:00:00Z until=2027-01-08T07:30:00Z"
+    + " period=2027-01-08T06:30:00Z/2027-01-08T07:00:00Z"
 
 // Opens a publisher's connection, in place of any that has this name.
 fn sign_in(connection: Str) {
@@ -145,11 +162,11 @@ test "each subscriber hears with the run that decides their question, and only t
     publish(storm)
     publish("LEVELS storm 3 hoek {high}")
     publish("LEVELS storm 1 hoek {high}")
-    expect receive("ann") == "VERDICT dike storm YES {counts(2, 0, 2)}"
+    expect receive("ann") == in_full("VERDICT dike storm YES (2 0 2 2)")
     expect receive("bo") == ""
 
     publish("LEVELS storm 2 hoek {low}")
-    expect receive("bo") == "VERDICT quay storm NO {counts(0, 3, 1)}"
+    expect receive("bo") == in_full("VERDICT quay storm NO (0 3 1 2)")
 
     publish("LEVELS storm 4 hoek {high}")
     expect receive("ann") == "" and receive("bo") == ""
@@ -169,7 +186,7 @@ test "a repeat, another station and another forecast add nothing to a count" {
 
     publish("LEVELS storm 2 hoek {low}")
     publish("LEVELS storm 3 hoek {high}")
-    expect receive("ann") == "VERDICT dike storm YES {counts(2, 1, 1)}"
+    expect receive("ann") == in_full("VERDICT dike storm YES (2 1 1 2)")
   })
 }
 
@@ -177,7 +194,7 @@ test "a latecomer gets the same verdict, with the same counts" {
   with_server(() => {
     publish(storm)
     for run in 1..=4 { publish("LEVELS storm {run} hoek {high}") }
-    expect send("ann", dike) == "OK\nVERDICT dike storm YES {counts(2, 0, 2)}"
+    expect send("ann", dike) == in_full("OK\nVERDICT dike storm YES (2 0 2 2)")
   })
 }
 
@@ -190,7 +207,7 @@ test "an unfinished forecast expires when it's no longer among the latest 16" {
     expect receive("ann") == ""
 
     publish(storm.replace("storm", "f16"))
-    expect receive("ann") == "EXPIRED dike storm {counts(1, 0, 3)}"
+    expect receive("ann") == in_full("EXPIRED dike storm (1 0 3 2)")
     expect send("unit", "LEVELS storm 2 hoek {high}") == "ERR expired"
     expect send("unit", storm) == "ERR expired"
     expect send("bo", dike) == "OK"
@@ -233,7 +250,7 @@ test "a connection that's waiting for as many verdicts as it can is woken for an
 
     for (name, station) in [("f15", "s99"), ("f0", "s0"), ("f7", "s50")] {
       for run in 1..=2 { publish("LEVELS {name} {run} {station} {high}") }
-      expect receive("ann") == "VERDICT {station} {name} YES {counts(2, 0, 2)}"
+      expect receive("ann") == in_full("VERDICT {station} {name} YES (2 0 2 2)")
     }
   })
 }
@@ -244,10 +261,10 @@ test "STATUS shows the counts so far, until there's a verdict" {
     expect send("ann", "STATUS") == "OK"
     publish(storm)
     publish("LEVELS storm 1 hoek {high}")
-    expect send("ann", "STATUS") == "PENDING dike storm {counts(1, 0, 3)}\nOK"
+    expect send("ann", "STATUS") == in_full("PENDING dike storm (1 0 3 2)\nOK")
 
     publish("LEVELS storm 2 hoek {high}")
-    expect send("ann", "STATUS") == "VERDICT dike storm YES {counts(2, 0, 2)}\nOK"
+    expect send("ann", "STATUS") == in_full("VERDICT dike storm YES (2 0 2 2)\nOK")
   })
 }
 
@@ -258,14 +275,13 @@ test "UNSUBSCRIBE ends just that subscription, on just that connection" {
     publish(storm)
     expect send("ann", "UNSUBSCRIBE dike") == "OK"
     for run in 1..=2 { publish("LEVELS storm {run} hoek {high}") }
-    expect receive("ann") == "VERDICT quay storm YES {counts(2, 0, 2)}"
+    expect receive("ann") == in_full("VERDICT quay storm YES (2 0 2 2)")
   })
 }
 
 // ## Missing readings
 
 const two_runs = "FORECAST storm 2 2027-01-08T06:00:00Z 10 4 hoek delfzijl"
-const period = "from=2027-01-08T06:00:00Z until=2027-01-08T06:30:00Z"
 
 test "a run with a missing reading is refused, and stays pending until it's sent whole" {
   with_server(() => {
@@ -283,13 +299,12 @@ test "a run with a missing reading is refused, and stays pending until it's sent
     ] {
       expect send("unit", line) == reply
       expect receive("ann") == ""
-      expect send("ann", "STATUS")
-        == "PENDING dike storm exceeding=0 not_exceeding=0 pending=2 needed=1 {period}\nOK"
+      expect send("ann", "STATUS") == in_full("PENDING dike storm (0 0 2 1)\nOK")
     }
 
-    yes = "YES exceeding=1 not_exceeding=0 pending=1 needed=1 {period}"
     publish("LEVELS storm 1 delfzijl -998 -1000 999 -2000")
-    expect send("ann", "SUBSCRIBE low delfzijl -999 0 1/2") == "OK\nVERDICT low storm {yes}"
+    expect send("ann", "SUBSCRIBE low delfzijl -999 0 1/2")
+      == in_full("OK\nVERDICT low storm YES (1 0 1 1)")
 
     send_sigterm()
     start([])
@@ -297,7 +312,7 @@ test "a run with a missing reading is refused, and stays pending until it's sent
     close("ann")
     expect send("ann", dike) == "OK"
     publish("LEVELS storm 1 hoek 310 325 330 320")
-    expect receive("ann") == "VERDICT dike storm {yes}"
+    expect receive("ann") == in_full("VERDICT dike storm YES (1 0 1 1)")
   })
 }
 
@@ -312,7 +327,7 @@ test "refused lines that race with the right one don't stop it, and aren't count
     })
 
     expect replies == ["ERR missing_level", "ERR bad_level", "ERR wrong_count", "OK saved"]
-    expect send("ann", "STATUS") == "PENDING dike storm {counts(1, 0, 3)}\nOK"
+    expect send("ann", "STATUS") == in_full("PENDING dike storm (1 0 3 2)\nOK")
   })
 }
 
@@ -327,7 +342,7 @@ const old_runs: List<Text> = [
 
 test "a run that an earlier version saved with -999 stays, and counts as it did" {
   with_server(files: old_disk, () => {
-    heard = "OK\nVERDICT dike storm NO exceeding=0 not_exceeding=2 pending=0 needed=1 {period}"
+    heard = in_full("OK\nVERDICT dike storm NO (0 2 0 1)")
     expect send("ann", dike) == heard
     for line in old_runs { expect send("unit", line) == "ERR missing_level" }
     expect send("unit", "LEVELS storm 1 hoek 310 325 330 320") == "ERR conflict"
@@ -346,8 +361,8 @@ test "a run that an earlier version saved with -999 stays, and counts as it did"
 
 // ## Periods
 
-// Its last reading is at 07:30.
 const ten_points = "FORECAST storm 3 2027-01-08T06:00:00Z 10 10 hoek"
+const last_reading = "07:30"
 const five_periods = "SUBSCRIBE dike hoek 300 20 2/3 PERIODS 2027-01-08T06:00:00Z 30 5"
 
 const three_runs: List<Text> = [
@@ -356,63 +371,54 @@ const three_runs: List<Text> = [
   "LEVELS storm 3 hoek 290 310 310 310 290 290 290 310 310 310",
 ]
 
-fn utc(time: Str) -> Text { "2027-01-08T{time}:00Z" }
-
-// Joins lines, and writes out each ending such as "(2 0 1 2) 06:00/06:30".
-fn in_full(lines: [Str], until: Str = "07:30") -> Text {
-  lines
-    .map(line => {
-      (head, ending) = line.cut('(')
-      words = (ending else return copy line).words().map(word => word.trim_suffix(")"))
-      plain = "{head}exceeding={words[0]} not_exceeding={words[1]} pending={words[2]}"
-        + " needed={words[3]} from={utc("06:00")} until={utc(until)}"
-      times = words.get(4) else return plain
-      "{plain} period={times.split('/').map(time => utc(time)).join("/")}"
-    })
-    .join("\n")
-}
-
 fn leave_one_period_undecided() {
   publish(ten_points)
   expect send("ann", five_periods) == "OK"
-  expect send("ann", "STATUS") == in_full([
-    "PENDING dike storm (0 0 3 2) 06:00/06:30",
-    "PENDING dike storm (0 0 3 2) 06:30/07:00",
-    "PENDING dike storm (0 0 3 2) 07:00/07:30",
-    "PENDING dike storm (0 0 3 2) 07:30/08:00",
-    "OK",
-  ])
+  expect send("ann", "STATUS") == in_full(
+    """
+      PENDING dike storm (0 0 3 2) 06:00/06:30
+      PENDING dike storm (0 0 3 2) 06:30/07:00
+      PENDING dike storm (0 0 3 2) 07:00/07:30
+      PENDING dike storm (0 0 3 2) 07:30/08:00
+      OK
+      """,
+    last_reading,
+  )
 
   publish(three_runs[0])
   expect receive("ann") == ""
   publish(three_runs[1])
-  expect receive("ann") == in_full([
-    "VERDICT dike storm YES (2 0 1 2) 06:00/06:30",
-    "VERDICT dike storm NO (0 2 1 2) 07:00/07:30",
-    "PARTIAL dike storm (0 2 1 2) 07:30/08:00",
-  ])
+  expect receive("ann") == in_full(
+    """
+      VERDICT dike storm YES (2 0 1 2) 06:00/06:30
+      VERDICT dike storm NO (0 2 1 2) 07:00/07:30
+      PARTIAL dike storm (0 2 1 2) 07:30/08:00
+      """,
+    last_reading,
+  )
 
-  expect send("ann", "STATUS") == in_full(["PENDING dike storm (1 1 1 2) 06:30/07:00", "OK"])
+  expect send("ann", "STATUS")
+    == in_full("PENDING dike storm (1 1 1 2) 06:30/07:00\nOK", last_reading)
 }
 
 test "each period is decided by itself, and has the same answer after a restart" {
   with_server(() => {
     leave_one_period_undecided()
     publish(three_runs[2])
-    expect receive("ann")
-      == "VERDICT dike storm YES exceeding=2 not_exceeding=1 pending=0 needed=2"
-        + " from=2027-01-08T06:00:00Z until=2027-01-08T07:30:00Z"
-        + " period=2027-01-08T06:30:00Z/2027-01-08T07:00:00Z"
+    expect receive("ann") == in_full("VERDICT dike storm YES (2 1 0 2) 06:30/07:00", last_reading)
 
     send_sigterm()
     start([])
-    expect send("bo", five_periods) == in_full([
-      "OK",
-      "VERDICT dike storm YES (2 0 1 2) 06:00/06:30",
-      "VERDICT dike storm YES (2 1 0 2) 06:30/07:00",
-      "VERDICT dike storm NO (0 2 1 2) 07:00/07:30",
-      "PARTIAL dike storm (0 2 1 2) 07:30/08:00",
-    ])
+    expect send("bo", five_periods) == in_full(
+      """
+        OK
+        VERDICT dike storm YES (2 0 1 2) 06:00/06:30
+        VERDICT dike storm YES (2 1 0 2) 06:30/07:00
+        VERDICT dike storm NO (0 2 1 2) 07:00/07:30
+        PARTIAL dike storm (0 2 1 2) 07:30/08:00
+        """,
+      last_reading,
+    )
   })
 }
 
@@ -420,26 +426,32 @@ test "periods may lie anywhere, in a forecast or outside it" {
   with_server(() => {
     publish(ten_points)
     for line in three_runs { publish(line) }
-    expect send("ann", "SUBSCRIBE edge hoek 300 20 1/3 PERIODS {utc("06:41")} 29 2") == in_full([
-      "OK",
-      "VERDICT edge storm NO (0 3 0 1) 06:41/07:10",
-      "VERDICT edge storm YES (1 2 0 1) 07:10/07:39",
-    ])
+    expect send("ann", "SUBSCRIBE edge hoek 300 20 1/3 PERIODS {utc("06:41")} 29 2") == in_full(
+      """
+        OK
+        VERDICT edge storm NO (0 3 0 1) 06:41/07:10
+        VERDICT edge storm YES (1 2 0 1) 07:10/07:39
+        """,
+      last_reading,
+    )
 
     expect send("ann", "SUBSCRIBE gap hoek 300 20 1/3 PERIODS 2027-01-08T07:21:00+01:00 5 1")
-      == in_full(["OK", "VERDICT gap storm YES (1 0 2 1) 06:21/06:26"])
-    expect send("ann", "SUBSCRIBE long hoek 300 100 1/3 PERIODS {utc("05:30")} 60 2") == in_full([
-      "OK",
-      "PARTIAL long storm (0 0 3 1) 05:30/06:30",
-      "VERDICT long storm NO (0 0 3 1) 06:30/07:30",
-    ])
+      == in_full("OK\nVERDICT gap storm YES (1 0 2 1) 06:21/06:26", last_reading)
+    expect send("ann", "SUBSCRIBE long hoek 300 100 1/3 PERIODS {utc("05:30")} 60 2") == in_full(
+      """
+        OK
+        PARTIAL long storm (0 0 3 1) 05:30/06:30
+        VERDICT long storm NO (0 0 3 1) 06:30/07:30
+        """,
+      last_reading,
+    )
 
     expect send("ann", "SUBSCRIBE past hoek 300 20 1/3 PERIODS {utc("05:00")} 60 1")
       == "OK\nOUTSIDE past storm"
     expect send("ann", "SUBSCRIBE typo huek 300 20 1/3 PERIODS {utc("05:00")} 60 1")
       == "OK\nUNCOVERED typo storm"
     expect send("ann", "SUBSCRIBE plain hoek 300 20 2/3")
-      == in_full(["OK", "VERDICT plain storm YES (2 0 1 2)"])
+      == in_full("OK\nVERDICT plain storm YES (2 0 1 2)", last_reading)
   })
 }
 
@@ -478,7 +490,7 @@ test "only a period that's still undecided expires" {
 
     publish("FORECAST f16 1 2027-01-09T06:00:00Z 10 10 hoek")
     expect receive("ann")
-      == in_full(["EXPIRED dike storm (1 1 1 2) 06:30/07:00", "OUTSIDE dike f16"])
+      == in_full("EXPIRED dike storm (1 1 1 2) 06:30/07:00\nOUTSIDE dike f16", last_reading)
   })
 }
 
@@ -526,8 +538,6 @@ test "while runs race with subscribers, everyone hears the same answer for each 
 
 // ## Failed runs
 
-fn about_storm(lines: [Str]) -> Text { in_full(lines, until: "06:30") }
-
 fn fail_the_fourth_run() {
   publish(storm)
   expect send("dike", "SUBSCRIBE dike hoek 300 20 1/3") == "OK"
@@ -537,8 +547,8 @@ fn fail_the_fourth_run() {
   expect receive("dike") == "" and receive("quay") == ""
 
   publish("FAILED storm 4")
-  expect receive("dike") == about_storm(["VERDICT dike storm YES (1 1 1 1)"])
-  expect send("quay", "STATUS") == about_storm(["PENDING quay storm (1 1 1 2)", "OK"])
+  expect receive("dike") == in_full("VERDICT dike storm YES (1 1 1 1)")
+  expect send("quay", "STATUS") == in_full("PENDING quay storm (1 1 1 2)\nOK")
 }
 
 test "after a failure, a line that's repeated or refused changes no counts" {
@@ -562,7 +572,7 @@ test "after a failure, a line that's repeated or refused changes no counts" {
       ("FAILED calm 3", "ERR unknown_forecast"),
     ] {
       expect send("unit", line) == reply
-      expect send("quay", "STATUS") == about_storm(["PENDING quay storm (1 1 1 2)", "OK"])
+      expect send("quay", "STATUS") == in_full("PENDING quay storm (1 1 1 2)\nOK")
     }
   })
 }
@@ -573,22 +583,22 @@ test "a failure decides at once, and keeps its place among the runs until the fo
     expect send("gate", "SUBSCRIBE gate hoek 400 0 10% PERIODS {utc("06:00")} 20 2") == "OK"
     publish("FAILED storm 3")
     expect receive("dike") == ""
-    expect receive("quay") == about_storm(["VERDICT quay storm YES (1 1 0 1)"])
-    expect receive("gate") == about_storm([
-      "VERDICT gate storm NO (0 2 0 1) 06:00/06:20",
-      "PARTIAL gate storm (0 2 0 1) 06:20/06:40",
-    ])
+    expect receive("quay") == in_full("VERDICT quay storm YES (1 1 0 1)")
+    expect receive("gate") == in_full("""
+      VERDICT gate storm NO (0 2 0 1) 06:00/06:20
+      PARTIAL gate storm (0 2 0 1) 06:20/06:40
+      """)
 
     power_loss()
     start([])
     sign_in("unit")
     expect send("unit", "FAILED storm 3") == "OK repeat"
     expect send("late", "SUBSCRIBE dike hoek 300 20 1/3")
-      == about_storm(["OK", "VERDICT dike storm YES (1 1 1 1)"])
+      == in_full("OK\nVERDICT dike storm YES (1 1 1 1)")
     expect send("early", "SUBSCRIBE early hoek 300 20 1/4")
-      == about_storm(["OK", "VERDICT early storm YES (1 0 3 1)"])
+      == in_full("OK\nVERDICT early storm YES (1 0 3 1)")
     expect send("port", "SUBSCRIBE port delfzijl 300 20 100%") == "OK"
-    expect send("port", "STATUS") == about_storm(["PENDING port storm (0 0 2 2)", "OK"])
+    expect send("port", "STATUS") == in_full("PENDING port storm (0 0 2 2)\nOK")
 
     publish("FORECAST f1 2 {utc("06:00")} 10 4 hoek")
     expect receive("port") == "UNCOVERED port f1"
@@ -603,7 +613,7 @@ test "a failure decides at once, and keeps its place among the runs until the fo
     }
 
     publish("FORECAST f16 2 {utc("06:00")} 10 4 hoek")
-    expect receive("port") == about_storm(["EXPIRED port storm (0 0 2 2)", "UNCOVERED port f16"])
+    expect receive("port") == in_full("EXPIRED port storm (0 0 2 2)\nUNCOVERED port f16")
     for run in [1, 4, 5] { expect send("unit", "FAILED storm {run}") == "ERR expired" }
   })
 }
@@ -613,7 +623,7 @@ test "a run that fails partway still counts where it was saved, so an all-clear 
     publish(two_runs)
     publish("LEVELS storm 1 hoek {low}")
     unanimous = "SUBSCRIBE all hoek 300 20 100%"
-    all_clear = about_storm(["OK", "VERDICT all storm NO (0 1 1 2)"])
+    all_clear = in_full("OK\nVERDICT all storm NO (0 1 1 2)")
     expect send("ann", unanimous) == all_clear
 
     publish("FAILED storm 1")
@@ -625,9 +635,9 @@ test "a run that fails partway still counts where it was saved, so an all-clear 
 
     expect send("unit", "FAILED storm 2") == "ERR last_run"
     expect send("bo", unanimous) == all_clear
-    expect send("bo", dike) == about_storm(["OK", "VERDICT dike storm YES (1 1 0 1)"])
+    expect send("bo", dike) == in_full("OK\nVERDICT dike storm YES (1 1 0 1)")
     expect send("bo", "SUBSCRIBE port delfzijl 300 20 100%")
-      == about_storm(["OK", "VERDICT port storm YES (1 0 0 1)"])
+      == in_full("OK\nVERDICT port storm YES (1 0 0 1)")
   })
 }
 
@@ -637,9 +647,9 @@ test "a run can fail in a forecast that an earlier version saved" {
     publish("FAILED storm 2")
     power_loss()
     start([])
-    expect send("ann", dike) == about_storm(["OK", "VERDICT dike storm NO (0 2 0 1)"])
+    expect send("ann", dike) == in_full("OK\nVERDICT dike storm NO (0 2 0 1)")
     expect send("bo", dike.replace("hoek", "delfzijl"))
-      == about_storm(["OK", "VERDICT dike storm NO (0 1 0 1)"])
+      == in_full("OK\nVERDICT dike storm NO (0 1 0 1)")
   })
 }
 
@@ -652,7 +662,8 @@ test "when publishers fail every run at once, one run remains" {
     })
 
     expect replies.sorted() == ["ERR last_run", "OK saved", "OK saved"]
-    expect send("ann", "{dike}\nSTATUS") == in_full(["OK", "PENDING dike storm (0 0 1 1)", "OK"])
+    expect send("ann", "{dike}\nSTATUS")
+      == in_full("OK\nPENDING dike storm (0 0 1 1)\nOK", last_reading)
   })
 }
 
@@ -672,7 +683,7 @@ test "when a run races with its failure, it counts just if it's confirmed, and f
 
     expect reply == "OK saved" or reply == "ERR conflict"
     verdict = if reply == "OK saved" { "YES (1 1 0 1)" } else { "NO (0 1 0 1)" }
-    heard = about_storm(["OK", "VERDICT dike storm {verdict}"])
+    heard = in_full("OK\nVERDICT dike storm {verdict}")
     expect "{first_lines}\n{receive("ann")}".trim_end() == heard
     expect send("latecomer", dike) == heard
   })
@@ -689,9 +700,9 @@ test "whatever fails, nobody waits for a run once FAILED is confirmed, and a ret
     retry = send("unit", "FAILED storm 3")
     was_relied_on = reply == "OK saved" or heard.contains("VERDICT")
     expect retry == "OK repeat" or (retry == "OK saved" and not was_relied_on)
-    expect send("ann", dike) == about_storm(["OK", "VERDICT dike storm YES (1 1 0 1)"])
+    expect send("ann", dike) == in_full("OK\nVERDICT dike storm YES (1 1 0 1)")
     expect send("ann", "SUBSCRIBE port delfzijl 300 20 100%\nSTATUS")
-      == about_storm(["OK", "PENDING port storm (0 0 2 2)", "OK"])
+      == in_full("OK\nPENDING port storm (0 0 2 2)\nOK")
   })
 }
 
@@ -739,7 +750,7 @@ test "a start that drops a confirmed run warns of it, and the run can be sent ag
     expect start_warns() == is_cut
     expect two_high_runs.map(line => send("unit", line))
       == ["OK repeat", "OK repeat", if is_cut { "OK saved" } else { "OK repeat" }]
-    expect send("ann", dike) == "OK\nVERDICT dike storm YES {counts(2, 0, 2)}"
+    expect send("ann", dike) == in_full("OK\nVERDICT dike storm YES (2 0 2 2)")
   })
 }
 
@@ -881,7 +892,9 @@ test "while runs race with each other and with subscribers, everyone hears one a
     )
 
     heard = send("latecomer", dike)
-    expect [0, 1, 2].any(lows => heard == "OK\nVERDICT dike storm YES {counts(2, lows, 2 - lows)}")
+    expect [0, 1, 2].any(
+      lows => heard == in_full("OK\nVERDICT dike storm YES (2 {lows} {2 - lows} 2)")
+    )
     for at, name in ["ann", "bo"] {
       expect "{first_lines[at]}\n{receive(name)}".trim_end() == heard
     }
@@ -904,9 +917,9 @@ test "a deciding run that races with its forecast's expiry gives a verdict if it
     )
 
     if reply == "OK saved" {
-      expect receive("ann") == "VERDICT dike f0 YES {counts(2, 0, 2)}"
+      expect receive("ann") == in_full("VERDICT dike f0 YES (2 0 2 2)")
     } else {
-      expect reply == "ERR expired" and receive("ann") == "EXPIRED dike f0 {counts(1, 0, 3)}"
+      expect reply == "ERR expired" and receive("ann") == in_full("EXPIRED dike f0 (1 0 3 2)")
     }
   })
 }
@@ -918,7 +931,7 @@ test "whatever fails, a run that was confirmed or counted is kept, and a retry c
     publish("LEVELS storm 1 hoek {high}")
     expect send("ann", dike) == "OK"
     deciding = "LEVELS storm 2 hoek {high}"
-    verdict = "VERDICT dike storm YES {counts(2, 0, 2)}"
+    verdict = in_full("VERDICT dike storm YES (2 0 2 2)")
     (reply, heard) = simulate(() => (send("unit", deciding), receive("ann")))
 
     power_loss()
@@ -952,7 +965,7 @@ test "whatever fails while a forecast expires, the live ones keep their runs" {
       or (oldest == "OK repeat" and retry == "OK saved" and reply != "OK saved")
 
     publish("LEVELS f1 2 hoek {high}")
-    expect send("ann", dike) == "OK\nVERDICT dike f1 YES {counts(2, 0, 2)}"
+    expect send("ann", dike) == in_full("OK\nVERDICT dike f1 YES (2 0 2 2)")
   })
 }
 
@@ -980,7 +993,7 @@ test "no verdict rests on a run that couldn't be saved" {
     expect send("ann", dike) == "OK"
     set_disk_fault(:full)
     expect send("unit", "LEVELS storm 2 hoek {high}") == "ERR try_again"
-    expect send("ann", "STATUS") == "PENDING dike storm {counts(1, 0, 3)}\nOK"
+    expect send("ann", "STATUS") == in_full("PENDING dike storm (1 0 3 2)\nOK")
   })
 }
 
@@ -994,12 +1007,12 @@ test "a subscriber who doesn't read holds up nobody, and misses nothing" {
     for number in 0..12 {
       publish(storm.replace("storm", "f{number}"))
       for run in 1..=2 { publish("LEVELS f{number} {run} hoek {high}") }
-      expect receive("ann") == "VERDICT dike f{number} YES {counts(2, 0, 2)}"
+      expect receive("ann") == in_full("VERDICT dike f{number} YES (2 0 2 2)")
     }
 
     lines = receive("slow").lines().map(line => copy line)
     expect lines.size == 1_200 and Set.of(lines).size == 1_200
-    expect lines.all(line => line.ends_with(" YES {counts(2, 0, 2)}"))
+    expect lines.all(line => line.ends_with(in_full(" YES (2 0 2 2)")))
   })
 }
 
@@ -1011,7 +1024,7 @@ test "an address that floods the broker is slowed down, but still gets its verdi
 
     publish(storm)
     for run in 1..=2 { publish("LEVELS storm {run} hoek {high}") }
-    expect receive("ann") == "VERDICT dike storm YES {counts(2, 0, 2)}"
+    expect receive("ann") == in_full("VERDICT dike storm YES (2 0 2 2)")
     expect send("ann", "STATUS") == "OK"
   })
 }
@@ -1052,7 +1065,7 @@ test "connections that overwork the broker together are paced, and each gets eve
     expect 5s < Clock.monotonic() - began < 6s
 
     for run in 1..=2 { publish("LEVELS f7 {run} hoek {high}") }
-    verdicts = List.filled_by(100, i => "VERDICT d{i} f7 YES {counts(2, 0, 2)}").join("\n")
+    verdicts = List.filled_by(100, i => in_full("VERDICT d{i} f7 YES (2 0 2 2)")).join("\n")
     for name in names { expect receive(name) == verdicts }
   })
 }
