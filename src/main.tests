@@ -44,6 +44,19 @@ fn receive(connection: Str) -> Text {
 
 fn publish(line: Str) { expect send("unit", line) == "OK saved" }
 
+// Announces a forecast that's `like` one named storm, but has this name.
+fn announce(name: Str, like: Str = storm) { publish(like.replace("storm", name)) }
+
+// Announces f1, f2 and so on, if `first` is 1. `after_each` is given each name in turn.
+fn announce_numbered(first: Int, last: Int, like: Str = storm, after_each: fn(Str) = do_nothing) {
+  for number in first..=last {
+    announce("f{number}", like)
+    after_each("f{number}")
+  }
+}
+
+fn do_nothing(_name: Str) {}
+
 fn utc(time: Str) -> Text { "2027-01-08T{time}:00Z" }
 
 // Writes out expected lines, about a forecast whose readings are from 06:00 to `until`. An ending
@@ -177,7 +190,7 @@ test "a repeat, another station and another forecast add nothing to a count" {
   with_server(() => {
     expect send("ann", dike) == "OK"
     publish(storm)
-    publish(storm.replace("storm", "later"))
+    announce("later")
     publish("LEVELS storm 1 hoek {high}")
     expect send("unit", "LEVELS storm 1 hoek {high}") == "OK repeat"
     publish("LEVELS storm 2 delfzijl {high}")
@@ -203,10 +216,10 @@ test "an unfinished forecast expires when it's no longer among the latest 16" {
     expect send("ann", dike) == "OK"
     publish(storm)
     publish("LEVELS storm 1 hoek {high}")
-    for number in 1..16 { publish(storm.replace("storm", "f{number}")) }
+    announce_numbered(1, 15)
     expect receive("ann") == ""
 
-    publish(storm.replace("storm", "f16"))
+    announce("f16")
     expect receive("ann") == in_full("EXPIRED dike storm (1 0 3 2)")
     expect send("unit", "LEVELS storm 2 hoek {high}") == "ERR expired"
     expect send("unit", storm) == "ERR expired"
@@ -244,9 +257,7 @@ test "a connection that's waiting for as many verdicts as it can is woken for an
     stations = List.filled_by(100, i => "s{i}")
     requests = stations.map(it => "SUBSCRIBE {it} {it} 300 20 50%")
     expect send("ann", requests.join("\n")).count("OK") == 100
-    for number in 0..16 {
-      publish("{storm.replace("storm", "f{number}")} {stations.join(" ")}")
-    }
+    announce_numbered(0, 15, like: "{storm} {stations.join(" ")}")
 
     for (name, station) in [("f15", "s99"), ("f0", "s0"), ("f7", "s50")] {
       for run in 1..=2 { publish("LEVELS {name} {run} {station} {high}") }
@@ -354,7 +365,7 @@ test "a run that an earlier version saved with -999 stays, and counts as it did"
 
     // Such runs don't stop the announcement that clears them.
     sign_in("unit")
-    for number in 0..20 { publish(storm.replace("storm", "f{number}")) }
+    announce_numbered(0, 19)
     expect scenarios.stored_rows("series").is_empty()
   })
 }
@@ -483,12 +494,10 @@ test "each period takes a place, and a SUBSCRIBE that's refused takes none" {
 test "only a period that's still undecided expires" {
   with_server(() => {
     leave_one_period_undecided()
-    for number in 1..16 {
-      publish("FORECAST f{number} 1 2027-01-09T06:00:00Z 10 10 hoek")
-      expect receive("ann") == "OUTSIDE dike f{number}"
-    }
+    next_day = "FORECAST storm 1 2027-01-09T06:00:00Z 10 10 hoek"
+    announce_numbered(1, 15, next_day, name => { expect receive("ann") == "OUTSIDE dike {name}" })
 
-    publish("FORECAST f16 1 2027-01-09T06:00:00Z 10 10 hoek")
+    announce("f16", next_day)
     expect receive("ann")
       == in_full("EXPIRED dike storm (1 1 1 2) 06:30/07:00\nOUTSIDE dike f16", last_reading)
   })
@@ -600,19 +609,19 @@ test "a failure decides at once, and keeps its place among the runs until the fo
     expect send("port", "SUBSCRIBE port delfzijl 300 20 100%") == "OK"
     expect send("port", "STATUS") == in_full("PENDING port storm (0 0 2 2)\nOK")
 
-    publish("FORECAST f1 2 {utc("06:00")} 10 4 hoek")
+    only_hoek = "FORECAST storm 2 {utc("06:00")} 10 4 hoek"
+    announce("f1", only_hoek)
     expect receive("port") == "UNCOVERED port f1"
     publish("FAILED f1 1")
     expect send("unit", "FAILED f1 2") == "ERR last_run"
     expect send("unit", "FAILED f1 1") == "OK repeat"
     publish("LEVELS f1 2 hoek 310 310 310 310")
 
-    for number in 2..16 {
-      publish("FORECAST f{number} 2 {utc("06:00")} 10 4 hoek")
-      expect receive("port") == "UNCOVERED port f{number}"
-    }
+    announce_numbered(2, 15, only_hoek, name => {
+      expect receive("port") == "UNCOVERED port {name}"
+    })
 
-    publish("FORECAST f16 2 {utc("06:00")} 10 4 hoek")
+    announce("f16", only_hoek)
     expect receive("port") == in_full("EXPIRED port storm (0 0 2 2)\nUNCOVERED port f16")
     for run in [1, 4, 5] { expect send("unit", "FAILED storm {run}") == "ERR expired" }
   })
@@ -906,7 +915,7 @@ test "a deciding run that races with its forecast's expiry gives a verdict if it
   with_server(() => {
     sign_in("scheduler")
     expect send("ann", dike) == "OK"
-    for number in 0..16 { publish(storm.replace("storm", "f{number}")) }
+    announce_numbered(0, 15)
     publish("LEVELS f0 1 hoek {high}")
     (reply, _) = simulate(
       only: [],
@@ -949,23 +958,23 @@ test "whatever fails, a run that was confirmed or counted is kept, and a retry c
 test "whatever fails while a forecast expires, the live ones keep their runs" {
   set_time_limit(120s)
   with_server(() => {
-    // The same announcement removes the run of old0.
-    for number in 0..4 { publish(storm.replace("storm", "old{number}")) }
-    publish("LEVELS old0 1 hoek {high}")
-    for number in 0..16 { publish(storm.replace("storm", "f{number}")) }
-    for name in ["f0", "f1"] { publish("LEVELS {name} 1 hoek {high}") }
+    // The announcement that makes f4 expire also removes the run of f0.
+    announce_numbered(0, 3)
+    publish("LEVELS f0 1 hoek {high}")
+    announce_numbered(4, 19)
+    for name in ["f4", "f5"] { publish("LEVELS {name} 1 hoek {high}") }
     reply = simulate(() => send("unit", storm))
 
     power_loss()
     start([])
     sign_in("unit")
-    oldest = send("unit", "LEVELS f0 1 hoek {high}")
+    oldest = send("unit", "LEVELS f4 1 hoek {high}")
     retry = send("unit", storm)
     expect (oldest == "ERR expired" and retry == "OK repeat")
       or (oldest == "OK repeat" and retry == "OK saved" and reply != "OK saved")
 
-    publish("LEVELS f1 2 hoek {high}")
-    expect send("ann", dike) == in_full("OK\nVERDICT dike f1 YES (2 0 2 2)")
+    publish("LEVELS f5 2 hoek {high}")
+    expect send("ann", dike) == in_full("OK\nVERDICT dike f5 YES (2 0 2 2)")
   })
 }
 
@@ -1004,11 +1013,10 @@ test "a subscriber who doesn't read holds up nobody, and misses nothing" {
     expect send("ann", dike) == "OK"
 
     // The slow one's verdicts come to 150 KB, which is more than its connection can hold.
-    for number in 0..12 {
-      publish(storm.replace("storm", "f{number}"))
-      for run in 1..=2 { publish("LEVELS f{number} {run} hoek {high}") }
-      expect receive("ann") == in_full("VERDICT dike f{number} YES (2 0 2 2)")
-    }
+    announce_numbered(0, 11, after_each: name => {
+      for run in 1..=2 { publish("LEVELS {name} {run} hoek {high}") }
+      expect receive("ann") == in_full("VERDICT dike {name} YES (2 0 2 2)")
+    })
 
     lines = receive("slow").lines().map(line => copy line)
     expect lines.size == 1_200 and Set.of(lines).size == 1_200
@@ -1056,7 +1064,7 @@ test "connections that overwork the broker together are paced, and each gets eve
     names: List<Text> = ["ann", "bo"]
     subscriptions = List.filled_by(100, i => dike.replace("dike", "d{i}")).join("\n")
     for name in names { expect send(name, subscriptions).count("OK") == 100 }
-    for number in 0..16 { publish(storm.replace("storm", "f{number}")) }
+    announce_numbered(0, 15)
 
     // These come to over 2.5 s of work, and what's beyond the first 2 s takes ten times as long.
     began = Clock.monotonic()
