@@ -11,6 +11,10 @@ pub const high = "290 310 320 305"  // It's above 300 for 20 minutes.
 pub const low = "310 320 300 330"
 pub const dike = "SUBSCRIBE dike hoek 300 20 50%"
 
+// It's like `storm`, but only has one station. Two runs at these levels decide `dike`.
+pub const storm_at_hoek = "FORECAST storm 4 2027-01-08T06:00:00Z 10 4 hoek"
+pub const rising = "310 320 330 340"
+
 // It has two runs in place of four.
 pub const two_runs = "FORECAST storm 2 2027-01-08T06:00:00Z 10 4 hoek delfzijl"
 

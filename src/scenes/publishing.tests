@@ -2,7 +2,8 @@
 import tasks
 import server/scenarios { close, connect_to, send_sigterm, start, write_bytes }
 import ./helpers {
-  dike, high, in_full, publish, receive, send, sign_in, storm, token, two_runs, with_server,
+  dike, high, in_full, publish, receive, rising, send, storm_at_hoek, sign_in, storm, token,
+  two_runs, with_server,
 }
 
 with scenarios
@@ -24,6 +25,24 @@ test "nothing is published at the subscribers' port" {
     expect reply.bytes() == "ERR unknown_command\n"
     expect reply.is_closed()
     publish(storm)
+  })
+}
+
+test "publishers with different tokens share the forecasts, and each signs in only once" {
+  with_server(() => {
+    second_token = "fedcba9876543210fedcba9876543210"
+    start(["PUBLISHER_TOKENS=unit:{token},backup:{second_token}"])
+    sign_in("unit")
+    connect_to("backup", 9000)
+    expect send("backup", "AUTH {second_token}") == "OK"
+
+    expect send("unit", storm_at_hoek) == "OK saved"
+    expect send("backup", storm_at_hoek) == "OK repeat"
+    expect send("backup", "LEVELS storm 1 hoek {rising}") == "OK saved"
+
+    reply = write_bytes("backup", "AUTH {second_token}\n", 1s)
+    expect reply.bytes() == "ERR unknown_command\n" and reply.is_closed()
+    expect send("unit", "LEVELS storm 2 hoek {rising}") == "OK saved"
   })
 }
 

@@ -1,7 +1,8 @@
 // What the data folder keeps, whatever happens to the broker or its disk.
 import server/scenarios { close, power_loss, set_disk_fault, start, wait, write_bytes }
 import ./helpers {
-  announce_numbered, dike, high, in_full, low, publish, receive, send, sign_in, storm, with_server,
+  announce_numbered, dike, high, in_full, low, publish, receive, rising, send, storm_at_hoek,
+  sign_in, storm, with_server,
 }
 
 with scenarios
@@ -16,6 +17,23 @@ test "a forecast can be announced again, but not changed, even after a power fai
     sign_in("unit")
     expect send("unit", storm) == "OK repeat"
     expect send("unit", storm.replace("storm 4", "storm 5")) == "ERR conflict"
+  })
+}
+
+test "a forecast whose runs have been removed still has its name, even after a kill" {
+  with_server(() => {
+    first_run = "LEVELS storm 1 hoek {rising}"
+    publish(storm_at_hoek)
+    publish(first_run)
+    announce_numbered(1, 20, like: storm_at_hoek)
+    expect scenarios.stored_rows("series").is_empty()
+
+    scenarios.kill()
+    start([])
+    sign_in("unit")
+    expect send("unit", storm_at_hoek) == "ERR expired"
+    expect send("unit", first_run) == "ERR expired"
+    expect send("unit", storm_at_hoek.replace("storm 4", "storm 5")) == "ERR conflict"
   })
 }
 
@@ -106,9 +124,9 @@ test "whatever fails while a forecast expires, the live ones keep their runs" {
 const missing_runs = "confirmed runs may be missing"
 
 const two_high_runs: List<Text> = [
-  "FORECAST storm 4 2027-01-08T06:00:00Z 10 4 hoek",
-  "LEVELS storm 1 hoek 310 320 330 340",
-  "LEVELS storm 2 hoek 310 320 330 340",
+  storm_at_hoek,
+  "LEVELS storm 1 hoek {rising}",
+  "LEVELS storm 2 hoek {rising}",
 ]
 
 // Kills the broker once it has saved those lines. Returns the path and the bytes of its journal.
