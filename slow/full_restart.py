@@ -1,15 +1,14 @@
 #!/usr/bin/env python3
 """Restarts a broker whose data takes about half of its memory, and then sends a deciding run."""
-import shutil
 import signal
 
-from harness import SUBSCRIBER_PORT, Client, announce, expect, sign_in, start_broker
-from load import megabytes, publish_forecast
+from harness import SUBSCRIBER_PORT, Client, announce, expect, new_broker, sign_in
+from load import publish_forecast
+from measure import megabytes
 
 
 def check(memory, points, stations, stop):
-    broker = start_broker(STET_MEMORY=memory)
-    try:
+    with new_broker(STET_MEMORY=memory) as broker:
         for number in range(20):
             publish_forecast(f"f{number}", 50, stations, [100] * points)
         unit = sign_in()
@@ -17,9 +16,7 @@ def check(memory, points, stations, stop):
         expect(unit.ask(f"LEVELS storm 1 hoek{' 400' * points}"), "OK saved")
 
         before = megabytes(broker)
-        broker.send_signal(stop)
-        broker.wait()
-        broker = start_broker(STET_MEMORY=memory, DATA_THERE="1")
+        broker.restart(stop)
         print(f"it took {before} MB before the restart, and {megabytes(broker)} MB after it", flush=True)
 
         dike = Client(SUBSCRIBER_PORT)
@@ -28,10 +25,6 @@ def check(memory, points, stations, stop):
         for number in range(5, 20):
             expect(dike.read(), f"UNCOVERED dike f{number}")
         expect(dike.read_counts(), "VERDICT dike storm YES exceeding=2 not_exceeding=0 pending=48 needed=2")
-    finally:
-        broker.kill()
-        broker.wait()
-        shutil.rmtree("data")
 
 
 check("2G", 1025, 390, signal.SIGKILL)

@@ -2,9 +2,10 @@
 """One address has many connections that each wait for 1,600 verdicts about the longest forecasts."""
 import time
 
-from harness import expect, sign_in
+from harness import expect, new_broker, sign_in
 from load import (announce_long_forecasts, expect_prompt_verdict, fill_long_forecasts, heavy_connection,
-                  keep_reading, new_broker, prompt_status_throughout, waiting_manager, within)
+                  keep_reading, prompt_status_throughout, waiting_manager)
+from measure import within
 
 
 def all_start_reading_at_once(levels, threshold):

@@ -2,8 +2,8 @@
 """Checks what a connection hears if things happen while its long look is being paced."""
 import time
 
-from harness import announce, expect, sign_in
-from load import announce_long_forecasts, fill_long_forecasts, heavy_connection, new_broker, publish_all
+from harness import announce, expect, new_broker, sign_in
+from load import announce_long_forecasts, fill_long_forecasts, heavy_connection, publish_all
 
 NO = "NO exceeding=0 not_exceeding=500 pending=0 needed=1"
 
@@ -56,9 +56,9 @@ def replacing_every_forecast():
 def stopping():
     with new_broker() as broker:
         lines = begin_long_look()
-        broker.terminate()
+        broker.process.terminate()
         expect(list(lines), ["BYE shutdown"])
-        expect(broker.wait(10), 0)
+        expect(broker.process.wait(10), 0)
 
 
 announcing(4)

@@ -2,8 +2,9 @@
 """One address subscribes and hangs up for a minute, while other managers come and subscribe."""
 import time
 
-from harness import NEW_ADDRESSES, SUBSCRIBER_PORT, Client, expect, sign_in
-from load import announce_long_forecasts, cpu_seconds, fill_long_forecasts, in_background, new_broker, within
+from harness import NEW_ADDRESSES, SUBSCRIBER_PORT, Client, expect, new_broker, sign_in
+from load import announce_long_forecasts, fill_long_forecasts, in_background
+from measure import cpu_seconds, within
 
 
 def at_intervals(count, seconds):

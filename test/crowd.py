@@ -2,8 +2,8 @@
 """Checks that the broker has memory for every subscriber that it lets in, and for new runs."""
 import time
 
-from harness import (LIVE_FORECASTS, STATIONS, announce, announce_live_forecasts,
-                     busiest_subscriber, expect, sign_in, start_broker)
+from harness import (LIVE_FORECASTS, STATIONS, announce, announce_live_forecasts, busiest_subscriber, expect,
+                     new_broker, sign_in)
 
 
 def fill_nearly_half_of_memory(unit):
@@ -17,8 +17,7 @@ def fill_nearly_half_of_memory(unit):
 
 
 def main():
-    broker = start_broker(STET_MEMORY="128M")
-    try:
+    with new_broker(STET_MEMORY="128M"):
         crowd = list(iter(busiest_subscriber, None))
         unit = sign_in()
         fill_nearly_half_of_memory(unit)
@@ -36,8 +35,6 @@ def main():
         assert len(crowd) >= 10, f"it only let in {len(crowd)} subscribers"
         for client in crowd:
             client.skip_to(f" {latest} YES ")
-    finally:
-        broker.kill()
 
 
 main()

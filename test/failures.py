@@ -1,8 +1,9 @@
 #!/usr/bin/env python3
 """Fails all but one run of the largest forecasts on the built broker, and then kills it."""
+import signal
 import time
 
-from harness import SUBSCRIBER_PORT, Client, announce, expect, longest_name, sign_in, start_broker
+from harness import SUBSCRIBER_PORT, Client, announce, expect, longest_name, new_broker, sign_in
 
 
 def subscribe_at(stations):
@@ -39,20 +40,15 @@ def fail_all_but_one(name, runs, points, station_count):
 
 
 def main():
-    broker = start_broker()
-    try:
+    with new_broker() as broker:
         watched = {
             "long": fail_all_but_one("long", 500, 1000, 40),
             "wide": fail_all_but_one("wide", 20, 1000, 1000),
         }
-        broker.kill()
-        broker.wait()
-        broker = start_broker()
+        broker.restart(signal.SIGKILL)
         for name, stations in watched.items():
             expect(sign_in().ask(f"FAILED {name} 2"), "OK repeat")
             expect_verdicts(subscribe_at(stations), name, stations)
-    finally:
-        broker.kill()
 
 
 main()

@@ -5,8 +5,9 @@ import socket
 import struct
 import time
 
-from harness import NEW_ADDRESSES, SUBSCRIBER_PORT, Client, sign_in
-from load import announce_long_forecasts, cpu_seconds, fill_long_forecasts, new_broker, skip_without_cpu_times
+from harness import NEW_ADDRESSES, SUBSCRIBER_PORT, Client, new_broker, sign_in
+from load import announce_long_forecasts, fill_long_forecasts
+from measure import settles_below, skip_without_proc
 
 READ_EVERY_RUN = "SUBSCRIBE dike hoek 300 0 1/500"
 
@@ -33,18 +34,15 @@ def a_line_that_is_too_long(client):
     client.send(READ_EVERY_RUN, "x" * 300)
 
 
-def share_of_core_while(end, broker, address):
-    began, used = time.monotonic(), cpu_seconds(broker)
-    while time.monotonic() < began + 1:
-        with contextlib.closing(Client(SUBSCRIBER_PORT, address)) as client:
-            with contextlib.suppress(TimeoutError):  # An address that's resting gets late replies.
-                end(client)
-        time.sleep(0.02)
-    return (cpu_seconds(broker) - used) / (time.monotonic() - began)
+def connect_and(end, address):
+    with contextlib.closing(Client(SUBSCRIBER_PORT, address)) as client:
+        with contextlib.suppress(TimeoutError):  # An address that's resting gets late replies.
+            end(client)
+    time.sleep(0.02)
 
 
 def main():
-    skip_without_cpu_times()
+    skip_without_proc()
     with new_broker() as broker:
         announce_long_forecasts(sign_in())
         fill_long_forecasts()
@@ -52,7 +50,7 @@ def main():
         for end in [closing, resetting_after_the_reply, closing_before_a_status, an_unknown_command,
                     a_line_that_is_too_long]:
             address = next(NEW_ADDRESSES)
-            if not any(share_of_core_while(end, broker, address) < 1 / 3 for _ in range(15)):
+            if not settles_below(1 / 3, broker, seconds=15, meanwhile=lambda: connect_and(end, address)):
                 escapes.append(end.__name__)
         assert not escapes, f"these kept the broker busy: {escapes}"
 

@@ -1,12 +1,17 @@
 """Starts the built broker and talks to it, for the scripts in this folder."""
+import contextlib
 import os
 import secrets
+import shutil
 import socket
 import subprocess
 
 SUBSCRIBER_PORT = int(os.environ["PORT"])
 PUBLISHER_PORT = SUBSCRIBER_PORT + 1
 TOKEN = secrets.token_hex(16)
+COMMAND = [os.environ["PROGRAM"], "--subscribers", f"127.0.0.1:{SUBSCRIBER_PORT}",
+           "--publishers", f"127.0.0.1:{PUBLISHER_PORT}"]
+ENVIRONMENT = {**os.environ, "PUBLISHER_TOKENS": f"unit:{TOKEN}"}
 START = "2027-01-08T06:00:00Z"
 STEP = 10
 NEW_ADDRESSES = (f"127.0.{high}.{low}" for high in range(1, 255) for low in range(1, 255))
@@ -43,16 +48,33 @@ def expect(actual, expected):
     assert actual == expected, f"got {actual!r}, but expected {expected!r}"
 
 
-def start_broker(**settings):
-    broker = subprocess.Popen(
-        [os.environ["PROGRAM"], "--subscribers", f"127.0.0.1:{SUBSCRIBER_PORT}",
-         "--publishers", f"127.0.0.1:{PUBLISHER_PORT}"],
-        env={**os.environ, "PUBLISHER_TOKENS": f"unit:{TOKEN}", **settings},
-        stdout=subprocess.PIPE,
-    )
-    for _ in range(2):
-        assert broker.stdout.readline(), "the broker didn't start"
-    return broker
+class Broker:
+    def __init__(self, settings):
+        self.settings = settings
+        self.start()
+
+    def start(self, **more_settings):
+        self.process = subprocess.Popen(
+            COMMAND, env={**ENVIRONMENT, **self.settings, **more_settings}, stdout=subprocess.PIPE)
+        for _ in range(2):
+            assert self.process.stdout.readline(), "the broker didn't start"
+
+    def restart(self, stop_signal):
+        self.process.send_signal(stop_signal)
+        self.process.wait()
+        self.start(DATA_THERE="1")
+
+
+@contextlib.contextmanager
+def new_broker(**settings):
+    """Runs a broker on an empty data folder, with these environment variables."""
+    broker = Broker(settings)
+    try:
+        yield broker
+    finally:
+        broker.process.kill()
+        broker.process.wait()
+        shutil.rmtree("data")
 
 
 def sign_in():

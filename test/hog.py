@@ -4,9 +4,9 @@ import itertools
 import time
 
 from harness import (LIVE_FORECASTS, STATIONS, SUBSCRIBER_PORT, Client, announce_live_forecasts,
-                     busiest_subscriber, expect, sign_in)
-from load import (cpu_seconds, flood, in_background, new_broker, publish_long_runs, share_of_core,
-                  skip_without_cpu_times)
+                     busiest_subscriber, expect, new_broker, sign_in)
+from load import flood, in_background, publish_long_runs
+from measure import cpu_seconds, settles_below, skip_without_proc
 
 READ_EVERY_RUN = "SUBSCRIBE dike hoek 300 0 1/500"
 
@@ -63,7 +63,7 @@ def check(start_load):
         listeners = start_load(sign_in())
 
         # It may have a burst at first. What's measured includes the publisher's share.
-        settles = any(share_of_core(broker) < 0.5 for _ in range(15))
+        settles = settles_below(0.5, broker, seconds=15)
         assert settles, f"{start_load.__name__} kept the broker busy"
 
         latest = LIVE_FORECASTS[-1]
@@ -71,7 +71,7 @@ def check(start_load):
         for client in listeners:
             client.skip_to(f" {latest} YES ")
 
-        broker.terminate()
+        broker.process.terminate()
         for client in listeners:
             client.skip_to("BYE shutdown")
 
@@ -91,7 +91,7 @@ def check_stampede():
         assert cpu_seconds(broker) - used < 6, "a stampede kept the broker busy"
 
 
-skip_without_cpu_times()
+skip_without_proc()
 check(only_listening)
 check(malformed_commands)
 check(cheap_commands)

@@ -1,13 +1,10 @@
-"""Loads the built broker and measures its work, for the scripts in this folder."""
+"""Loads the built broker, for the scripts in this folder."""
 import contextlib
-import os
-import shutil
-import sys
 import threading
-import time
 from concurrent.futures import ThreadPoolExecutor
 
-from harness import NEW_ADDRESSES, SUBSCRIBER_PORT, Client, announce, expect, sign_in, start_broker
+from harness import NEW_ADDRESSES, SUBSCRIBER_PORT, Client, announce, expect, sign_in
+from measure import within
 
 
 def in_background(work):
@@ -110,46 +107,3 @@ def publish_forecast(name, runs, station_count, levels):
     stations, series = [f"s{number}" for number in range(station_count)], " ".join(map(str, levels))
     announce(sign_in(), name, runs, len(levels), stations)
     publish_all((f"LEVELS {name} {run} {station} {series}" for run in range(1, runs + 1) for station in stations), 16)
-
-
-def megabytes(broker):
-    with open(f"/proc/{broker.pid}/status") as file:
-        return next(int(line.split()[1]) >> 10 for line in file if line.startswith("VmRSS"))
-
-
-@contextlib.contextmanager
-def within(seconds, what):
-    began = time.monotonic()
-    yield
-    took = time.monotonic() - began
-    assert took <= seconds, f"{what} took {took:.1f} s"
-
-
-def cpu_seconds(broker):
-    with open(f"/proc/{broker.pid}/stat") as file:
-        user, system = file.read().rpartition(")")[2].split()[11:13]
-    return (int(user) + int(system)) / os.sysconf("SC_CLK_TCK")
-
-
-def share_of_core(broker):
-    began, used = time.monotonic(), cpu_seconds(broker)
-    time.sleep(1)
-    return (cpu_seconds(broker) - used) / (time.monotonic() - began)
-
-
-@contextlib.contextmanager
-def new_broker(**settings):
-    broker = start_broker(**settings)
-    try:
-        yield broker
-    finally:
-        broker.kill()
-        broker.wait()
-        shutil.rmtree("data")
-
-
-def skip_without_cpu_times():
-    if not os.path.exists("/proc/self/stat"):
-        with open(os.environ["SKIP_FILE"], "w") as reason:
-            reason.write("it reads the broker's CPU time from /proc")
-        sys.exit()

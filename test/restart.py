@@ -1,11 +1,11 @@
 #!/usr/bin/env python3
 """Checks that data of any shape takes about the same memory after a restart as before it."""
 import random
-import shutil
 import signal
 
-from harness import start_broker
-from load import megabytes, publish_forecast, skip_without_cpu_times
+from harness import new_broker
+from load import publish_forecast
+from measure import megabytes, skip_without_proc
 
 # Lists tend to grow by doubling, and levels are saved in one byte each if they fit.
 EDGES = [257, 513, 1025, 2049, 4097, 5000]
@@ -13,22 +13,15 @@ LEVELS = [range(200), range(-100, 100), range(-500, 500)]
 
 
 def growth(levels, stop):
-    broker = start_broker()
-    try:
+    with new_broker() as broker:
         publish_forecast("storm", 50, min(300_000 // len(levels), 400), levels)
         before = megabytes(broker)
-        broker.send_signal(stop)
-        broker.wait()
-        broker = start_broker(DATA_THERE="1")
+        broker.restart(stop)
         return megabytes(broker) / before
-    finally:
-        broker.kill()
-        broker.wait()
-        shutil.rmtree("data")
 
 
 def main():
-    skip_without_cpu_times()
+    skip_without_proc()
     rng = random.Random(1953)
     grown = {}
     for points in EDGES + rng.sample(range(500, 5000), 3):

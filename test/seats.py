@@ -3,8 +3,7 @@
 import contextlib
 import time
 
-from harness import NEW_ADDRESSES, SUBSCRIBER_PORT, Client, announce, expect, sign_in
-from load import new_broker
+from harness import NEW_ADDRESSES, SUBSCRIBER_PORT, Client, announce, expect, new_broker, sign_in
 
 SUBSCRIBE = "SUBSCRIBE s hoek 300 0 50%"
 

@@ -5,10 +5,10 @@ It's also held to its share of the broker while it works through the pile.
 """
 import time
 
-from harness import START, SUBSCRIBER_PORT, Client, sign_in
+from harness import START, SUBSCRIBER_PORT, Client, new_broker, sign_in
 from load import (announce_long_forecasts, expect_prompt_verdict, fill_long_forecasts, heavy_connection,
-                  keep_reading, new_broker, prompt_status_throughout, share_of_core,
-                  skip_without_cpu_times, waiting_manager)
+                  keep_reading, prompt_status_throughout, waiting_manager)
+from measure import settles_below, skip_without_proc
 
 READ_EVERY_RUN = "SUBSCRIBE dike hoek 300 0 1/500"
 
@@ -53,10 +53,10 @@ def check(pile_up_work):
         manager = waiting_manager()
         pile_up_work()
         expect_prompt_verdict(unit, manager, "f15")
-        assert any(share_of_core(broker) < 1 / 3 for _ in range(8)), "it kept the broker busy"
+        assert settles_below(1 / 3, broker, seconds=8), "it kept the broker busy"
 
 
-skip_without_cpu_times()
+skip_without_proc()
 check(not_reading_until_the_end)
 check(falling_behind)
 check(many_connections_with_periods)

@@ -6,10 +6,11 @@ The expected verdicts are worked out here, from the levels alone.
 import itertools
 import math
 import random
+import signal
 import time
 from fractions import Fraction
 
-from harness import STEP, SUBSCRIBER_PORT, Client, announce, expect, sign_in, start_broker
+from harness import STEP, SUBSCRIBER_PORT, Client, announce, expect, new_broker, sign_in
 
 
 def surge(rng):
@@ -94,15 +95,12 @@ def timed(label, work):
 
 
 def main():
-    broker = start_broker()
-    try:
+    with new_broker() as broker:
         request, verdict = timed("a full-size surge", full_size_surge)
         timed("the most runs and points", lambda: large_forecast("long", 500, 5000, 8))
         timed("the most stations and series", lambda: large_forecast("wide", 20, 1000, 1000))
 
-        broker.kill()
-        broker.wait()
-        broker = timed("a restart", start_broker)
+        timed("a restart", lambda: broker.restart(signal.SIGKILL))
         client = Client(SUBSCRIBER_PORT)
         expect(client.ask(request), "OK")
         expect(client.read_counts(), verdict)
@@ -111,10 +109,8 @@ def main():
         timed("clearing them", lambda: [announce(unit, f"f{n}", 1, 1, ["hoek"]) for n in range(20)])
         expect(unit.ask("LEVELS wide 1 hoek 0"), "ERR expired")
 
-        broker.terminate()
-        expect(broker.wait(20), 0)
-    finally:
-        broker.kill()
+        broker.process.terminate()
+        expect(broker.process.wait(20), 0)
 
 
 main()

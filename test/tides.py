@@ -3,8 +3,9 @@
 import itertools
 import time
 
-from harness import NEW_ADDRESSES, START, SUBSCRIBER_PORT, Client, expect
-from load import flood, new_broker, publish_long_runs, share_of_core, skip_without_cpu_times
+from harness import NEW_ADDRESSES, START, SUBSCRIBER_PORT, Client, expect, new_broker
+from load import flood, publish_long_runs
+from measure import settles_below, skip_without_proc
 
 PERIODS = f"PERIODS {START} 499 100"
 
@@ -32,7 +33,7 @@ def check_cost(question, verdict):
 
 
 def main():
-    skip_without_cpu_times()
+    skip_without_proc()
     with new_broker() as broker:
         publish_long_runs()
 
@@ -41,7 +42,7 @@ def main():
         check_cost("-2000 49990 100%", "YES exceeding=500 not_exceeding=0")
 
         flood(Client(SUBSCRIBER_PORT), f"SUBSCRIBE a hoek 300 0 1/500 {PERIODS}", "UNSUBSCRIBE a")
-        assert any(share_of_core(broker) < 0.5 for _ in range(15)), "periods kept the broker busy"
+        assert settles_below(0.5, broker, seconds=15), "periods kept the broker busy"
 
 
 main()
