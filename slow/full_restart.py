@@ -2,8 +2,8 @@
 """Restarts a broker whose data takes about half of its memory, and then sends a deciding run."""
 import signal
 
-from harness import SUBSCRIBER_PORT, Client, announce, expect, new_broker, sign_in
-from load import publish_forecast
+from forecasts import announce, publish_forecast
+from harness import SUBSCRIBER_PORT, Client, expect, new_broker, sign_in
 from measure import megabytes
 
 

@@ -2,24 +2,25 @@
 """One address has many connections that each wait for 1,600 verdicts about the longest forecasts."""
 import time
 
+from forecasts import CALM, announce_long_forecasts, fill_long_forecasts
 from harness import expect, new_broker, sign_in
-from load import (announce_long_forecasts, expect_prompt_verdict, fill_long_forecasts, heavy_connection,
-                  keep_reading, prompt_status_throughout, waiting_manager)
 from measure import within
+from subscribers import (cpu_heavy_subscriber, expect_prompt_verdict, keep_reading, prompt_status_throughout,
+                         waiting_manager)
 
 
 def all_start_reading_at_once(levels, threshold):
     with new_broker():
         unit = sign_in()
-        announce_long_forecasts(unit)
+        announce_long_forecasts()
         manager = waiting_manager()
-        crowd = [heavy_connection(lambda number: threshold(at, number)) for at in range(20)]
+        crowd = [cpu_heavy_subscriber(lambda number: threshold(at, number)) for at in range(20)]
         time.sleep(6)
         for client in crowd:
             client.send(*["STATUS"] * 30)
             time.sleep(1.5)
 
-        fill_long_forecasts(levels)
+        fill_long_forecasts(levels=levels)
         for client in crowd:
             keep_reading(client)
         time.sleep(0.5)
@@ -28,15 +29,15 @@ def all_start_reading_at_once(levels, threshold):
 
 def only_listening():
     with new_broker():
-        announce_long_forecasts(sign_in())
+        announce_long_forecasts()
         began = time.monotonic()
         fill_long_forecasts()
         alone = time.monotonic() - began
 
     with new_broker():
-        announce_long_forecasts(sign_in())
+        announce_long_forecasts()
         for _ in range(50):
-            keep_reading(heavy_connection())
+            keep_reading(cpu_heavy_subscriber())
         time.sleep(6)
         with prompt_status_throughout(), within(alone + 15, "publishing"):
             fill_long_forecasts()
@@ -44,8 +45,8 @@ def only_listening():
 
 def hearing_every_verdict():
     with new_broker():
-        announce_long_forecasts(sign_in())
-        client = heavy_connection()
+        announce_long_forecasts()
+        client = cpu_heavy_subscriber()
         client.socket.settimeout(300)
         fill_long_forecasts()
         expect(sorted(client.read_counts() for _ in range(1600)), sorted(
@@ -54,7 +55,7 @@ def hearing_every_verdict():
         expect(client.ask("STATUS"), "OK")
 
 
-all_start_reading_at_once(" 0" * 5000, lambda _at, _number: "300 0")
-all_start_reading_at_once(" 400 0" * 2500, lambda at, number: f"{200 + number} {10 + at}")
+all_start_reading_at_once(CALM, lambda _at, _number: "300 0")
+all_start_reading_at_once([400, 0] * 2500, lambda at, number: f"{200 + number} {10 + at}")
 only_listening()
 hearing_every_verdict()

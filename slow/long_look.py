@@ -2,16 +2,17 @@
 """Checks what a connection hears if things happen while its long look is being paced."""
 import time
 
-from harness import announce, expect, new_broker, sign_in
-from load import announce_long_forecasts, fill_long_forecasts, heavy_connection, publish_all
+from forecasts import CALM, announce, announce_long_forecasts, fill_long_forecasts, publish_runs
+from harness import expect, new_broker, sign_in, without_times
+from subscribers import cpu_heavy_subscriber
 
 NO = "NO exceeding=0 not_exceeding=500 pending=0 needed=1"
 
 
 def begin_long_look():
     """Holds a connection up while all of the runs arrive. Returns the lines that are pushed to it."""
-    announce_long_forecasts(sign_in())
-    client = heavy_connection()
+    announce_long_forecasts()
+    client = cpu_heavy_subscriber()
     client.send(*["STATUS"] * 50)
     time.sleep(1)
     fill_long_forecasts()
@@ -25,7 +26,7 @@ def begin_long_look():
         assert b"VERDICT" not in heard and heard.endswith(b"OK\n")
 
     client.socket.settimeout(300)
-    return (line.strip().split(" from=")[0] for line in client.file if not line.startswith(("OK", "PENDING")))
+    return (without_times(line.strip()) for line in client.file if not line.startswith(("OK", "PENDING")))
 
 
 def announcing(count):
@@ -49,7 +50,7 @@ def replacing_every_forecast():
         lines, unit = begin_long_look(), sign_in()
         for new in range(20):
             announce(unit, f"new{new}", 500, 5000, ["other"])
-        publish_all(f"LEVELS new{new} {run} other{' 0' * 5000}" for new in range(4, 20) for run in range(1, 501))
+        publish_runs([f"new{new}" for new in range(4, 20)], 500, ["other"], CALM)
         expect(next(lines), f"VERDICT s0 f0 {NO}")
 
 

@@ -2,9 +2,10 @@
 """One address subscribes and hangs up for a minute, while other managers come and subscribe."""
 import time
 
-from harness import NEW_ADDRESSES, SUBSCRIBER_PORT, Client, expect, new_broker, sign_in
-from load import announce_long_forecasts, fill_long_forecasts, in_background
+from forecasts import publish_long_forecasts
+from harness import NEW_ADDRESSES, SUBSCRIBER_PORT, Client, expect, in_background, new_broker
 from measure import cpu_seconds, within
+from subscribers import READ_EVERY_RUN
 
 
 def at_intervals(count, seconds):
@@ -17,13 +18,12 @@ def at_intervals(count, seconds):
 def keep_hanging_up():
     for _ in at_intervals(1800, 1 / 30):
         client = Client(SUBSCRIBER_PORT)
-        client.send("SUBSCRIBE s hoek 300 0 1/500")
+        client.send(READ_EVERY_RUN)
         client.close()
 
 
 with new_broker() as broker:
-    announce_long_forecasts(sign_in())
-    fill_long_forecasts()
+    publish_long_forecasts()
     time.sleep(3)
 
     used = cpu_seconds(broker)

@@ -3,7 +3,8 @@
 import signal
 import time
 
-from harness import SUBSCRIBER_PORT, Client, announce, expect, longest_name, new_broker, sign_in
+from forecasts import announce
+from harness import SUBSCRIBER_PORT, Client, expect, longest_name, new_broker, sign_in
 
 
 def subscribe_at(stations):
@@ -14,9 +15,8 @@ def subscribe_at(stations):
 
 def expect_verdicts(client, name, stations):
     for station in stations:
-        while (line := client.read_counts()).startswith(("OK", "UNCOVERED")):
-            pass
-        expect(line, f"VERDICT {station} {name} YES exceeding=1 not_exceeding=0 pending=0 needed=1")
+        expect(client.read_counts(skipping=("OK", "UNCOVERED")),
+               f"VERDICT {station} {name} YES exceeding=1 not_exceeding=0 pending=0 needed=1")
 
 
 def fail_all_but_one(name, runs, points, station_count):

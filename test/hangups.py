@@ -5,11 +5,10 @@ import socket
 import struct
 import time
 
-from harness import NEW_ADDRESSES, SUBSCRIBER_PORT, Client, new_broker, sign_in
-from load import announce_long_forecasts, fill_long_forecasts
+from forecasts import publish_long_forecasts
+from harness import NEW_ADDRESSES, SUBSCRIBER_PORT, Client, new_broker
 from measure import settles_below, skip_without_proc
-
-READ_EVERY_RUN = "SUBSCRIBE dike hoek 300 0 1/500"
+from subscribers import READ_EVERY_RUN
 
 
 def closing(client):
@@ -44,8 +43,7 @@ def connect_and(end, address):
 def main():
     skip_without_proc()
     with new_broker() as broker:
-        announce_long_forecasts(sign_in())
-        fill_long_forecasts()
+        publish_long_forecasts()
         escapes = []
         for end in [closing, resetting_after_the_reply, closing_before_a_status, an_unknown_command,
                     a_line_that_is_too_long]:

@@ -1,10 +1,15 @@
-"""Starts the built broker and talks to it, for the scripts in this folder."""
+"""Starts the built broker and talks to it.
+
+The scripts here and in slow/ share four modules. This one has what any of them needs. forecasts.py
+has what the unit publishes, subscribers.py has what subscribers do, and measure.py has time and memory.
+"""
 import contextlib
 import os
 import secrets
 import shutil
 import socket
 import subprocess
+import threading
 
 SUBSCRIBER_PORT = int(os.environ["PORT"])
 PUBLISHER_PORT = SUBSCRIBER_PORT + 1
@@ -12,8 +17,6 @@ TOKEN = secrets.token_hex(16)
 COMMAND = [os.environ["PROGRAM"], "--subscribers", f"127.0.0.1:{SUBSCRIBER_PORT}",
            "--publishers", f"127.0.0.1:{PUBLISHER_PORT}"]
 ENVIRONMENT = {**os.environ, "PUBLISHER_TOKENS": f"unit:{TOKEN}"}
-START = "2027-01-08T06:00:00Z"
-STEP = 10
 NEW_ADDRESSES = (f"127.0.{high}.{low}" for high in range(1, 255) for low in range(1, 255))
 
 
@@ -39,9 +42,15 @@ class Client:
     def skip_to(self, text):
         assert any(text in line for line in self.file), f"it was closed before {text!r}"
 
-    def read_counts(self):
-        """Reads a verdict, and leaves off its times."""
-        return self.read().split(" from=")[0]
+    def read_counts(self, skipping=()):
+        """Reads a verdict without its times, after any lines that begin with one of `skipping`."""
+        while (line := self.read()).startswith(skipping):
+            pass
+        return without_times(line)
+
+
+def without_times(line):
+    return line.split(" from=")[0]
 
 
 def expect(actual, expected):
@@ -83,30 +92,13 @@ def sign_in():
     return unit
 
 
-def announce(unit, name, runs, points, stations):
-    expect(unit.ask(f"FORECAST {name} {runs} {START} {STEP} {points} {' '.join(stations)}"), "OK saved")
-
-
 def longest_name(stem):
     return stem.ljust(48, "x")
 
 
-STATIONS = [longest_name(f"station-{number}") for number in range(40)]
-LIVE_FORECASTS = [longest_name(f"live-{number}") for number in range(16)]
+def in_background(work):
+    def until_the_broker_has_gone():
+        with contextlib.suppress(OSError):
+            work()
 
-
-def announce_live_forecasts(unit):
-    for name in LIVE_FORECASTS:
-        announce(unit, name, 500, 1, STATIONS)
-
-
-def busiest_subscriber():
-    """Waits for as many verdicts as a connection can. Returns None if the broker is full."""
-    client = Client(SUBSCRIBER_PORT)
-    for number in range(100):
-        station = STATIONS[number % len(STATIONS)]
-        reply = client.ask(f"SUBSCRIBE {longest_name(f'dike-{number}')} {station} 300 0 1/500")
-        if reply == "BYE full":
-            return None
-        expect(reply, "OK")
-    return client
+    threading.Thread(target=until_the_broker_has_gone, daemon=True).start()

@@ -3,28 +3,27 @@
 import itertools
 import time
 
-from harness import (LIVE_FORECASTS, STATIONS, SUBSCRIBER_PORT, Client, announce_live_forecasts,
-                     busiest_subscriber, expect, new_broker, sign_in)
-from load import flood, in_background, publish_long_runs
+from forecasts import (LONG_FORECASTS, SHORT_FORECASTS, STATIONS, announce_short_forecasts,
+                       publish_long_forecasts)
+from harness import SUBSCRIBER_PORT, Client, expect, in_background, new_broker, sign_in
 from measure import cpu_seconds, settles_below, skip_without_proc
-
-READ_EVERY_RUN = "SUBSCRIBE dike hoek 300 0 1/500"
+from subscribers import READ_EVERY_RUN, flood, memory_heavy_subscriber
 
 
 def only_listening(unit):
-    crowd = [busiest_subscriber() for _ in range(20)]
+    crowd = [memory_heavy_subscriber() for _ in range(20)]
 
     def publish():
         for run, station in itertools.product(range(1, 500), STATIONS):
             time.sleep(0.003)
-            unit.ask(f"LEVELS {LIVE_FORECASTS[-1]} {run} {station} 0")
+            unit.ask(f"LEVELS {SHORT_FORECASTS[-1]} {run} {station} 0")
 
     in_background(publish)
     return crowd
 
 
 def malformed_commands(_unit):
-    return flood(busiest_subscriber(), "STATUS now")
+    return flood(memory_heavy_subscriber(), "STATUS now")
 
 
 def cheap_commands(_unit):
@@ -43,15 +42,15 @@ def cheap_commands_one_at_a_time(_unit):
 
 
 def refused_commands(_unit):
-    return flood(busiest_subscriber(), "UNSUBSCRIBE nothing")
+    return flood(memory_heavy_subscriber(), "UNSUBSCRIBE nothing")
 
 
 def long_replies(_unit):
-    return flood(busiest_subscriber(), "STATUS")
+    return flood(memory_heavy_subscriber(), "STATUS")
 
 
 def rereading_runs(_unit):
-    publish_long_runs()
+    publish_long_forecasts(LONG_FORECASTS[:15])  # The last short forecast has to stay live.
     return flood(Client(SUBSCRIBER_PORT), READ_EVERY_RUN, "UNSUBSCRIBE dike")
 
 
@@ -59,14 +58,14 @@ def check(start_load):
     """`start_load` returns any clients that are only listening, who have to miss nothing."""
     with new_broker() as broker:
         unit = sign_in()
-        announce_live_forecasts(unit)
+        announce_short_forecasts()
         listeners = start_load(sign_in())
 
         # It may have a burst at first. What's measured includes the publisher's share.
         settles = settles_below(0.5, broker, seconds=15)
         assert settles, f"{start_load.__name__} kept the broker busy"
 
-        latest = LIVE_FORECASTS[-1]
+        latest = SHORT_FORECASTS[-1]
         expect(unit.ask(f"LEVELS {latest} 500 {STATIONS[0]} 400"), "OK saved")
         for client in listeners:
             client.skip_to(f" {latest} YES ")
@@ -79,7 +78,7 @@ def check(start_load):
 def check_stampede():
     """Many connections each ask for a lot of work, before any of them has had to rest."""
     with new_broker() as broker:
-        publish_long_runs()
+        publish_long_forecasts()
         crowd = [Client(SUBSCRIBER_PORT) for _ in range(600)]
         for client in crowd:
             expect(client.ask("STATUS"), "OK")

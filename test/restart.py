@@ -3,8 +3,8 @@
 import random
 import signal
 
+from forecasts import publish_forecast
 from harness import new_broker
-from load import publish_forecast
 from measure import megabytes, skip_without_proc
 
 # Lists tend to grow by doubling, and levels are saved in one byte each if they fit.

@@ -3,7 +3,8 @@
 import contextlib
 import time
 
-from harness import NEW_ADDRESSES, SUBSCRIBER_PORT, Client, announce, expect, new_broker, sign_in
+from forecasts import announce
+from harness import NEW_ADDRESSES, SUBSCRIBER_PORT, Client, expect, new_broker, sign_in
 
 SUBSCRIBE = "SUBSCRIBE s hoek 300 0 50%"
 

@@ -5,22 +5,21 @@ It's also held to its share of the broker while it works through the pile.
 """
 import time
 
-from harness import START, SUBSCRIBER_PORT, Client, new_broker, sign_in
-from load import (announce_long_forecasts, expect_prompt_verdict, fill_long_forecasts, heavy_connection,
-                  keep_reading, prompt_status_throughout, waiting_manager)
+from forecasts import START, announce_long_forecasts, fill_long_forecasts
+from harness import SUBSCRIBER_PORT, Client, new_broker, sign_in
 from measure import settles_below, skip_without_proc
-
-READ_EVERY_RUN = "SUBSCRIBE dike hoek 300 0 1/500"
+from subscribers import (READ_EVERY_RUN, cpu_heavy_subscriber, expect_prompt_verdict, keep_reading,
+                         prompt_status_throughout, waiting_manager)
 
 
 def falling_behind():
     for _ in range(10):
-        keep_reading(heavy_connection())
+        keep_reading(cpu_heavy_subscriber())
     fill_long_forecasts()
 
 
 def not_reading_until_the_end():
-    crowd = [heavy_connection() for _ in range(3)]
+    crowd = [cpu_heavy_subscriber() for _ in range(3)]
     for client in crowd:
         client.send(*["STATUS"] * 50)
     time.sleep(1)
@@ -49,7 +48,7 @@ def check(pile_up_work):
     print(pile_up_work.__name__, flush=True)
     with new_broker() as broker, prompt_status_throughout():
         unit = sign_in()
-        announce_long_forecasts(unit)
+        announce_long_forecasts()
         manager = waiting_manager()
         pile_up_work()
         expect_prompt_verdict(unit, manager, "f15")

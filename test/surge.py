@@ -10,7 +10,8 @@ import signal
 import time
 from fractions import Fraction
 
-from harness import STEP, SUBSCRIBER_PORT, Client, announce, expect, new_broker, sign_in
+from forecasts import STEP, announce, publish_runs
+from harness import SUBSCRIBER_PORT, Client, expect, longest_name, new_broker, sign_in
 
 
 def surge(rng):
@@ -70,21 +71,17 @@ def full_size_surge():
 
 def large_forecast(name, runs, points, station_count):
     """Only its last run decides, and the longest names and levels make the longest lines."""
-    stations = [f"{name}-{number}".ljust(48, "x") for number in range(station_count)]
+    stations = [longest_name(f"{name}-{number}") for number in range(station_count)]
     unit = sign_in()
     announce(unit, name, runs, points, stations)
-    series = " ".join(["-1999"] * points)
-    last_is_missing = series.removesuffix("-1999") + "-999"
+    last_is_missing = "-1999 " * (points - 1) + "-999"
     expect(unit.ask(f"LEVELS {name} 1 {stations[-1]} {last_is_missing}"), "ERR missing_level")
-    for run in range(1, runs + 1):
-        for station in stations:
-            expect(unit.ask(f"LEVELS {name} {run} {station} {series}"), "OK saved")
+    publish_runs([name], runs, stations, [-1999] * points, connections=1)
 
     client = Client(SUBSCRIBER_PORT)
     expect(client.ask(f"SUBSCRIBE all {stations[-1]} -2000 {(points - 1) * STEP} 100%"), "OK")
-    while (line := client.read_counts()).startswith("UNCOVERED"):
-        pass
-    expect(line, f"VERDICT all {name} YES exceeding={runs} not_exceeding=0 pending=0 needed={runs}")
+    expect(client.read_counts(skipping="UNCOVERED"),
+           f"VERDICT all {name} YES exceeding={runs} not_exceeding=0 pending=0 needed={runs}")
 
 
 def timed(label, work):

@@ -3,9 +3,10 @@
 import itertools
 import time
 
-from harness import NEW_ADDRESSES, START, SUBSCRIBER_PORT, Client, expect, new_broker
-from load import flood, publish_long_runs
+from forecasts import START, publish_long_forecasts
+from harness import NEW_ADDRESSES, SUBSCRIBER_PORT, Client, expect, new_broker
 from measure import settles_below, skip_without_proc
+from subscribers import flood
 
 PERIODS = f"PERIODS {START} 499 100"
 
@@ -28,14 +29,14 @@ def check_cost(question, verdict):
     request = f"SUBSCRIBE dike hoek {question}"
     plain, _ = min(first_look(request) for _ in range(3))
     periods, lines = min(first_look(f"{request} {PERIODS}") for _ in range(3))
-    expect([verdict in line for line in lines], [True] * 1500)
+    expect([verdict in line for line in lines], [True] * 1600)
     assert periods < 5 * plain, f"periods took {periods:.3f} s, and a plain one {plain:.3f} s"
 
 
 def main():
     skip_without_proc()
     with new_broker() as broker:
-        publish_long_runs()
+        publish_long_forecasts()
 
         # Both of these need every reading of every run.
         check_cost("300 0 1/500", "NO exceeding=0 not_exceeding=500")
