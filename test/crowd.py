@@ -3,7 +3,7 @@
 import time
 
 from forecasts import SHORT_FORECASTS, STATIONS, announce_short_forecasts, publish_forecast
-from harness import expect, new_broker, sign_in
+from harness import NEW_ADDRESSES, SUBSCRIBER_PORT, Client, expect, new_broker, sign_in
 from subscribers import memory_heavy_subscriber
 
 
@@ -14,7 +14,10 @@ def fill_nearly_half_of_memory():
 
 def main():
     with new_broker(STET_MEMORY="128M"):
-        crowd = list(iter(memory_heavy_subscriber, None))
+        # One address could only have 12 of the 16 connections.
+        crowd = [memory_heavy_subscriber(next(NEW_ADDRESSES)) for _ in range(16)]
+        expect(Client(SUBSCRIBER_PORT, next(NEW_ADDRESSES)).ask("STATUS"), "BYE full")
+
         unit = sign_in()
         fill_nearly_half_of_memory()
         announce_short_forecasts()
@@ -28,7 +31,6 @@ def main():
             time.sleep(0.1)
             expect(unit.ask(f"LEVELS {latest} {run} {STATIONS[0]} {level}"), "OK saved")
 
-        assert len(crowd) >= 10, f"it only let in {len(crowd)} subscribers"
         for client in crowd:
             client.skip_to(f" {latest} YES ")
 

@@ -29,15 +29,12 @@ def flood(client, *lines):
     return []
 
 
-def memory_heavy_subscriber():
+def memory_heavy_subscriber(address="127.0.0.1"):
     """Waits for as many verdicts about the short forecasts as it can, with the longest names."""
-    client = Client(SUBSCRIBER_PORT)
+    client = Client(SUBSCRIBER_PORT, address)
     for number in range(100):
         station = STATIONS[number % len(STATIONS)]
-        reply = client.ask(f"SUBSCRIBE {longest_name(f'dike-{number}')} {station} 300 0 1/500")
-        if reply == "BYE full":
-            return None
-        expect(reply, "OK")
+        expect(client.ask(f"SUBSCRIBE {longest_name(f'dike-{number}')} {station} 300 0 1/500"), "OK")
     return client
 
 
