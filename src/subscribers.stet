@@ -56,7 +56,7 @@ pub fn handle_connection(edit connection: listener.Connection) {
       and sent == lines.bytes
   }
 
-  _seat = seats.find(connection.source(), options) else fail listener.EndReason.full
+  _seat = seats.take_seat(connection.source(), options) else fail listener.EndReason.full
   var subscriber = Subscriber {}, meter = Meter(connection.source())
   loop {
     answers = subscriber.look(
