@@ -5,9 +5,15 @@
 // A connection rests after its work, if its address has used up its burst. That alone would let
 // each of many connections do a whole look first. So an address's looks also take turns, which are
 // cut into slices, and stop while the address is swamped.
+//
+// A connection meets all of these limits through its Meter.
 import semaphore { Semaphore }
 import tasks
 import server/listener
+import server/rate
+
+// Anyone can connect, and a command may read every live run at a station.
+const commands_per_address = rate.Rate { name: "commands", n: 100, per: 1s, burst: 5_000 }
 
 // An address may cause this much work at once, and then a tenth of the time that passes.
 const burst = 2s
@@ -19,7 +25,8 @@ const max_lead = 3s
 // A turn lets others run once it has worked for this long.
 const time_slice = 10ms
 
-// A connection that does little has a short rest, even behind the same address as a busy one.
+// A rest is at most this many times the work that it follows, so a light connection doesn't sit out
+// all that a heavy neighbor owes. Its looks still wait in line behind that neighbor's.
 const max_rest_per_work = 50_000
 
 // A sleep costs more than a simple command does. So a shorter rest stays owed until it has grown.
@@ -28,8 +35,8 @@ const min_rest = 20ms
 // Reading, sending and watching may wait, so they aren't measured. This stands in for them.
 fn unmeasured_work(watched: Size) -> Duration { 10us + 1us * watched / 2 }
 
-// A command adds its own read and write. Answering it costs far less, unless that takes a look.
-const work_per_command = 40us
+// A line adds its own read and write. Answering it costs far less, unless that takes a look.
+const work_per_line = 40us
 
 pub shared port Pace = Ledger { charge, rest_after, is_swamped, queue }
 default Pace = Ledger {}
@@ -98,7 +105,12 @@ pub fn Meter.take_turn(edit self, work: fn(edit Turn) -> Text fails listener.End
   }
 }
 
-pub fn Meter.count_command(edit self) { @charge(work_per_command) }
+pub fn Meter.charge_for_line(edit self) { @charge(work_per_line) }
+
+// Returns false if the address has sent too many commands lately.
+pub fn Meter.spend_command(self) -> Bool { rate.spend(commands_per_address, "{@source}", 1) }
+
+pub fn Meter.is_swamped(self) -> Bool { Pace.is_swamped(@source, Clock.monotonic()) }
 
 // Waits if the connection's address has had more than its share. `watched` is how many verdicts the
 // connection is waiting for.

@@ -1,11 +1,10 @@
 // Handles a subscriber's connection, which owns its subscriptions. It reads only what's already on
 // disk, so no crash can take back a verdict.
 import server/listener
-import server/rate
 import server/saved_state
 import ./forecast { Name }
-import ./pace { Meter, Pace }
-import ./protocol
+import ./pace { Meter }
+import ./protocol { Request }
 import ./refusal { Refusal }
 import ./replies
 import ./seats
@@ -14,10 +13,7 @@ import ./subscription { Subscription }
 import ./tally { Question }
 
 const max_line_size = 256
-const max_subscriptions = 100  // on one connection, where each period counts as one
-
-// Anyone can connect, and a command may read every live run at a station.
-const commands_per_address = rate.Rate { name: "commands", n: 100, per: 1s, burst: 5_000 }
+const max_places = 100  // for subscriptions on one connection, where each period takes one
 
 pub const options: listener.Options = listener.Options {
   files_per_connection: 0,
@@ -71,17 +67,13 @@ pub fn handle_connection(edit connection: listener.Connection) {
       fail listener.EndReason.aborted
     }
 
-    // A subscriber may only listen. TCP keepalive drops a dead one.
-    connection.idle_timeout = if subscriber.subscriptions.is_empty() {
-      options.idle_timeout
-    } else {
-      forever
-    }
-
+    subscriber.set_when_to_drop(edit connection)
     connection.mark_idle()
     line = connection.read_line_or(max_line_size, news.key, () => news.is_due()) else continue
-    meter.count_command()
-    reply = subscriber.respond(line, edit connection, edit meter) catch Refusal(refusal) {
+    reply = {
+      request = admit(line, edit meter)
+      subscriber.respond(request, edit connection, edit meter)
+    } catch Refusal(refusal) {
       if refusal is :unknown_command { return connection.send(replies.refusal(refusal)) }
       replies.refusal(refusal)
     }
@@ -90,11 +82,60 @@ pub fn handle_connection(edit connection: listener.Connection) {
   }
 }
 
+fn Subscriber.set_when_to_drop(self, edit connection: listener.Connection) {
+  if @subscriptions.is_empty() {
+    connection.idle_timeout = options.idle_timeout
+    return
+  }
+
+  // A subscriber may only listen. TCP keepalive drops a dead one.
+  connection.idle_timeout = forever
+
+  // A full listener would otherwise give its seat to a newcomer, if it's slow to finish a line.
+  connection.evict_when_full = :never
+}
+
+// ## Commands
+
+// Every line counts toward the address's work, but a malformed one isn't among its commands.
+fn admit(line: [u8], edit meter: Meter) -> Request {
+  meter.charge_for_line()
+  request = protocol.parse_request(line)
+  if not meter.spend_command() { fail Refusal.slow_down }
+  request
+}
+
+fn Subscriber.respond(
+  edit self,
+  request: Request,
+  edit connection: listener.Connection,
+  edit meter: Meter,
+) -> Text {
+  match request {
+    :subscribe(name, question) => {
+      if @subscriptions.has(name) { fail Refusal.name_in_use }
+      if @places_taken() + places_for(question) > max_places { fail Refusal.too_many_subscriptions }
+      if meter.is_swamped() { fail Refusal.slow_down }
+      @subscriptions[name] = Subscription(question, database.state())
+      "OK\n"
+    }
+    :unsubscribe(name) => {
+      if not @subscriptions.has(name) { fail Refusal.unknown_subscription }
+      @subscriptions.retain((other, _) => other != name)
+      "OK\n"
+    }
+    :status =>
+      @look(edit connection, edit meter, (it, state, give_way) => it.status(state, give_way))
+  }
+}
+
 fn places_for(question: Question) -> Size { question.periods?.count else 1 }
 
 fn Subscriber.places_taken(self) -> Size {
   @subscriptions.map((_, subscription) => places_for(subscription.question)).sum()
 }
+
+// ## Looking for answers
 
 fn Subscriber.undecided_count(self) -> Size {
   @subscriptions.map((_, subscription) => subscription.undecided.size).sum()
@@ -163,35 +204,4 @@ fn Subscriber.status(edit self, state: State, give_way: GiveWay) -> Text {
 
   lines.add("OK\n")
   lines
-}
-
-fn Subscriber.respond(
-  edit self,
-  line: [u8],
-  edit connection: listener.Connection,
-  edit meter: Meter,
-) -> Text {
-  source = connection.source()
-  request = protocol.parse_request(line)
-  if not rate.spend(commands_per_address, "{source}", 1) { fail Refusal.slow_down }
-  match request {
-    :subscribe(name, question) => {
-      if @subscriptions.has(name) { fail Refusal.name_in_use }
-      if @places_taken() + places_for(question) > max_subscriptions {
-        fail Refusal.too_many_subscriptions
-      }
-
-      if Pace.is_swamped(source, Clock.monotonic()) { fail Refusal.slow_down }
-      @subscriptions[name] = Subscription(question, database.state())
-      connection.evict_when_full = :never
-      "OK\n"
-    }
-    :unsubscribe(name) => {
-      if not @subscriptions.has(name) { fail Refusal.unknown_subscription }
-      @subscriptions.retain((other, _) => other != name)
-      "OK\n"
-    }
-    :status =>
-      @look(edit connection, edit meter, (it, state, give_way) => it.status(state, give_way))
-  }
 }

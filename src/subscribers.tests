@@ -30,12 +30,12 @@ test "the busiest possible connection fits in the memory that the listener allow
   limits = tasks.Limits { memory: options.memory_per_connection - memory_for_libraries }
   lines = tasks.isolated(limits: limits, () => {
     var subscriber = Subscriber {}
-    for number in 0..max_subscriptions / places_for(question) {
+    for number in 0..max_places / places_for(question) {
       subscriber.subscriptions[longest_name(number)] = Subscription(question, saved)
     }
 
     subscriber.status(saved, () => {}).count("PENDING")
   })
 
-  expect lines == max_subscriptions * live_forecasts
+  expect lines == max_places * live_forecasts
 }
