@@ -3,7 +3,7 @@
 import server/listener
 import server/saved_state
 import ./forecast { Name }
-import ./pace { Meter }
+import ./pace { Meter, Turn }
 import ./protocol { Request }
 import ./refusal { Refusal }
 import ./replies
@@ -25,8 +25,8 @@ pub const options: listener.Options = listener.Options {
 
 type Subscriber { subscriptions: Map<Name, Subscription> = Map() }
 
-// Lets other connections run, if it's time to. It fails if the broker stops meanwhile.
-type GiveWay = fn() fails listener.EndReason
+// A look takes in what has been saved since the last one. This says which lines it returns.
+type Report = new_answers | status
 
 spec fn Subscriber.follows(self, state: State) -> Bool {
   every _, subscription in @subscriptions { subscription.follows(state) }
@@ -41,13 +41,13 @@ pub fn handle_connection(edit connection: listener.Connection) {
 
   // It never waits without having sent its latest answers.
   claim before listener.Connection.read_line_or(_, _, _, _) {
-    last Subscriber.catch_up returned lines
+    last Subscriber.look returned lines
       and last listener.Connection.send(_, sent) returned _
       and sent == lines.bytes
   }
 
   claim before Meter.rest(_, _, _) {
-    last Subscriber.catch_up returned lines
+    last Subscriber.look returned lines
       and last listener.Connection.send(_, sent) returned _
       and sent == lines.bytes
   }
@@ -55,12 +55,7 @@ pub fn handle_connection(edit connection: listener.Connection) {
   _seat = seats.take_seat(connection.source(), options) else fail listener.EndReason.full
   var subscriber = Subscriber {}, meter = Meter(connection.source())
   loop {
-    answers = subscriber.look(
-      edit connection,
-      edit meter,
-      (it, state, give_way) => it.catch_up(state, give_way),
-    )
-    connection.send(answers)
+    connection.send(subscriber.look(:new_answers, edit connection, edit meter))
     meter.rest(edit connection, subscriber.undecided_count())
     news = database.watch(state => subscriber.is_behind(state)) catch failure {
       Log.line("can't watch for new runs: {failure}")
@@ -124,8 +119,7 @@ fn Subscriber.respond(
       @subscriptions.retain((other, _) => other != name)
       "OK\n"
     }
-    :status =>
-      @look(edit connection, edit meter, (it, state, give_way) => it.status(state, give_way))
+    :status => @look(:status, edit connection, edit meter)
   }
 }
 
@@ -148,40 +142,45 @@ fn Subscriber.is_behind(self, state: State) -> Bool {
   @subscriptions.any((_, subscription) => subscription.is_behind(state))
 }
 
-// Runs `work` on the latest State, in a turn of the connection's address.
+// Looks at the latest State, in a turn of the connection's address.
 fn Subscriber.look(
   edit self,
+  report: Report,
   edit connection: listener.Connection,
   edit meter: Meter,
-  work: fn(edit Subscriber, State, GiveWay) -> Text fails listener.EndReason,
 ) -> Text {
+  // It returns the answers that it finds, and only a connection with no subscription skips them.
+  claim if succeeds and not (old @subscriptions).is_empty() {
+    last Subscriber.catch_up returned answers
+      and if report is :status { result.starts_with(answers) } else { result == answers }
+  }
+
+  claim Subscriber.catch_up.calls.size <= Int(not (old @subscriptions).is_empty())
+
   // There's nothing to count, and a swamped address's newcomers should be refused without a wait.
   if @subscriptions.is_empty() {
-    return work(edit self, database.state(), () => {})
+    return if report is :status { "OK\n" } else { "" }
   }
 
   connection.flush()
   connection.mark_idle()
-  meter.take_turn(turn => {
-    // A look keeps to one State, so its waits change neither its answers nor their order. But once
-    // that State holds runs that have been cleared, it hurries to give back their memory.
-    state = database.state()
-    work(edit self, state, () => {
-      turn.give_way(() => database.state().first_kept() == state.first_kept())
-    })
+  meter.take_turn(turn => match report {
+    :new_answers => @catch_up(database.state(), edit turn)
+    :status => @status(database.state(), edit turn)
   })
 }
 
 // Returns a line for each new answer. One subscription may read 50 million levels, so it gives way
-// before each.
-fn Subscriber.catch_up(edit self, state: State, give_way: GiveWay) -> Text {
+// before each. It keeps to one State, so its waits change neither its answers nor their order.
+fn Subscriber.catch_up(edit self, state: State, edit turn: Turn) -> Text {
   // No subscription is skipped or dropped.
   claim if succeeds and (old self).follows(state) { @follows(state) and @is_up_to_date(state) }
   claim every name: Name { @subscriptions.has(name) == (old @subscriptions).has(name) }
 
   var lines = ""
   for name, edit subscription in @subscriptions {
-    give_way()
+    // It hurries once its State holds runs that have been cleared, to give back their memory.
+    turn.give_way(can_wait: () => database.state().first_kept() == state.first_kept())
     for answer in subscription.catch_up(state) { lines.add(replies.answer(state, name, answer)) }
   }
 
@@ -189,7 +188,7 @@ fn Subscriber.catch_up(edit self, state: State, give_way: GiveWay) -> Text {
 }
 
 // Returns any new answers, a line for each verdict that's still to come, and then OK.
-fn Subscriber.status(edit self, state: State, give_way: GiveWay) -> Text {
+fn Subscriber.status(edit self, state: State, edit turn: Turn) -> Text {
   // An answer that's found here is no longer owed, so it has to be in the reply.
   claim if succeeds {
     last Subscriber.catch_up returned answers and result.starts_with(answers)
@@ -197,7 +196,7 @@ fn Subscriber.status(edit self, state: State, give_way: GiveWay) -> Text {
 
   claim Subscriber.catch_up.calls.size == 1
 
-  var lines = @catch_up(state, give_way)
+  var lines = @catch_up(state, edit turn)
   for name, subscription in @subscriptions {
     for tally in subscription.undecided { lines.add(replies.pending(state, name, tally)) }
   }

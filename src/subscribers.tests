@@ -34,7 +34,8 @@ test "the busiest possible connection fits in the memory that the listener allow
       subscriber.subscriptions[longest_name(number)] = Subscription(question, saved)
     }
 
-    subscriber.status(saved, () => {}).count("PENDING")
+    var meter = Meter(1)
+    meter.take_turn(turn => subscriber.status(saved, edit turn)).count("PENDING")
   })
 
   expect lines == max_places * live_forecasts
