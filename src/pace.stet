@@ -134,6 +134,9 @@ pub type Turn { meter: Meter, slice_began: MonotonicTime }
 // Call this between short steps. If the slice is over, it lets others run, and then waits for as
 // long as the address is swamped and `can_wait` is true.
 pub fn Turn.give_way(edit self, can_wait: fn() -> Bool) {
+  // It only fails if the broker is shutting down, or the connection's task is stopped as it sleeps.
+  claim if fails { listener.is_draining returned true or sleep failed _ }
+
   work = Clock.monotonic() - @slice_began
   if work < time_slice { return }
   @meter.charge(work)

@@ -157,6 +157,9 @@ fn Subscriber.look(
 
   claim Subscriber.catch_up.calls.size <= Int(not (old @subscriptions).is_empty())
 
+  // Once it has begun to count, it only ends early when giving way does.
+  claim if fails { Subscriber.catch_up never called or Turn.give_way failed _ }
+
   // There's nothing to count, and a swamped address's newcomers should be refused without a wait.
   if @subscriptions.is_empty() {
     return if report is :status { "OK\n" } else { "" }
@@ -173,8 +176,11 @@ fn Subscriber.look(
 // Returns a line for each new answer. One subscription may read 50 million levels, so it gives way
 // before each. It keeps to one State, so its waits change neither its answers nor their order.
 fn Subscriber.catch_up(edit self, state: State, edit turn: Turn) -> Text {
+  // It only ends early when giving way does.
+  claim fails == Turn.give_way failed _
+
   // No subscription is skipped or dropped.
-  claim if succeeds and (old self).follows(state) { @follows(state) and @is_up_to_date(state) }
+  claim if (old self).follows(state) { @follows(state) and (fails or @is_up_to_date(state)) }
   claim every name: Name { @subscriptions.has(name) == (old @subscriptions).has(name) }
 
   var lines = ""
@@ -189,6 +195,8 @@ fn Subscriber.catch_up(edit self, state: State, edit turn: Turn) -> Text {
 
 // Returns any new answers, a line for each verdict that's still to come, and then OK.
 fn Subscriber.status(edit self, state: State, edit turn: Turn) -> Text {
+  claim fails == Turn.give_way failed _
+
   // An answer that's found here is no longer owed, so it has to be in the reply.
   claim if succeeds {
     last Subscriber.catch_up returned answers and result.starts_with(answers)
