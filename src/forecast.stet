@@ -47,8 +47,15 @@ pub fn Forecast.end(self) -> Moment { @start + 1m * @step * (@points - 1) }
 pub data SeriesId { forecast: ForecastId, station: Station, run: RunNumber }
 pub SeriesId is Ordered
 
-pub spec fn Forecast.has_place_for(self, id: SeriesId, levels: List<Level>?) -> Bool {
-  id.run <= @runs and @stations.has(id.station) and (levels is none or levels?.size == @points)
+// What one station gets from a run: its levels, or word that it failed before sending them.
+pub type RunOutput = levels([Level]) | failed
+
+pub spec fn Forecast.has_place_for(self, id: SeriesId, output: RunOutput) -> Bool {
+  id.run <= @runs and @stations.has(id.station) and output.has_size_or_failed(@points)
+}
+
+pub spec fn RunOutput.has_size_or_failed(self, points: Int) -> Bool {
+  if self is :levels(levels) { levels.size == points }
 }
 
 fn is_name(text: Str) -> Bool {

@@ -3,7 +3,7 @@
 import server/saved_state
 import server/store
 import ./forecast {
-  Forecast, ForecastId, Level, Name, RunCount, RunNumber, SeriesId, Station, WholeSeries,
+  RunOutput, Forecast, ForecastId, Level, Name, RunCount, RunNumber, SeriesId, Station, WholeSeries,
   missing_mark,
 }
 import ./refusal { Refusal }
@@ -26,9 +26,26 @@ ForecastIndexes is store.Indexes<ForecastId, Forecast> {
 
 // `arrival` counts the series that came before this one, in its forecast and at its station.
 //
-// When a run fails, each station that's still waiting for it gets a series with no levels. So a
-// failure has its place among the arrivals, and subscriptions follow both in the same way.
+// When a run fails, each station that's still waiting for it gets a failed series. So a failure has
+// its place among the arrivals, and subscriptions follow both in the same way.
+//
+// `levels` is how its RunOutput is saved, so leave it to the two functions below. A variant in its
+// place would be a new saved form, and earlier versions would refuse the data folder.
 pub data Series { arrival: Size, levels: List<Level>? }
+
+fn Series.new(arrival: Size, output: RunOutput) -> Series {
+  match output {
+    :levels(levels) => Series { arrival, levels }
+    :failed => Series { arrival, levels: none }
+  }
+}
+
+pub fn Series.output(self) -> RunOutput {
+  match @levels {
+    some(levels) => :levels(levels)
+    none => :failed
+  }
+}
 
 // The store's reader leaves up to half of a list's memory unused. So a series is read by way of
 // this record, which is saved in the same way, and then gives that memory back.

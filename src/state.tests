@@ -52,24 +52,24 @@ fn broken_by_series(
   station: Station,
   run: RunNumber,
   arrival: Size,
-  levels: List<Level>?,
+  output: RunOutput,
 ) -> Text? {
   id = SeriesId { forecast: ForecastId(forecast), station, run }
-  broken_by(state => state.series.insert(id, Series { arrival, levels }))
+  broken_by(state => state.series.insert(id, Series(arrival, output)))
 }
 
 test broken_by_series {
-  0, "hoek", 2, 1, [300]      => none
-  0, "hoek-2", 2, 0, [300]    => none
-  1, "hoek", 2, 0, [300]      => "a series fits its forecast"
-  0, "hoke", 2, 0, [300]      => "a series fits its forecast"
-  0, "hoek", 3, 1, [300]      => "a series fits its forecast"
-  0, "hoek", 2, 1, []         => "a series fits its forecast"
-  0, "hoek", 2, 1, [300, 300] => "a series fits its forecast"
-  0, "hoek", 2, 1, none       => "a series fits its forecast"
-  0, "hoek", 2, 1, [-999]     => "a new series has no missing reading"
-  0, "hoek", 2, 2, [300]      => "a station's arrivals are numbered without a gap"
-  0, "hoek-2", 2, 1, [300]    => "a station's arrivals are numbered without a gap"
+  0, "hoek", 2, 1, :levels([300])      => none
+  0, "hoek-2", 2, 0, :levels([300])    => none
+  1, "hoek", 2, 0, :levels([300])      => "a series fits its forecast"
+  0, "hoke", 2, 0, :levels([300])      => "a series fits its forecast"
+  0, "hoek", 3, 1, :levels([300])      => "a series fits its forecast"
+  0, "hoek", 2, 1, :levels([])         => "a series fits its forecast"
+  0, "hoek", 2, 1, :levels([300, 300]) => "a series fits its forecast"
+  0, "hoek", 2, 1, :failed             => "a series fits its forecast"
+  0, "hoek", 2, 1, :levels([-999])     => "a new series has no missing reading"
+  0, "hoek", 2, 2, :levels([300])      => "a station's arrivals are numbered without a gap"
+  0, "hoek-2", 2, 1, :levels([300])    => "a station's arrivals are numbered without a gap"
 }
 
 test "two series at a station can't have the same arrival number" {
@@ -77,8 +77,8 @@ test "two series at a station can't have the same arrival number" {
   _ = state.announce(forecast_named("storm"))
   _ = state.add_series("storm", 1, "hoek", [300])
   second = SeriesId { ..first_series, run: 2 }
-  expect state.series.has_conflict(second, Series { arrival: 0, levels: [300] })
-  expect not state.series.has_conflict(second, Series { arrival: 1, levels: [300] })
+  expect state.series.has_conflict(second, Series(0, :levels([300])))
+  expect not state.series.has_conflict(second, Series(1, :levels([300])))
 }
 
 test "a forecast can only have the next number" {
@@ -102,7 +102,7 @@ test "an expired forecast gets no more series, though it still has its own" {
   broken = broken_by(state => {
     for number in 0..16 { _ = state.announce(forecast_named("f{number}")) }
     expect state.series.has(first_series)
-    state.series.insert(second, Series { arrival: 1, levels: [300] })
+    state.series.insert(second, Series(1, :levels([300])))
   })
 
   expect broken == "a series joins a live forecast, and stays until that's cleared"
@@ -132,10 +132,10 @@ test "a failure is the next arrival at each station that lacks the run" {
   _ = state.add_series("storm", 1, "hoek", [300])
   for run in [3, 1, 3] { _ = state.fail_run("storm", run) }
   expect state.series.all().to_list().map(((id, it)) => (id.station, id.run, it)) == [
-    ("hoek", 1, Series { arrival: 0, levels: [300] }),
-    ("hoek", 3, Series { arrival: 1, levels: none }),
-    ("hoek-2", 1, Series { arrival: 1, levels: none }),
-    ("hoek-2", 3, Series { arrival: 0, levels: none }),
+    ("hoek", 1, Series(0, :levels([300]))),
+    ("hoek", 3, Series(1, :failed)),
+    ("hoek-2", 1, Series(1, :failed)),
+    ("hoek-2", 3, Series(0, :failed)),
   ]
 }
 

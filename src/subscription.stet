@@ -3,7 +3,7 @@
 // A subscription reads the runs from the saved State, in the order in which they arrived, and stops
 // at the one that decides. So its verdicts and counts don't depend on when it began or how often it
 // looks, and nothing has to be queued for a slow or absent subscriber.
-import ./forecast { Forecast, ForecastId, Level, RunNumber, SeriesId, Station, max_level }
+import ./forecast { RunOutput, Forecast, ForecastId, RunNumber, SeriesId, Station, max_level }
 import ./period { Period, Timeline }
 import ./state { State, arrived_in_order, live_forecasts }
 import ./tally { Question, Tally, Verdict }
@@ -233,9 +233,9 @@ fn count_new_runs(edit tallies: [Tally], state: State) {
       first = tallies[at]
       (id, series) =
         state.arrival(first.forecast, first.question.station, first.settled()) else break
-      var scan: Scan? = match series.levels {
-        some(levels) => Scan(first.question.threshold, levels, first.timeline)
-        none => none
+      var scan: Scan? = match series.output() {
+        :levels(levels) => Scan(first.question.threshold, levels, first.timeline)
+        :failed => none
       }
 
       for next in at..tallies.size {
@@ -252,7 +252,10 @@ fn offer_run(edit tally: Tally, state: State, id: SeriesId, arrival: Size, edit 
   proved require tally.is_about(id)
   proved require state.saved_series(id) is some(saved)
     and saved.arrival == arrival
-    and saved.levels == scan?.levels
+    and match saved.output() {
+      :levels(levels) => scan?.levels == levels
+      :failed => scan is none
+    }
 
   claim carries_on(tally, old tally, state)
   claim if old scan is some(earlier) { scan?.has_inputs_of(earlier) == true } else { scan is none }
@@ -263,7 +266,8 @@ fn offer_run(edit tally: Tally, state: State, id: SeriesId, arrival: Size, edit 
   prove if state.is_valid() and can_resume(tally, tally.question, state) {
     state.saved_forecast(tally.forecast) is some(announced)
       and tally.has_shape_of(announced)
-      and announced.has_place_for(id, state.saved_series(id)?.levels)
+      and state.saved_series(id) is some(series)
+      and announced.has_place_for(id, series.output())
       and tally.outcome_of(id.run) is :pending
   }
 
@@ -295,7 +299,7 @@ spec fn tallies_about(tallies: [Tally], id: ForecastId, period: Period?) -> Int 
 }
 
 // The tally has counted the first runs to arrive in its own forecast and at its own station, each
-// by its saved levels, or has left them out if they have none. It has settled nothing else.
+// by its saved levels, or has left them out if they failed. It has settled nothing else.
 spec fn has_first_runs(tally: Tally, state: State) -> Bool {
   state.saved_forecast(tally.forecast) is some(announced)
     and tally.has_shape_of(announced)
@@ -306,7 +310,7 @@ spec fn has_first_runs(tally: Tally, state: State) -> Bool {
     and every id: SeriesId {
       if tally.is_about(id) {
         if state.saved_series(id) is some(series) and series.arrival < tally.settled() {
-          tally.outcome_of(id.run) == tally.outcome_for(series.levels)
+          tally.outcome_of(id.run) == tally.outcome_for(series.output())
         } else {
           tally.outcome_of(id.run) is :pending
         }
@@ -375,7 +379,7 @@ pub spec fn Subscription.follows(self, state: State) -> Bool {
 spec fn has_all_runs(tally: Tally, state: State) -> Bool {
   every id: SeriesId {
     if tally.is_about(id) and state.saved_series(id) is some(series) {
-      tally.outcome_of(id.run) == tally.outcome_for(series.levels)
+      tally.outcome_of(id.run) == tally.outcome_for(series.output())
     }
   }
 }

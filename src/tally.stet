@@ -1,10 +1,10 @@
 // Counts one forecast's runs for one subscriber's question, or for one of its periods, and decides
 // it as early as it can.
 //
-// In the claims, `complete` is the complete forecast: each run's levels at the question's station,
-// or none if it failed before sending them. They're proved for every one, so they hold whatever the
-// unfinished runs turn out to be, and whichever of them fail.
-import ./forecast { Forecast, ForecastId, Level, SeriesId, Station, max_level, max_runs }
+// In the claims, `complete` is the complete forecast: each run's RunOutput at the question's
+// station. They're proved for every one, so they hold whatever the unfinished runs turn out to be,
+// and whichever of them fail.
+import ./forecast { RunOutput, Forecast, ForecastId, Level, SeriesId, Station, max_level, max_runs }
 import ./period { Period, Periods, Timeline }
 import ./threshold { Scan, Threshold }
 
@@ -84,33 +84,33 @@ pub spec fn Tally.is_exceeded_by(self, levels: [Level]) -> Bool {
   @question.threshold.has_stretch_in(@period, levels, @timeline)
 }
 
-// How a run with these levels should be counted. It has none if it failed before sending them.
-pub spec fn Tally.outcome_for(self, sent: List<Level>?) -> Outcome {
-  levels = sent else return :left_out
+// How a run should be counted.
+pub spec fn Tally.outcome_for(self, output: RunOutput) -> Outcome {
+  :levels(levels) = output else return :left_out
   if @is_exceeded_by(levels) { :exceeding } else { :not_exceeding }
 }
 
 // The verdict of a complete forecast.
-pub spec fn Tally.final_verdict(self, complete: [List<Level>?]) -> Verdict {
-  exceeding = complete.count(levels => @outcome_for(levels) is :exceeding)
-  remaining = complete.count(levels => levels is not none)
+pub spec fn Tally.final_verdict(self, complete: [RunOutput]) -> Verdict {
+  exceeding = complete.count(run => @outcome_for(run) is :exceeding)
+  remaining = complete.count(run => run is not :failed)
   if @question.odds.are_met_by(exceeding, remaining) { :yes } else { :no }
 }
 
 // Whether the runs that have been counted so far could be part of this complete forecast.
-pub spec fn Tally.fits(self, complete: [List<Level>?]) -> Bool {
+pub spec fn Tally.fits(self, complete: [RunOutput]) -> Bool {
   complete.size == @outcomes.size
-    and complete.any(levels => levels is not none)
-    and every at, levels in complete {
-      (levels is none or levels?.size == @timeline.points)
-        and (@outcomes[at] is :pending or @outcomes[at] == @outcome_for(levels))
+    and complete.any(run => run is not :failed)
+    and every at, run in complete {
+      run.has_size_or_failed(@timeline.points)
+        and (@outcomes[at] is :pending or @outcomes[at] == @outcome_for(run))
     }
 }
 
-pub spec fn Tally.unfinished_stay_at(self, level: Int, complete: [List<Level>?]) -> Bool {
+pub spec fn Tally.unfinished_stay_at(self, level: Int, complete: [RunOutput]) -> Bool {
   every at, outcome in @outcomes {
     if outcome is :pending and at < complete.size {
-      complete[at] is some(levels) and every it in levels { it == level }
+      complete[at] is :levels(levels) and every it in levels { it == level }
     }
   }
 }
@@ -160,8 +160,10 @@ pub fn Tally.count(edit self, id: SeriesId, edit scan: Scan) {
   claim scan.has_inputs_of(old scan)
 
   // So a tally that's given a forecast's own runs, in any order, goes on fitting that forecast.
-  claim every complete: [List<Level>?] {
-    if (old self).fits(complete) and complete[at] == scan.levels { @fits(complete) }
+  claim every complete: [RunOutput] {
+    if (old self).fits(complete) and complete[at] is :levels(levels) and levels == scan.levels {
+      @fits(complete)
+    }
   }
 
   if @outcomes[id.run - 1] is not :pending { return }
@@ -219,7 +221,7 @@ pub fn Tally.needed(self) -> Int {
 // Returns none while the unfinished runs could still decide it either way.
 pub fn Tally.verdict(self) -> Verdict? {
   // **Never wrong.** A verdict is the one that the complete forecast gives.
-  claim every complete: [List<Level>?] {
+  claim every complete: [RunOutput] {
     if @fits(complete) and result is some(verdict) { verdict == @final_verdict(complete) }
   } by {
     if @fits(complete) { counts_bound_the_verdict(self, complete) }
@@ -227,7 +229,7 @@ pub fn Tally.verdict(self) -> Verdict? {
 
   // **Never late.** With no verdict, the unfinished runs could still give a yes by all being as
   // high as can be, and a no by all being as low.
-  claim every complete: [List<Level>?] {
+  claim every complete: [RunOutput] {
     if result is none and @fits(complete) and @unfinished_stay_at(max_level, complete) {
       @final_verdict(complete) is :yes
     }
@@ -235,7 +237,7 @@ pub fn Tally.verdict(self) -> Verdict? {
     if @fits(complete) { counts_bound_the_verdict(self, complete) }
   }
 
-  claim every complete: [List<Level>?] {
+  claim every complete: [RunOutput] {
     if result is none and @fits(complete) and @unfinished_stay_at(-max_level, complete) {
       @final_verdict(complete) is :no
     }
@@ -255,7 +257,7 @@ pub fn Tally.verdict(self) -> Verdict? {
 pub fn Tally.is_partial(self) -> Bool { @period is some(it) and not @timeline.spans(it) }
 
 // What the counts so far say about the verdict in the end.
-proof fn counts_bound_the_verdict(tally: Tally, complete: [List<Level>?]) {
+proof fn counts_bound_the_verdict(tally: Tally, complete: [RunOutput]) {
   require tally.fits(complete)
 
   spec odds = tally.question.odds
@@ -274,8 +276,8 @@ proof fn counts_bound_the_verdict(tally: Tally, complete: [List<Level>?]) {
     is_yes == odds.are_met_by(tally.exceeding, runs)
   }
 
-  spec total = complete.count(levels => tally.outcome_for(levels) is :exceeding)
-  spec remaining = complete.count(levels => levels is not none)
+  spec total = complete.count(run => tally.outcome_for(run) is :exceeding)
+  spec remaining = complete.count(run => run is not :failed)
   counts_bound_the_total(tally, complete, complete.size)
 
   // A pending run that fails can't raise what's needed, and lowers it by no more than the one run
@@ -284,12 +286,12 @@ proof fn counts_bound_the_verdict(tally: Tally, complete: [List<Level>?]) {
 }
 
 // Relates the counts to the runs that exceed in the end, among the first `size` runs.
-proof fn counts_bound_the_total(tally: Tally, complete: [List<Level>?], size: Int) {
+proof fn counts_bound_the_total(tally: Tally, complete: [RunOutput], size: Int) {
   require tally.fits(complete), 0 <= size <= complete.size
 
   spec threshold = tally.question.threshold
-  spec total = complete[..size].count(levels => tally.outcome_for(levels) is :exceeding)
-  spec remaining = complete[..size].count(levels => levels is not none)
+  spec total = complete[..size].count(run => tally.outcome_for(run) is :exceeding)
+  spec remaining = complete[..size].count(run => run is not :failed)
   spec yet_to_fail = size - tally.outcomes[..size].count(it => it == :left_out) - remaining
   spec exceeding = tally.outcomes[..size].count(it => it == :exceeding)
   spec pending = tally.outcomes[..size].count(it => it == :pending)
@@ -306,7 +308,7 @@ proof fn counts_bound_the_total(tally: Tally, complete: [List<Level>?], size: In
 
   if size > 0 {
     counts_bound_the_total(tally, complete, size - 1)
-    if complete[size - 1] is some(levels) { extremes(tally, levels) }
+    if complete[size - 1] is :levels(levels) { extremes(tally, levels) }
   }
 }
 

@@ -1,6 +1,5 @@
 // What a subscription's claims mean for a subscriber, in terms of the saved runs and the complete
-// forecast alone. `complete` has each run's levels at the subscriber's station, or none if it
-// failed before sending them.
+// forecast alone. `complete` has each run's RunOutput at the subscriber's station.
 part of subscription
 
 // Whether a forecast could end with these levels at a station, given the runs that are saved.
@@ -8,15 +7,15 @@ pub spec fn could_end_as(
   state: State,
   forecast: ForecastId,
   station: Station,
-  complete: [List<Level>?],
+  complete: [RunOutput],
 ) -> Bool {
   state.saved_forecast(forecast) is some(announced)
     and complete.size == announced.runs
-    and complete.any(levels => levels is not none)
-    and every at, levels in complete {
-      (levels is none or levels?.size == announced.points)
+    and complete.any(run => run is not :failed)
+    and every at, output in complete {
+      output.has_size_or_failed(announced.points)
         and if state.saved_series(SeriesId { forecast, station, run: at + 1 }) is some(series) {
-          levels == series.levels
+          output == series.output()
         }
     }
 }
@@ -26,11 +25,11 @@ spec fn unsaved_stay_at(
   state: State,
   forecast: ForecastId,
   station: Station,
-  complete: [List<Level>?],
+  complete: [RunOutput],
 ) -> Bool {
   every run: RunNumber {
     if run <= complete.size and state.saved_series(SeriesId { forecast, station, run }) is none {
-      complete[run - 1] is some(levels) and every it in levels { it == level }
+      complete[run - 1] is :levels(levels) and every it in levels { it == level }
     }
   }
 }
@@ -40,18 +39,18 @@ spec fn ends_in_yes(
   state: State,
   forecast: ForecastId,
   period: Period?,
-  complete: [List<Level>?],
+  complete: [RunOutput],
 ) -> Bool {
   announced = state.saved_forecast(forecast) else return false
   timeline = Timeline { start: announced.start, step: announced.step, points: announced.points }
   exceeding = complete.count(
-    sent => sent is some(levels) and question.threshold.has_stretch_in(period, levels, timeline)
+    run => run is :levels(levels) and question.threshold.has_stretch_in(period, levels, timeline)
   )
-  remaining = complete.count(levels => levels is not none)
+  remaining = complete.count(run => run is not :failed)
   exceeding * question.odds.denominator >= question.odds.numerator * remaining
 }
 
-proof fn tally_ends_as_its_forecast(tally: Tally, state: State, complete: [List<Level>?]) {
+proof fn tally_ends_as_its_forecast(tally: Tally, state: State, complete: [RunOutput]) {
   require state.saved_forecast(tally.forecast) is some(announced) and tally.has_shape_of(announced)
 
   claim (tally.final_verdict(complete) is :yes)
@@ -65,7 +64,7 @@ pub proof fn verdict_agrees_with_every_ending(
   state: State,
   verdict: Verdict,
   tally: Tally,
-  complete: [List<Level>?],
+  complete: [RunOutput],
 ) {
   require Answer.verdict(verdict, tally).is_right(question, state)
     or (verdict is :no and Answer.partial(tally).is_right(question, state))
@@ -95,7 +94,7 @@ pub proof fn silence_means_undecided(
   state: State,
   id: ForecastId,
   period: Period?,
-  complete: [List<Level>?],
+  complete: [RunOutput],
 ) {
   require subscription.follows(state), subscription.is_up_to_date(state)
   require subscription.owes(state, id, period) > 0
@@ -141,7 +140,7 @@ pub proof fn expiry_hides_no_verdict(
   spec id = SeriesId { forecast: tally.forecast, station: question.station, run }
   claim tally.question == question and tally.verdict() is none
   claim if earlier.saved_series(id) is some(series) {
-    tally.outcome_of(run) == tally.outcome_for(series.levels)
+    tally.outcome_of(run) == tally.outcome_for(series.output())
   }
 }
 

@@ -70,10 +70,12 @@ pub fn State.add_series(
         and named.name == name
         and id.station == station
         and id.run == run {
-      is_new_or_same =
-        (old self).saved_series(id) is none or (old self).saved_series(id)?.levels == levels
-      if named.has_place_for(id, levels) and not @has_expired(id.forecast) and is_new_or_same {
-        succeeds and @saved_series(id)?.levels == levels
+      is_new_or_same = (old self).saved_series(id) is none
+        or (old self).saved_series(id)?.output() == :levels(levels)
+      if named.has_place_for(id, :levels(levels))
+          and not @has_expired(id.forecast)
+          and is_new_or_same {
+        succeeds and @saved_series(id)?.output() == :levels(levels)
       } else {
         fails and identical(self, old self)
       }
@@ -88,11 +90,11 @@ pub fn State.add_series(
 
   id = SeriesId { forecast: forecast_id, station, run }
   if @series.get(id) is some(earlier) {
-    if earlier.levels != levels { fail Refusal.conflict }  // They're none if the run has failed.
+    if earlier.output() != :levels(levels) { fail Refusal.conflict }
     return :repeat
   }
 
-  @append_series(id, levels, forecast.runs)
+  @append_series(id, :levels(levels), forecast.runs)
   :saved
 }
 
@@ -124,7 +126,8 @@ pub fn State.fail_run(edit self, name: Name, run: RunNumber) -> Receipt {
 
   // It makes up no levels, and takes none away.
   claim every id: SeriesId {
-    @saved_series(id)?.levels == (old self).saved_series(id)?.levels
+    @saved_series(id)?.output() == (old self).saved_series(id)?.output()
+      or ((old self).saved_series(id) is none and @saved_series(id)?.output() == :failed)
   }
 
   (forecast_id, forecast) = @live_forecast_with(name, run)
@@ -133,11 +136,11 @@ pub fn State.fail_run(edit self, name: Name, run: RunNumber) -> Receipt {
   if every other in 1..=forecast.runs { failed.has(other) } { fail Refusal.last_run }
 
   @failures.put(forecast_id, failed)
-  @add_empty_series(forecast_id, forecast, run)
+  @add_failed_series(forecast_id, forecast, run)
   :saved
 }
 
-fn State.add_empty_series(edit self, forecast_id: ForecastId, forecast: Forecast, run: RunNumber) {
+fn State.add_failed_series(edit self, forecast_id: ForecastId, forecast: Forecast, run: RunNumber) {
   claim identical(self, State { ..old self, series: @series })
   claim if (old self).arrivals_differ() { @arrivals_differ() }
   claim if (old self).arrivals_have_no_gap() { @arrivals_have_no_gap() }
@@ -147,11 +150,11 @@ fn State.add_empty_series(edit self, forecast_id: ForecastId, forecast: Forecast
     invariant @has_filled_in(old self, forecast_id, forecast.stations[..done], run)
 
     id = SeriesId { forecast: forecast_id, station, run }
-    if not @series.has(id) { @append_series(id, none, forecast.runs) }
+    if not @series.has(id) { @append_series(id, :failed, forecast.runs) }
   }
 }
 
-// Its series are those of `earlier`, and one with no levels wherever these stations lacked the run.
+// Its series are those of `earlier`, and a failed one wherever these stations lacked the run.
 spec fn State.has_filled_in(
   self,
   earlier: State,
@@ -164,7 +167,7 @@ spec fn State.has_filled_in(
         and id.run == run
         and stations.has(id.station)
         and earlier.saved_series(id) is none {
-      @saved_series(id) is some(series) and series.levels is none
+      @saved_series(id) is some(series) and series.output() is :failed
     } else {
       @saved_series(id) == earlier.saved_series(id)
     }
@@ -179,17 +182,17 @@ fn State.live_forecast_with(self, name: Name, run: RunNumber) -> (ForecastId, Fo
 }
 
 // Saves a series as the latest to arrive at its station.
-fn State.append_series(edit self, id: SeriesId, take levels: List<Level>?, runs: RunCount) {
+fn State.append_series(edit self, id: SeriesId, output: RunOutput, runs: RunCount) {
   proved require @saved_series(id) is none
 
   claim identical(self, State { ..old self, series: @series })
   claim @series.differs_only_at(old @series, id)
-  claim @saved_series(id) is some(series) and series.levels == old levels
+  claim @saved_series(id) is some(series) and series.output() == output
   claim if (old self).arrivals_differ() { @arrivals_differ() }
   claim if (old self).arrivals_have_no_gap() { @arrivals_have_no_gap() }
 
   arrival = @next_arrival(id.forecast, id.station, runs)
-  @series.insert(id, Series { arrival, levels })
+  @series.insert(id, Series(arrival, output))
 }
 
 // Returns the first unused arrival number. It's a binary search, since a proof can't follow a count

@@ -25,9 +25,9 @@ pub State is saved_state.Stored {
       after.forecasts.get(id.forecast) is some(forecast)
         and id.run <= forecast.runs
         and forecast.stations.has(id.station)
-        and match series.levels {
-          some(levels) => levels.size == forecast.points
-          none => after.has_failed(id.forecast, id.run)
+        and match series.output() {
+          :levels(levels) => levels.size == forecast.points
+          :failed => after.has_failed(id.forecast, id.run)
         }
     })
 
@@ -35,7 +35,8 @@ pub State is saved_state.Stored {
 
     // This is only about new series. One that an earlier version saved may have the mark.
     series_are_whole = after.series.all_changes(before.series, (_, _, later) => {
-      levels = later?.levels else return true
+      series = later else return true
+      :levels(levels) = series.output() else return true
       not levels.has(missing_mark)
     })
 

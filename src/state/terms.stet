@@ -36,8 +36,8 @@ spec fn State.series_fit(self) -> Bool {
     if @saved_series(id) is some(series) {
       @saved_forecast(id.forecast) is some(forecast)
         and not @is_cleared(id.forecast)
-        and forecast.has_place_for(id, series.levels)
-        and (series.levels is not none or @has_failed(id.forecast, id.run))
+        and forecast.has_place_for(id, series.output())
+        and (series.output() is not :failed or @has_failed(id.forecast, id.run))
     }
   }
 }
