@@ -84,7 +84,7 @@ pub fn Subscription.catch_up(edit self, state: State) -> List<Answer> {
 
   var answers = List<Answer>()
   waiting = replace(edit @undecided, [])
-  @follow(state, waiting, edit answers)
+  @count_and_answer(state, waiting, edit answers)
   while state.has_forecast(ForecastId(@next_forecast)) {
     invariant if was_following {
       every it in @undecided { is_waiting(it, state) }
@@ -110,7 +110,7 @@ pub fn Subscription.catch_up(edit self, state: State) -> List<Answer> {
     } else if periods.is_empty() {
       answers.push(:outside(id))
     } else {
-      @follow(state, new_tallies(@question, id, announced, periods), edit answers)
+      @count_and_answer(state, new_tallies(@question, id, announced, periods), edit answers)
     }
   }
 
@@ -148,7 +148,7 @@ fn new_tallies(
 
 // Counts runs until they decide or run out. Each tally then goes in `answers` or in `undecided`,
 // and they keep their order.
-fn Subscription.follow(
+fn Subscription.count_and_answer(
   edit self,
   state: State,
   take tallies: List<Tally>,
@@ -164,20 +164,20 @@ fn Subscription.follow(
     }
   }
 
-  spec can_follow = (old self).follows(state)
+  spec can_count = (old self).follows(state)
     and every it in old tallies { can_resume(it, old @question, state) }
-  claim if can_follow { @follows(state) }
-  claim if can_follow and every it in old @undecided { is_waiting(it, state) } {
+  claim if can_count { @follows(state) }
+  claim if can_count and every it in old @undecided { is_waiting(it, state) } {
     every it in @undecided { is_waiting(it, state) }
   }
 
-  claim if can_follow and every answer in old answers { answer.is_right(@question, state) } {
+  claim if can_count and every answer in old answers { answer.is_right(@question, state) } {
     every answer in answers { answer.is_right(@question, state) }
   }
 
   count_new_runs(edit tallies, state)
   prove every tally in tallies {
-    if can_follow {
+    if can_count {
       can_resume(tally, @question, state)
         and (state.is_cleared(tally.forecast)
           or tally.verdict() is not none
@@ -204,7 +204,7 @@ fn Subscription.follow(
       }
     }
 
-    invariant if can_follow and every it in old @undecided { is_waiting(it, state) } {
+    invariant if can_count and every it in old @undecided { is_waiting(it, state) } {
       every it in @undecided { is_waiting(it, state) }
     }
 
@@ -219,8 +219,10 @@ fn Subscription.follow(
   }
 }
 
-// One forecast's tallies are next to each other, earliest period first. They take each run
-// together, so that it's only read once.
+// One forecast's tallies have to be next to each other, earliest period first. They take each run
+// together, so that it's only read once. That order isn't proved, and a Scan can't go back. So if
+// it's broken, the `require` in threshold.stet's `Scan.finds_stretch_from` panics, which ends the
+// connection in place of a wrong count.
 fn count_new_runs(edit tallies: [Tally], state: State) {
   claim every at, tally in tallies { carries_on(tally, (old tallies)[at], state) }
   claim every tally in tallies { not wants_a_saved_run(tally, state) }
@@ -233,32 +235,36 @@ fn count_new_runs(edit tallies: [Tally], state: State) {
       first = tallies[at]
       (id, series) =
         state.arrival(first.forecast, first.question.station, first.settled()) else break
-      var scan: Scan? = match series.output() {
-        :levels(levels) => Scan(first.question.threshold, levels, first.timeline)
-        :failed => none
+      var run: OfferedRun = match series.output() {
+        :levels(levels) => :scan(Scan(first.question.threshold, levels, first.timeline))
+        :failed => :failed
       }
 
       for next in at..tallies.size {
         if not tallies[next].is_about(id) { break }
-        offer_run(edit tallies[next], state, id, series.arrival, edit scan)
+        offer_run(edit tallies[next], state, id, series.arrival, edit run)
       }
     }
   }
 }
 
-// Counts a run if the tally is undecided, and it's the next one to have arrived. A run that failed
-// has nothing to scan, and is left out.
-fn offer_run(edit tally: Tally, state: State, id: SeriesId, arrival: Size, edit scan: Scan?) {
+type OfferedRun = scan(Scan) | failed
+
+// Counts a run or leaves it out, if the tally is undecided and it's the next one to have arrived.
+fn offer_run(edit tally: Tally, state: State, id: SeriesId, arrival: Size, edit run: OfferedRun) {
   proved require tally.is_about(id)
   proved require state.saved_series(id) is some(saved)
     and saved.arrival == arrival
     and match saved.output() {
-      :levels(levels) => scan?.levels == levels
-      :failed => scan is none
+      :levels(levels) => run is :scan(scan) and scan.levels == levels
+      :failed => run is :failed
     }
 
   claim carries_on(tally, old tally, state)
-  claim if old scan is some(earlier) { scan?.has_inputs_of(earlier) == true } else { scan is none }
+  claim match old run {
+    :scan(earlier) => run is :scan(scan) and scan.has_inputs_of(earlier)
+    :failed => run is :failed
+  }
 
   if tally.settled() != arrival or tally.verdict() is not none { return }
 
@@ -271,5 +277,8 @@ fn offer_run(edit tally: Tally, state: State, id: SeriesId, arrival: Size, edit 
       and tally.outcome_of(id.run) is :pending
   }
 
-  if edit scan is some(levels) { tally.count(id, edit levels) } else { tally.leave_out(id) }
+  match edit run {
+    :scan(scan) => tally.count(id, edit scan)
+    :failed => tally.leave_out(id)
+  }
 }

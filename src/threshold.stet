@@ -115,6 +115,8 @@ pub fn Scan.exceeds_in(edit self, period: Period?) -> Bool {
 
 // Stops at the first reading, from `from` on, by which a stretch has lasted for the duration.
 fn Scan.finds_stretch_from(edit self, from: Size) -> Bool {
+  // This is all that stops a caller from asking about an earlier period, whose readings it has
+  // passed.
   require from >= @from
 
   claim @has_inputs_of(old self)

@@ -1,3 +1,6 @@
+import sim
+import tasks
+
 // The readings are ten minutes apart, and the height is 300.
 fn scan_of(minutes: Minutes, levels: [Level]) -> Scan {
   timeline = Timeline { start: Moment.epoch(), step: 10, points: 10 }
@@ -54,4 +57,13 @@ test "one scan answers for one period after another" {
   var scan = scan_of(10, [301, 301, 301, 0, 301, 0, 0, 301, 301, 0])
   expect List.filled_by(7, at => scan.exceeds_in(during(15m * at, 15m * (at + 1))))
     == [true, true, false, false, true, true, false]
+}
+
+test "a scan that's asked about an earlier period panics, and gives no answer" {
+  sim.allow_panics(1)
+  expect tasks.isolated(() => {
+    var scan = scan_of(0, [301, 0, 0, 0])
+    _ = scan.exceeds_in(during(20m, 40m))
+    scan.exceeds_in(during(0m, 20m))
+  }) fails tasks.StopReport { .. }
 }
