@@ -39,7 +39,8 @@ spec fn Subscriber.is_up_to_date(self, state: State) -> Bool {
 pub fn handle_connection(edit connection: listener.Connection) {
   claim never uses saved_state.Store except [saved_state.Database.state, saved_state.Database.watch]
 
-  // It never waits without having sent its latest answers.
+  // Only a look finds answers, and the connection never waits without having sent the latest.
+  claim never uses Subscriber.catch_up except [Subscriber.look]
   claim before listener.Connection.read_line_or(_, _, _, _) {
     last Subscriber.look returned lines
       and last listener.Connection.send(_, sent) returned _
