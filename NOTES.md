@@ -33,7 +33,6 @@ None.
 Verdicts:
 - A level that equals the height isn't above it.
 - Periods keep the seconds of their `start`, and aren't rounded to a forecast's readings.
-- A verdict doesn't mention failed runs, so it may rest on very few.
 - A forecast's age doesn't matter, so a new subscriber may hear about a surge that's over.
 
 Publishing:
